@@ -11,3 +11,10 @@ pub type SteamFlow = Int where 0 <= it <= 30_000
 pub const max_watts = 10_000_000
 
 pub type Watts = Int where 0 <= it <= max_watts
+
+// Pressure above the atmosphere's, in kilopascals.
+pub type Kilopascals = Int where 0 <= it <= 2300
+
+// Metres of rise in a kilometre ahead of the chimney, so 20 is a climb of 1 in 50. No railway is
+// steeper than this range without a rack.
+pub type Gradient = Int where -100 <= it <= 100
