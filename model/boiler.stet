@@ -1,22 +1,14 @@
-// The boiler: its water, its pressure and its safety valve.
+// The boiler: its water, its pressure, its safety valve and its fusible plug.
 
 must only panic explicitly
 
+import ./level { full_g }
 import ./steam { Temperature, degree, outdoors }
-import ./units { Kilopascals, Percent, SteamFlow, Watts }
+import ./units { BlowerFlow, Gradient, Kilopascals, Percent, SteamFlow, Water, Watts }
 
 // Fifty tonnes is more than any tender holds.
 pub type TankWater = Int where 0 <= it <= 50_000_000
-pub type Water = Int where 0 <= it <= 60_000_000
 pub type SetPressure = Int where 800 <= it <= 1800
-
-// The water's depth over the firebox on level track. At the top of the range, the boiler is full.
-pub type StartingLevel = Int where 0 <= it <= full_mm
-
-const full_mm = 350
-const grams_to_cover_firebox = 4_800_000
-const grams_per_mm = 8000
-const full_g = grams_to_cover_firebox + full_mm * grams_per_mm
 
 // The valve pops open, and stays open until the pressure is this far below its setting.
 const blowdown_kpa = 30
@@ -26,14 +18,19 @@ pub const injector_kpa = 300
 
 const joules_per_gram_of_steam = 2000
 
-// The safety valve is sized for a fire under at least this much water.
+// The plug in the firebox's roof melts once it has been bare for this long. Steam then blows down
+// on the fire, and no more heat reaches the water.
+const melting_seconds = 20
+
+// The safety valve is sized for a fire under at least this much water. The plug melts before
+// there's less.
 const least_water_to_heat = 3_000_000
 
 // Grams in one second.
 type Flow = Int where 0 <= it <= 100_000
 
 // What is asked of the boiler in one second.
-pub data Demand { cylinders: SteamFlow, blower: SteamFlow, injector: Percent }
+pub data Demand { cylinders: SteamFlow, blower: BlowerFlow, injector: Percent }
 
 // Where the water is, in grams. Steam counts as water.
 pub data WaterAccount {
@@ -42,10 +39,11 @@ pub data WaterAccount {
   cylinders: Water = 0,
   blower: Water = 0,
   safety_valve: Water = 0,
+  melted_plug: Water = 0,
 }
 
 pub spec fn WaterAccount.total(self) -> Int {
-  @tank + @boiler + @cylinders + @blower + @safety_valve
+  @tank + @boiler + @cylinders + @blower + @safety_valve + @melted_plug
 }
 
 pub type Boiler {
@@ -54,23 +52,29 @@ pub type Boiler {
   pub readonly set_pressure: SetPressure,
   pub readonly is_valve_open: Bool = false,
   temperature: Temperature,
-}
+  seconds_bare: Int = 0,
+
+  // The steam that left in the last second. Its bubbles lift the water in the gauge.
+  boiling: Flow = 0,
+} where 0 <= seconds_bare <= melting_seconds
   // **Water.** Every gram is somewhere.
   claim @water.total() == @loaded
   // **Safety valve.**
   claim if @pressure() > @set_pressure { @is_valve_open }
   // **No runaway.**
   claim steam.pressure_at(@temperature) <= @set_pressure + 50
+  // The steepest climb covers the firebox with 4 tonnes, and a second takes under 50 kg of that.
+  claim @is_plug_melted() or @water.boiler >= 4_000_000 - 50_000 * @seconds_bare
 
 pub fn Boiler.new(
   set_pressure: SetPressure,
   pressure: Kilopascals,
-  level: StartingLevel,
+  depth: level.Depth,
   tank: TankWater,
 ) -> Boiler {
   proved require pressure <= set_pressure
 
-  boiler = grams_to_cover_firebox + level * grams_per_mm
+  boiler = level.grams_at(depth)
   Boiler {
     loaded: tank + boiler,
     water: WaterAccount { tank, boiler },
@@ -81,6 +85,12 @@ pub fn Boiler.new(
 
 pub fn Boiler.pressure(self) -> Kilopascals {
   if @water.boiler == 0 { 0 } else { steam.pressure_at(@temperature) }
+}
+
+pub fn Boiler.is_plug_melted(self) -> Bool { @seconds_bare == melting_seconds }
+
+pub fn Boiler.gauge(self, gradient: Gradient) -> Percent {
+  level.in_glass(@water.boiler, gradient, froth_mm: @boiling / 100)
 }
 
 // The valve lifts further as the pressure rises, until it passes more than any fire can make.
@@ -95,31 +105,52 @@ fn Boiler.injector_flow(self, injector: Percent) -> Int {
 }
 
 // Takes one second's heat, gives out steam and takes in water.
-pub fn Boiler.step(edit self, heat: Watts, demand: Demand) {
-  proved require heat == 0 or @water.boiler >= least_water_to_heat
+pub fn Boiler.step(edit self, fire_heat: Watts, demand: Demand, gradient: Gradient) {
   claim @loaded == old @loaded and @set_pressure == old @set_pressure
+
+  // **Safety valve.** Above its setting it's more than open: steam does leave by it.
+  claim if (old self).pressure() > @set_pressure { @water.safety_valve > old @water.safety_valve }
+
+  // The account is true to what left: a shut valve passes nothing.
+  claim if not old @is_valve_open { @water.safety_valve == old @water.safety_valve }
 
   // The valve is served first, so nothing else can starve it.
   steam_left = if @pressure() > 0 { @water.boiler } else { 0 }
   valve = min(@valve_flow(), steam_left)
   cylinders = min(demand.cylinders, steam_left - valve)
   blower = min(demand.blower, steam_left - valve - cylinders)
-  boiled = valve + cylinders + blower
-  fed = @injector_flow(demand.injector)
+  leak = if @is_plug_melted() {
+    min(@pressure(), steam_left - valve - cylinders - blower)
+  } else {
+    0
+  }
 
-  @temperature = warmed(@temperature, @water.boiler, heat, boiled, fed)
+  fed = @injector_flow(demand.injector)
+  heat = if @is_plug_melted() { 0 } else { fire_heat }
+
+  @boiling = valve + cylinders + blower + leak
+  @temperature = warmed(@temperature, @water.boiler, heat, @boiling, fed)
   proof steam.pressure_follows(old @temperature, @temperature)
+
   @water = WaterAccount {
     tank: @water.tank - fed,
-    boiler: @water.boiler + fed - boiled,
+    boiler: @water.boiler + fed - @boiling,
     cylinders: @water.cylinders + cylinders,
     blower: @water.blower + blower,
     safety_valve: @water.safety_valve + valve,
+    melted_plug: @water.melted_plug + leak,
   }
 
-  pressure = steam.pressure_at(@temperature)
   closes_at = if @is_valve_open { @set_pressure - blowdown_kpa } else { @set_pressure }
-  @is_valve_open = pressure > closes_at
+  @is_valve_open = steam.pressure_at(@temperature) > closes_at
+
+  if @seconds_bare < melting_seconds {
+    @seconds_bare = if level.over_firebox(@water.boiler, gradient) < 0 {
+      @seconds_bare + 1
+    } else {
+      0
+    }
+  }
 }
 
 // The temperature after a second in which some water is boiled away, and some cold water fed in.

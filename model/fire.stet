@@ -3,7 +3,7 @@
 must only panic explicitly
 
 import arrays
-import ./units { Percent, SteamFlow, Watts, max_watts }
+import ./units { BlowerFlow, Percent, SteamFlow, Watts, max_watts }
 
 // The grate has four rows of three patches. They're numbered from the left of the row by the door.
 export const patch_count = 12
@@ -83,7 +83,7 @@ fn Patch.kindle(edit self, glow: Coal) -> Coal {
 pub data Draught {
   // The steam that goes up the chimney from the cylinders, and from the blower.
   exhaust: SteamFlow,
-  blower: SteamFlow,
+  blower: BlowerFlow,
   damper: Percent,
   door: Percent,
 }
