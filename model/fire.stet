@@ -166,3 +166,6 @@ pub fn Fire.step(edit self, draught: Draught) {
   given = (coke + flame) * joules_per_gram_burnt - all_air * joules_per_gram_of_air
   @heat = (@heat * (warming_seconds - 1) + given.clamp(0, max_watts)) / warming_seconds
 }
+
+// A second under the steam from a melted plug, in which nothing burns.
+pub fn Fire.smother(edit self) { (@heat, @smoke) = (0, 0) }

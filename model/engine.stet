@@ -1,0 +1,183 @@
+// The whole locomotive: what can be done to it, and how its parts drive each other.
+//
+// An Engine is a plain value, and the same actions always give the same result. So a copy of one
+// can be run again, to see what would have happened otherwise.
+
+must only panic explicitly
+
+import arrays
+import ./boiler { Boiler, Demand, WaterAccount }
+import ./fire { Coal, Draught, Fire, PatchNumber, patch_count }
+import ./level
+import ./train { Train, Weight }
+import ./units { Gradient, Kilopascals, Percent }
+
+// Each is set from 0, which is shut or off, to 100. The cutoff is the part of each stroke for which
+// steam is let in. The gauge's cocks are open at anything above 0.
+pub type Control = regulator | cutoff | brake | damper | blower | injector | door | gauge_cocks
+
+pub data Shovelful { patch: PatchNumber, grams: Coal }
+pub data Movement { control: Control, percent: Percent }
+pub type Action = shovel(Shovelful) | move(Movement) | gradient(Gradient) | train_kg(Weight)
+
+// Where each control is. A run begins with these settings.
+pub data Controls {
+  regulator: Percent = 0,
+  cutoff: Percent = 75,
+  brake: Percent = 0,
+  damper: Percent = 100,
+  blower: Percent = 0,
+  injector: Percent = 0,
+  door: Percent = 0,
+  gauge_cocks: Percent = 100,
+}
+
+pub fn Controls.at(self, control: Control) -> edit Percent {
+  match control {
+    :regulator => @regulator
+    :cutoff => @cutoff
+    :brake => @brake
+    :damper => @damper
+    :blower => @blower
+    :injector => @injector
+    :door => @door
+    :gauge_cocks => @gauge_cocks
+  }
+}
+
+// Where the coal is, in grams. What's burnt includes its ash.
+pub data CoalAccount { bunker: Coal, grate: Coal, burnt: Coal, smoke: Coal }
+
+// The coal on one patch. Fresh coal looks black, and gives no heat until it has caught.
+pub data PatchReading { fresh_g: Coal, burning_g: Coal }
+
+// All that the cab shows, and what an instructor would see besides.
+pub data Readings {
+  // Since the run began.
+  second: Size,
+  pressure_kpa: Kilopascals,
+  is_safety_valve_open: Bool,
+
+  // From a clear chimney to a black one.
+  smoke_percent: Percent,
+  speed_mm_per_s: Int,
+  distance_mm: Int,
+
+  // How full the glass looks. A climb and hard steaming both flatter it, and shut cocks freeze it.
+  gauge_percent: Percent,
+
+  // The least depth of water anywhere over the firebox. It's negative if a part is bare.
+  true_level_mm: Int,
+  is_water_low: Bool,
+
+  // The boiler is so full that water reaches the cylinders, which lose half their pull.
+  is_priming: Bool,
+
+  // The firebox was bare for too long, and the engine will make no more steam.
+  is_plug_melted: Bool,
+  heat_kw: Int,
+  patches: [PatchReading; patch_count],
+  controls: Controls,
+  gradient: Gradient,
+  coal_g: CoalAccount,
+  water_g: WaterAccount,
+}
+
+pub type Engine {
+  pub readonly fire: Fire,
+  pub readonly boiler: Boiler,
+  pub readonly train: Train,
+  pub readonly controls: Controls = Controls {},
+  pub readonly gradient: Gradient = 0,
+  pub readonly second: Size = 0,
+
+  // What the glass held when its cocks were shut.
+  trapped: Percent = 0,
+}
+
+pub fn Engine.new(fire: Fire, boiler: Boiler, train: Train) -> Engine {
+  Engine { fire, boiler, train }
+}
+
+// A shovelful needs that much coal in the bunker. The door is the caller's concern.
+pub fn Engine.apply(edit self, action: Action) {
+  proved require if action is :shovel(shovelful) { shovelful.grams <= @fire.bunker }
+
+  match action {
+    :shovel(shovelful) => @fire.shovel(shovelful.patch, shovelful.grams)
+    :move(movement) => {
+      @trapped = @gauge()
+      @controls.at(movement.control) = movement.percent
+    }
+    :gradient(gradient) => @gradient = gradient
+    :train_kg(weight) => @train.weight = weight
+  }
+}
+
+// Runs for one second.
+pub fn Engine.step(edit self) {
+  pressure = @boiler.pressure()
+  work = @train.work(pressure, @controls.regulator, @controls.cutoff)
+  pull = if level.is_priming(@boiler.water.boiler) {
+    work.pull_newtons / 2
+  } else {
+    work.pull_newtons
+  }
+
+  blower = @controls.blower * pressure / 2500
+
+  if @boiler.is_plug_melted() {
+    @fire.smother()
+  } else {
+    @fire.step(Draught {
+      exhaust: work.steam,
+      blower,
+      damper: @controls.damper,
+      door: @controls.door,
+    })
+  }
+
+  @boiler.step(
+    @fire.heat,
+    Demand { cylinders: work.steam, blower, injector: @controls.injector },
+    @gradient,
+  )
+  @train.step(pull, @controls.brake, @gradient)
+  @second = Size.of(@second + 1) else panic("a run is shorter than 900,000 years")
+}
+
+fn Engine.gauge(self) -> Percent {
+  if @controls.gauge_cocks == 0 { @trapped } else { @boiler.gauge(@gradient) }
+}
+
+pub fn Engine.true_level_mm(self) -> Int { level.over_firebox(@boiler.water.boiler, @gradient) }
+
+pub fn Engine.readings(self) -> Readings {
+  Readings {
+    second: @second,
+    pressure_kpa: @boiler.pressure(),
+    is_safety_valve_open: @boiler.is_valve_open,
+    smoke_percent: @fire.smoke,
+    speed_mm_per_s: @train.speed_mm_per_s(),
+    distance_mm: @train.distance_mm,
+    gauge_percent: @gauge(),
+    true_level_mm: @true_level_mm(),
+    is_water_low: level.is_low(@boiler.water.boiler, @gradient),
+    is_priming: level.is_priming(@boiler.water.boiler),
+    is_plug_melted: @boiler.is_plug_melted(),
+    heat_kw: @fire.heat / 1000,
+    patches: arrays.map(@fire.patches, p => PatchReading {
+      fresh_g: p.fresh,
+      burning_g: p.burning,
+    }),
+    controls: @controls,
+    gradient: @gradient,
+    coal_g: CoalAccount {
+      bunker: @fire.bunker,
+      grate: @fire.on_grate(),
+      burnt: @fire.burnt,
+      smoke: @fire.smoked,
+    },
+    water_g: @boiler.water,
+  }
+}
