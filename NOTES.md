@@ -12,4 +12,4 @@
 4. The low-water warning goes by the true level over the firebox on the present gradient, whatever the gauge shows. The firebox is never bare without it.
 5. A shortage is only blamed on something that really happened earlier, and that made it worse.
 6. Coal and water put in minutes ahead get the train up a hill better than waiting until they're needed.
-7. A call that's refused changes nothing, and no number from the trainer can crash it.
+7. A number that is out of range is refused, and changes nothing.

@@ -1,5 +1,109 @@
 // A steam locomotive's fire, boiler and cylinders, for a trainer that's written in C.
+//
+// The trainer begins a Run, reports what the crew does and what the line is like, advances the
+// clock, and draws the readings. A number that's out of range is refused, and changes nothing.
 
-pub module
+must only panic explicitly
 
-import ./model/fire
+import ./model/boiler { Boiler, SetPressure, TankWater }
+import ./model/engine { Control, Engine, Movement, Readings, Shovelful }
+import ./model/fire { Coal, Fire, PatchNumber, max_coal_g, patch_count }
+import ./model/level { Depth }
+import ./model/train { Train, Weight }
+import ./model/units { Gradient, Percent }
+
+// How the engine is handed over. It stands on level track, with a fire that has burnt through.
+pub data Setup {
+  // The safety valve opens above this. From 800 to 1,800.
+  set_pressure_kpa: Int = 1550,
+
+  // From 0 to the set pressure.
+  pressure_kpa: Int = 1450,
+
+  // The water over the firebox, from 0 to 350. The glass shows from 25 to 225.
+  level_mm: Int = 150,
+
+  // Up to 50 tonnes.
+  tank_g: Int = 9_000_000,
+
+  // The bunker and the twelve patches hold up to 20 tonnes between them.
+  bunker_g: Int = 3_000_000,
+  each_patch_g: Int = 12_000,
+
+  // What's behind the engine, up to 10,000 tonnes.
+  train_kg: Int = 230_000,
+}
+
+// An engine that's ready to leave with six coaches. Start from this, and change what differs.
+export fn usual_setup() -> Setup { Setup {} }
+
+// Why a call did nothing.
+pub table Refusal  | message: Str {
+  bad_set_pressure | "the set pressure must be from 800 to 1,800 kPa"
+  bad_pressure     | "the pressure must be from 0 to the set pressure"
+  bad_level        | "the water level must be from 0 to 350 mm"
+  bad_tank         | "the tank must hold from 0 to 50 tonnes"
+  bad_coal         | "the bunker and the grate must hold from 0 to 20 tonnes in all"
+  bad_weight       | "the train must weigh from 0 to 10,000 tonnes"
+  bad_gradient     | "the gradient must be from -100 to 100 in a thousand"
+  bad_percent      | "a control must be set from 0 to 100"
+  bad_patch        | "the patch must be from 0 to 11"
+  bad_seconds      | "time can't go backward"
+  empty_shovel     | "a shovelful must be at least a gram"
+  not_enough_coal  | "there isn't that much coal in the bunker"
+  door_shut        | "the firehole door is shut"
+}
+
+export fn describe_refusal(refusal: Refusal) -> Str { refusal.message }
+
+// One volunteer's turn on the footplate.
+pub type Run { engine: Engine }
+
+export fn Run.new(setup: Setup) -> Run fails Refusal {
+  set_pressure = SetPressure.of(setup.set_pressure_kpa) else fail :bad_set_pressure
+  if not 0 <= setup.pressure_kpa <= set_pressure { fail :bad_pressure }
+  depth = Depth.of(setup.level_mm) else fail :bad_level
+  tank = TankWater.of(setup.tank_g) else fail :bad_tank
+  bunker = Coal.of(setup.bunker_g) else fail :bad_coal
+  each_patch = Coal.of(setup.each_patch_g) else fail :bad_coal
+  if bunker + patch_count * each_patch > max_coal_g { fail :bad_coal }
+  weight = Weight.of(setup.train_kg) else fail :bad_weight
+
+  boiler = Boiler.new(set_pressure, setup.pressure_kpa, depth, tank)
+  Run { engine: Engine.new(Fire.new(bunker, each_patch), boiler, Train.new(weight)) }
+}
+
+// Puts coal from the bunker on one patch, through a door that isn't shut.
+export fn Run.shovel(edit self, patch: Int, grams: Int) fails Refusal {
+  number = PatchNumber.of(patch) else fail :bad_patch
+  if grams < 1 { fail :empty_shovel }
+  if grams > @engine.fire.bunker { fail :not_enough_coal }
+  if @engine.controls.door == 0 { fail :door_shut }
+  @engine.apply(:shovel(Shovelful { patch: number, grams }))
+}
+
+// Sets a valve, a lever or the door, from 0 to 100.
+export fn Run.move(edit self, control: Control, percent: Int) fails Refusal {
+  setting = Percent.of(percent) else fail :bad_percent
+  @engine.apply(:move(Movement { control, percent: setting }))
+}
+
+// Sets the gradient under the train, in metres of rise to the kilometre. 20 is 1 in 50 uphill.
+export fn Run.set_gradient(edit self, per_thousand: Int) fails Refusal {
+  gradient = Gradient.of(per_thousand) else fail :bad_gradient
+  @engine.apply(:gradient(gradient))
+}
+
+// Sets what's behind the engine, as when coaches are added at a station.
+export fn Run.set_train_weight(edit self, kg: Int) fails Refusal {
+  weight = Weight.of(kg) else fail :bad_weight
+  @engine.apply(:train_kg(weight))
+}
+
+// Lets time pass, with the controls as they are.
+export fn Run.advance(edit self, seconds: Int) fails Refusal {
+  if seconds < 0 { fail :bad_seconds }
+  for _ in 0..seconds { @engine.step() }
+}
+
+export fn Run.readings(self) -> Readings { @engine.readings() }

@@ -1,0 +1,78 @@
+test "a run begins as it was set up" {
+  now = Run.new(usual_setup()).readings()
+  expect now.second == 0 and now.pressure_kpa == 1450 and now.true_level_mm == 150
+  expect now.coal_g.bunker == 3_000_000 and now.coal_g.grate == 144_000
+  expect now.water_g.tank == 9_000_000 and now.water_g.boiler == 6_000_000
+}
+
+test "a setup is refused for the number that's wrong" {
+  expect Run.new(Setup { set_pressure_kpa: each(799, 1801) }) fails :bad_set_pressure
+  expect Run.new(Setup { pressure_kpa: each(-1, 1551) }) fails :bad_pressure
+  expect Run.new(Setup { level_mm: each(-1, 351) }) fails :bad_level
+  expect Run.new(Setup { tank_g: each(-1, 50_000_001) }) fails :bad_tank
+  expect Run.new(Setup { bunker_g: each(-1, 19_856_001) }) fails :bad_coal
+  expect Run.new(Setup { each_patch_g: each(-1, Int.max_value()) }) fails :bad_coal
+  expect Run.new(Setup { train_kg: each(-1, 10_000_001) }) fails :bad_weight
+}
+
+test "a refused call says why, and changes nothing" {
+  var run = Run.new(Setup { bunker_g: 5000 })
+  before = run.readings()
+  expect run.shovel(0, 5000) fails :door_shut
+  expect run.shovel(each(-1, 12), 5000) fails :bad_patch
+  expect run.shovel(0, each(0, -1)) fails :empty_shovel
+  expect run.shovel(0, 5001) fails :not_enough_coal
+  expect run.move(:door, each(-1, 101)) fails :bad_percent
+  expect run.set_gradient(each(-101, 101)) fails :bad_gradient
+  expect run.set_train_weight(each(-1, 10_000_001)) fails :bad_weight
+  expect run.advance(-1) fails :bad_seconds
+  expect run.readings() == before
+}
+
+test "the last of the coal can be fired" {
+  var run = Run.new(Setup { bunker_g: 5000 })
+  run.move(:door, 1)
+  run.shovel(11, 5000)
+  expect run.readings().coal_g.bunker == 0 and run.readings().patches[11].fresh_g == 5000
+}
+
+test "adding coaches slows the train" {
+  var light = Run.new(Setup {}), heavy = Run.new(Setup {})
+  heavy.set_train_weight(530_000)
+  light.move(:regulator, 30)
+  heavy.move(:regulator, 30)
+  light.advance(10)
+  heavy.advance(10)
+  expect 0 < heavy.readings().speed_mm_per_s < light.readings().speed_mm_per_s * 6 / 10
+}
+
+type Step = shovel(PatchNumber, u16) | move(Control, Percent) | tilt(Gradient) | wait(u8)
+
+// Takes a step as a trainer would. It may be refused, as when the door is shut.
+fn Run.take_step(edit self, step: Step) {
+  match step {
+    :shovel(patch, grams) => @shovel(patch, grams) catch _ {}
+    :move(control, percent) => @move(control, percent)
+    :tilt(gradient) => @set_gradient(gradient)
+    :wait(seconds) => @advance(seconds)
+  }
+}
+
+test "the rules hold in the readings, whatever the crew does" (depth: Depth, steps: List<Step>) {
+  var run = Run.new(Setup { level_mm: depth, pressure_kpa: 1540 })
+  for step in steps {
+    run.take_step(step)
+    now = run.readings()
+    (coal, water) = (now.coal_g, now.water_g)
+    expect coal.bunker + coal.grate + coal.burnt + coal.smoke == 3_144_000
+    expect coal.grate == now.patches.sum(patch => patch.fresh_g + patch.burning_g)
+
+    spent = water.cylinders + water.blower + water.safety_valve + water.melted_plug
+    expect water.tank + water.boiler + spent == 13_800_000 + 8000 * depth
+    expect now.pressure_kpa <= if now.is_safety_valve_open { 1600 } else { 1550 }
+
+    middle = F64(water.boiler - 4_800_000) / 8000.0
+    ends = [middle + F64(now.gradient), middle + 3.0 * F64(now.gradient)]
+    expect now.is_water_low == ends.any(mm => mm < 50.0)
+  }
+}
