@@ -1,0 +1,12 @@
+#!/bin/sh
+# Builds the library for C, and runs its C callers. It runs in the package's folder.
+set -eu
+
+stet build --lib c firing.stet -o dist/c
+compile() {
+  cc -O2 -Wall -Wextra -Werror -iquote dist/c "hosts/c/$1.c" dist/c/firing_rt.c dist/c/libfiring.a \
+    -pthread -o "dist/$1"
+}
+
+compile tests
+dist/tests
