@@ -6,11 +6,13 @@
 must only panic explicitly
 
 import ./model/boiler { Boiler, SetPressure, TankWater }
-import ./model/engine { Control, Engine, Movement, Readings, Shovelful }
+import ./model/engine { Action, Control, Engine, Movement, Readings, Shovelful }
 import ./model/fire { Coal, Fire, PatchNumber, max_coal_g, patch_count }
 import ./model/level { Depth }
 import ./model/train { Train, Weight }
 import ./model/units { Gradient, Percent }
+import ./review/history { Deed, History }
+import ./review/shortages { Shortage }
 
 // How the engine is handed over. It stands on level track, with a fire that has burnt through.
 pub data Setup {
@@ -57,7 +59,7 @@ pub table Refusal  | message: Str {
 export fn describe_refusal(refusal: Refusal) -> Str { refusal.message }
 
 // One volunteer's turn on the footplate.
-pub type Run { engine: Engine }
+pub type Run { engine: Engine, history: History }
 
 export fn Run.new(setup: Setup) -> Run fails Refusal {
   set_pressure = SetPressure.of(setup.set_pressure_kpa) else fail :bad_set_pressure
@@ -70,7 +72,15 @@ export fn Run.new(setup: Setup) -> Run fails Refusal {
   weight = Weight.of(setup.train_kg) else fail :bad_weight
 
   boiler = Boiler.new(set_pressure, setup.pressure_kpa, depth, tank)
-  Run { engine: Engine.new(Fire.new(bunker, each_patch), boiler, Train.new(weight)) }
+  start = Engine.new(Fire.new(bunker, each_patch), boiler, Train.new(weight))
+  Run { engine: start, history: History { start, deeds: [] } }
+}
+
+// A trainer may send every control in every frame, so only what changes something is kept.
+fn Run.act(edit self, action: Action) {
+  if @engine.already_has(action) { return }
+  @history.deeds.push(Deed { second: @engine.second, action })
+  @engine.apply(action)
 }
 
 // Puts coal from the bunker on one patch, through a door that isn't shut.
@@ -79,25 +89,25 @@ export fn Run.shovel(edit self, patch: Int, grams: Int) fails Refusal {
   if grams < 1 { fail :empty_shovel }
   if grams > @engine.fire.bunker { fail :not_enough_coal }
   if @engine.controls.door == 0 { fail :door_shut }
-  @engine.apply(:shovel(Shovelful { patch: number, grams }))
+  @act(:shovel(Shovelful { patch: number, grams }))
 }
 
 // Sets a valve, a lever or the door, from 0 to 100.
 export fn Run.move(edit self, control: Control, percent: Int) fails Refusal {
   setting = Percent.of(percent) else fail :bad_percent
-  @engine.apply(:move(Movement { control, percent: setting }))
+  @act(:move(Movement { control, percent: setting }))
 }
 
 // Sets the gradient under the train, in metres of rise to the kilometre. 20 is 1 in 50 uphill.
 export fn Run.set_gradient(edit self, per_thousand: Int) fails Refusal {
   gradient = Gradient.of(per_thousand) else fail :bad_gradient
-  @engine.apply(:gradient(gradient))
+  @act(:gradient(gradient))
 }
 
 // Sets what's behind the engine, as when coaches are added at a station.
 export fn Run.set_train_weight(edit self, kg: Int) fails Refusal {
   weight = Weight.of(kg) else fail :bad_weight
-  @engine.apply(:train_kg(weight))
+  @act(:train_kg(weight))
 }
 
 // Lets time pass, with the controls as they are.
@@ -107,3 +117,6 @@ export fn Run.advance(edit self, seconds: Int) fails Refusal {
 }
 
 export fn Run.readings(self) -> Readings { @engine.readings() }
+
+// The times so far when steam or water ran short, in the order that they began.
+export fn Run.shortages(self) -> List<Shortage> { shortages.find(@history, until: @engine.second) }

@@ -76,3 +76,55 @@ test "the rules hold in the readings, whatever the crew does" (depth: Depth, ste
     expect now.is_water_low == ends.any(mm => mm < 50.0)
   }
 }
+
+test "a replay of the history ends where the run is" (steps: List<Step>) {
+  var run = Run.new(Setup {})
+  for step in steps { run.take_step(step) }
+  run.advance(1)
+
+  var replay = run.history.replay()
+  for _ in 0..run.readings().second { replay.step(run.history) }
+  expect replay.engine.readings() == run.readings()
+}
+
+test "sending the same settings again adds nothing to the history" {
+  var run = Run.new(Setup {})
+  for _ in 0..100 {
+    run.move(:door, 30)
+    run.set_gradient(5)
+    run.set_train_weight(230_000)
+    run.advance(1)
+  }
+
+  expect run.history.deeds.size == 2
+}
+
+test "low pressure is only a shortage while the regulator is open" {
+  var run = Run.new(Setup { pressure_kpa: 1000 })
+  run.advance(30)
+  expect run.shortages().is_empty()
+
+  run.move(:regulator, 100)
+  run.advance(30)
+  expect run.shortages().map(s => (s.supply, s.first.second, s.last_second)) == [(:steam, 31, 60)]
+  expect run.shortages()[0].worst.pressure_kpa == run.readings().pressure_kpa < 1000
+}
+
+test "water that's low again within a minute is the same shortage" {
+  var run = Run.new(Setup { level_mm: 90 })
+  for (gradient, seconds) in [(-15, 10), (0, 59), (-20, 10), (0, 60), (-15, 5)] {
+    run.set_gradient(gradient)
+    run.advance(seconds)
+  }
+
+  expect run.shortages().map(s => (s.first.second, s.worst.second, s.last_second))
+    == [(1, 70, 79), (140, 140, 144)]
+}
+
+test "nothing is found after the plug has melted" {
+  var run = Run.new(Setup { level_mm: 10 })
+  run.set_gradient(-20)
+  run.move(:regulator, 20)
+  run.advance(3600)
+  expect run.shortages().map(s => (s.supply, s.last_second)) == [(:water, 20)]
+}

@@ -99,12 +99,21 @@ pub fn Engine.new(fire: Fire, boiler: Boiler, train: Train) -> Engine {
   Engine { fire, boiler, train }
 }
 
-// A shovelful needs that much coal in the bunker. The door is the caller's concern.
-pub fn Engine.apply(edit self, action: Action) {
-  proved require if action is :shovel(shovelful) { shovelful.grams <= @fire.bunker }
-
+// Whether an action would leave everything as it is.
+pub fn Engine.already_has(self, action: Action) -> Bool {
   match action {
-    :shovel(shovelful) => @fire.shovel(shovelful.patch, shovelful.grams)
+    :shovel(_) => false
+    :move(movement) => @controls.at(movement.control) == movement.percent
+    :gradient(gradient) => @gradient == gradient
+    :train_kg(weight) => @train.weight == weight
+  }
+}
+
+// A shovel takes what's left, if that's less. A replay that has fired more than the crew did can
+// run out of coal where they didn't.
+pub fn Engine.apply(edit self, action: Action) {
+  match action {
+    :shovel(shovelful) => @fire.shovel(shovelful.patch, min(shovelful.grams, @fire.bunker))
     :move(movement) => {
       @trapped = @gauge()
       @controls.at(movement.control) = movement.percent
