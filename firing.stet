@@ -12,6 +12,7 @@ import ./model/level { Depth }
 import ./model/train { Train, Weight }
 import ./model/units { Gradient, Percent }
 import ./review/history { Deed, History }
+import ./review/links { Finding }
 import ./review/shortages { Shortage }
 
 // How the engine is handed over. It stands on level track, with a fire that has burnt through.
@@ -120,3 +121,7 @@ export fn Run.readings(self) -> Readings { @engine.readings() }
 
 // The times so far when steam or water ran short, in the order that they began.
 export fn Run.shortages(self) -> List<Shortage> { shortages.find(@history, until: @engine.second) }
+
+// Each shortage so far, with the earlier actions that led to it. This replays the run, so call it
+// at a stop and not in every frame.
+export fn Run.debrief(self) -> List<Finding> { links.explain(@history, @shortages()) }

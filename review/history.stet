@@ -11,7 +11,22 @@ pub data Deed { second: Size, action: Action }
 pub data History { start: Engine, deeds: List<Deed> }
 
 // A place in a history: the engine as it was, and how many deeds had been done.
-pub data Replay { engine: Engine, done: Size = 0 }
+pub data Replay {
+  engine: Engine,
+  done: Size = 0,
+
+  // When the door was last opened or fired through.
+  door_used_at: Size = 0,
+
+  // When the next shovelful would be due, for a crew that's building up the fire.
+  coal_due_at: Int = 0,
+}
+
+// A door that's open no more than this lets in the air that smoke needs, and costs little heat.
+pub const ajar = 25
+
+// About as fast as a volunteer can shovel.
+const grams_per_second = 500
 
 pub fn History.replay(self) -> Replay { Replay { engine: @start } }
 
@@ -23,8 +38,19 @@ pub fn Replay.next_action(edit self, history: History) -> Action? {
   deed.action
 }
 
+pub fn Replay.apply(edit self, action: Action) {
+  now = @engine.second
+  if action is :shovel(shovelful) {
+    @door_used_at = now
+    @coal_due_at = now + shovelful.grams / grams_per_second
+  }
+
+  if @engine.controls.door <= ajar { @door_used_at = now }
+  @engine.apply(action)
+}
+
 // Goes through one second as it really went.
 pub fn Replay.step(edit self, history: History) {
-  while @next_action(history) is some(action) { @engine.apply(action) }
+  while @next_action(history) is some(action) { @apply(action) }
   @engine.step()
 }
