@@ -124,4 +124,6 @@ export fn Run.shortages(self) -> List<Shortage> { shortages.find(@history, until
 
 // Each shortage so far, with the earlier actions that led to it. This replays the run, so call it
 // at a stop and not in every frame.
-export fn Run.debrief(self) -> List<Finding> { links.explain(@history, @shortages()) }
+export fn Run.debrief(self) -> List<Finding> {
+  links.explain(@history, @shortages(), now: @engine.second)
+}

@@ -128,3 +128,21 @@ test "nothing is found after the plug has melted" {
   run.advance(3600)
   expect run.shortages().map(s => (s.supply, s.last_second)) == [(:water, 20)]
 }
+
+test "only what was really done, and done earlier, is blamed" (steps: List<Step>) {
+  var run = Run.new(Setup { pressure_kpa: 1300, level_mm: 80, each_patch_g: 8000 })
+  run.move(:regulator, 60)
+  run.move(:door, 100)
+  for step in steps { run.take_step(step) }
+  run.advance(60)
+
+  for finding in run.debrief() {
+    for link in finding.links {
+      expect link.cause.supply == finding.shortage.supply and link.gain >= 10
+      expect link.from_second <= link.to_second < finding.shortage.worst.second
+      if link.deed is some(deed) {
+        expect run.history.deeds.has(deed) and deed.second <= link.from_second
+      }
+    }
+  }
+}

@@ -8,7 +8,7 @@ must only panic explicitly
 import arrays
 import ./boiler { Boiler, Demand, WaterAccount }
 import ./fire { Coal, Draught, Fire, PatchNumber, patch_count }
-import ./level
+import ./level { TrueLevel }
 import ./train { Train, Weight }
 import ./units { Gradient, Kilopascals, Percent }
 
@@ -67,7 +67,7 @@ pub data Readings {
   gauge_percent: Percent,
 
   // The least depth of water anywhere over the firebox. It's negative if a part is bare.
-  true_level_mm: Int,
+  true_level_mm: TrueLevel,
   is_water_low: Bool,
 
   // The boiler is so full that water reaches the cylinders, which lose half their pull.
@@ -159,7 +159,11 @@ fn Engine.gauge(self) -> Percent {
   if @controls.gauge_cocks == 0 { @trapped } else { @boiler.gauge(@gradient) }
 }
 
-pub fn Engine.true_level_mm(self) -> Int { level.over_firebox(@boiler.water.boiler, @gradient) }
+pub fn Engine.true_level_mm(self) -> TrueLevel {
+  level.over_firebox(@boiler.water.boiler, @gradient)
+}
+
+pub fn Engine.is_water_low(self) -> Bool { level.is_low(@boiler.water.boiler, @gradient) }
 
 pub fn Engine.readings(self) -> Readings {
   Readings {
@@ -171,7 +175,7 @@ pub fn Engine.readings(self) -> Readings {
     distance_mm: @train.distance_mm,
     gauge_percent: @gauge(),
     true_level_mm: @true_level_mm(),
-    is_water_low: level.is_low(@boiler.water.boiler, @gradient),
+    is_water_low: @is_water_low(),
     is_priming: level.is_priming(@boiler.water.boiler),
     is_plug_melted: @boiler.is_plug_melted(),
     heat_kw: @fire.heat / 1000,

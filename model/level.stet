@@ -28,12 +28,15 @@ const priming_mm = 250
 // A depth on level track, from a firebox that's just covered to a full boiler.
 pub type Depth = Int where 0 <= it <= full_mm
 
+// A depth on any gradient. The range has room for any amount of water.
+pub type TrueLevel = Int where -1000 <= it <= 10_000
+
 pub fn grams_at(depth: Depth) -> Water { grams_to_cover_firebox + depth * grams_per_mm }
 
 fn at_middle(water: Water) -> Int { (water - grams_to_cover_firebox).floor_div(grams_per_mm) }
 
 // The true level: the least depth anywhere over the firebox. It's negative if a part is bare.
-pub fn over_firebox(water: Water, gradient: Gradient) -> Int {
+pub fn over_firebox(water: Water, gradient: Gradient) -> TrueLevel {
   at_middle(water) + gradient * if gradient > 0 { firebox_front } else { firebox_back }
 }
 

@@ -8,15 +8,25 @@ import ../model/units { Percent }
 import ./history { Replay, ajar }
 import ./shortages { Supply }
 
-pub table Cause  | supply: Supply {
+pub table Cause    | supply: Supply {
   // The fire was thin, and got too little coal.
-  late_coal      | :steam
+  late_coal        | :steam
   // Coal went on thick patches, while a thin one let cold air through.
-  uneven_coal    | :steam
+  uneven_coal      | :steam
   // Coal went on a fire that was already too thick for the air to pass.
-  too_much_coal  | :steam
-  door_left_open | :steam
-  damper_shut    | :steam
+  too_much_coal    | :steam
+  door_left_open   | :steam
+  damper_shut      | :steam
+  // The injector cooled the boiler when the engine needed the heat, and not beforehand.
+  water_under_load | :steam
+  // The driver took more steam at each stroke than a train that's under way needs.
+  long_cutoff      | :steam
+  // The level was falling towards the warning, and the injector was off or turned down.
+  late_water       | :water
+  // The fire was drawn hard with the pressure at the safety valve, which wasted water.
+  blowing_off      | :water
+  // A falling gradient sent the water forward, off the firebox.
+  downhill         | :water
 }
 
 // Grams on a patch.
@@ -29,6 +39,28 @@ const shovelful_g = 5000
 // Long enough to open the door and swing a shovel.
 const door_seconds = 10
 
+// Millimetres over the firebox: what's worth having before a hill, and what leaves a margin.
+const well_filled_mm = 200
+const safe_level_mm = 100
+
+const running_cutoff = 40
+const under_way_mm_per_s = 6000
+
+fn pressure_percent(now: Engine) -> Int { 100 * now.boiler.pressure() / now.boiler.set_pressure }
+
+fn is_feeding_under_load(now: Engine) -> Bool {
+  now.controls.injector > 0 and now.controls.regulator > 0 and pressure_percent(now) < 90
+}
+
+// Whether this cause is at work in this second.
+pub fn Cause.is_at_work(self, replay: Replay) -> Bool {
+  match self {
+    // By then the crew may have no choice. What it should have done was fill the boiler earlier.
+    :water_under_load => is_feeding_under_load(replay.engine)
+    else => @correction(replay) is not none
+  }
+}
+
 // What a good crew would do in this second, if that isn't what is being done.
 pub fn Cause.correction(self, replay: Replay) -> Action? {
   now = replay.engine
@@ -40,6 +72,18 @@ pub fn Cause.correction(self, replay: Replay) -> Action? {
       if now.controls.door > ajar and now.second - replay.door_used_at >= door_seconds =>
         setting(:door, ajar)
     :damper_shut if now.controls.damper < 70 and now.controls.regulator > 0 => setting(:damper, 100)
+    :water_under_load if pressure_percent(now) >= 95 and now.true_level_mm() < well_filled_mm =>
+      setting(:injector, 100)
+    :water_under_load if is_feeding_under_load(now) and now.true_level_mm() > safe_level_mm =>
+      setting(:injector, 0)
+    :long_cutoff
+      if now.controls.cutoff > running_cutoff
+        and now.controls.regulator > 0
+        and now.train.speed_mm_per_s() > under_way_mm_per_s => setting(:cutoff, running_cutoff)
+    :late_water if now.controls.injector < 100 and now.true_level_mm() < safe_level_mm =>
+      setting(:injector, 100)
+    :blowing_off if now.controls.damper > 0 and pressure_percent(now) >= 98 => setting(:damper, 0)
+    :downhill if now.gradient < 0 => :gradient(0)
     else => none
   }
 }
@@ -63,6 +107,10 @@ pub fn Cause.begins_with(self, action: Action) -> Bool {
     :late_coal | :uneven_coal | :too_much_coal => action is :shovel(_)
     :door_left_open => moves(action, :door)
     :damper_shut => moves(action, :damper)
+    :water_under_load | :late_water => moves(action, :injector)
+    :long_cutoff => moves(action, :cutoff)
+    :blowing_off => moves(action, :damper) or moves(action, :blower)
+    :downhill => action is :gradient(_)
   }
 }
 

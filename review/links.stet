@@ -28,8 +28,9 @@ pub data Link {
 // The links are in order of their gain, greatest first. There may be none.
 pub data Finding { shortage: Shortage, links: List<Link> }
 
-// How long before a shortage its causes are looked for.
+// How long before a shortage its causes are looked for, and how long after it a remedy is checked.
 const look_back_seconds = 15 * 60
+const look_ahead_seconds = 5 * 60
 
 // A break of up to this long doesn't end a spell.
 const break_seconds = 60
@@ -41,12 +42,12 @@ table least_gain(supply: Supply) -> Int {
 }
 
 // The shortages have to be in the order that they began, so that one replay can serve them all.
-pub fn explain(history: History, shortages: [Shortage]) -> List<Finding> {
+pub fn explain(history: History, shortages: [Shortage], now: Size) -> List<Finding> {
   var findings = List<Finding>(), before = history.replay()
   for shortage in shortages {
     while before.engine.second < shortage.first.second - look_back_seconds { before.step(history) }
 
-    var links = Cause.all.filter_map(cause => link(cause, shortage, history, before))
+    var links = Cause.all.filter_map(cause => link(cause, shortage, history, before, now))
     links.sort_with((a, b) => a.gain > b.gain)
     findings.push(Finding { shortage, links })
   }
@@ -54,51 +55,64 @@ pub fn explain(history: History, shortages: [Shortage]) -> List<Finding> {
   findings
 }
 
-fn link(cause: Cause, shortage: Shortage, history: History, before: Replay) -> Link? {
+fn link(cause: Cause, shortage: Shortage, history: History, before: Replay, now: Size) -> Link? {
   supply = shortage.supply
   if cause.supply != supply { return none }
   spell = try longest_spell(cause, history, before, shortage.worst.second)
 
-  otherwise = run_corrected(cause, history, before, shortage.worst.second)
-  gain = supply.amount(otherwise.readings()) - supply.amount(shortage.worst)
+  var trial = Trial { cause, replay: before }
+  while trial.replay.engine.second < shortage.worst.second { trial.step(history) }
+  gain = supply.amount(trial.replay.engine.readings()) - supply.amount(shortage.worst)
   if gain < least_gain(supply) { return none }
+
+  // Nobody may be taught to buy steam with water that they need, then or over the summit.
+  checked_until = min(shortage.last_second + look_ahead_seconds, now)
+  if cause == :water_under_load and costs_water(cause, history, before, checked_until) {
+    return none
+  }
 
   deed =
     history.deeds.first_items(spell.deeds_done).last_where(deed => cause.begins_with(deed.action))
   Link { cause, from_second: spell.from, to_second: spell.to, deed, gain }
 }
 
-// Runs the history again from `before`, with one cause put right.
-fn run_corrected(cause: Cause, history: History, before: Replay, until: Size) -> Engine {
-  var trial = before
-  while trial.engine.second < until {
-    while trial.next_action(history) is some(action) {
-      trial.apply(cause.instead_of(action, trial.engine))
-    }
-
-    match cause.correction(trial) {
-      none => trial.engine.step()
-      some(correction) => step_with(edit trial, correction)
-    }
+// Whether putting a cause right would ever leave the water low when it really wasn't.
+fn costs_water(cause: Cause, history: History, before: Replay, until: Int) -> Bool {
+  var trial = Trial { cause, replay: before }, real = copy before
+  while real.engine.second < until {
+    trial.step(history)
+    real.step(history)
+    if trial.replay.engine.is_water_low() and not real.engine.is_water_low() { return true }
   }
 
-  trial.engine
+  false
 }
 
-// A setting is corrected for one second and then put back, so that the crew's own holds again as
-// soon as there's nothing wrong with it.
-fn step_with(edit trial: Replay, correction: Action) {
-  now = trial.engine
-  back: Action? = match correction {
+// A replay in which one cause is put right. A setting is corrected for a second and then put back,
+// so that the crew's own holds again as soon as there's nothing wrong with it.
+data Trial { cause: Cause, replay: Replay, put_back: Action? = none }
+
+fn Trial.step(edit self, history: History) {
+  if @put_back.take() is some(action) { @replay.engine.apply(action) }
+  while @replay.next_action(history) is some(action) {
+    @replay.apply(@cause.instead_of(action, @replay.engine))
+  }
+
+  if @cause.correction(@replay) is some(correction) {
+    @put_back = undoing(correction, @replay.engine)
+    @replay.apply(correction)
+  }
+
+  @replay.engine.step()
+}
+
+fn undoing(action: Action, now: Engine) -> Action? {
+  match action {
     :shovel(_) => none
     :move(movement) => :move(Movement { ..movement, percent: now.controls.at(movement.control) })
     :gradient(_) => :gradient(now.gradient)
     :train_kg(_) => :train_kg(now.train.weight)
   }
-
-  trial.apply(correction)
-  trial.engine.step()
-  if back is some(action) { trial.engine.apply(action) }
 }
 
 // A stretch of time in which a cause was at work, and how many deeds had been done as it began.
@@ -113,7 +127,7 @@ fn longest_spell(cause: Cause, history: History, before: Replay, until: Size) ->
       replay.apply(action)
     }
 
-    if cause.correction(replay) is not none { note_lapse(edit spells, replay) }
+    if cause.is_at_work(replay) { note_lapse(edit spells, replay) }
     replay.engine.step()
   }
 

@@ -92,7 +92,8 @@ test "the gain is what a second crew gets by really shutting the door" {
 }
 
 test "a door that's only opened to fire isn't blamed" {
-  var run = climbing(Setup { each_patch_g: 5000 })
+  var run = climbing(Setup { each_patch_g: 5000, level_mm: 240 })
+  run.move(:injector, 0)
   for patch in 0..12 {
     run.move(:door, 100)
     run.advance(4)
@@ -107,6 +108,70 @@ test "a door that's only opened to fire isn't blamed" {
 
 test "a thin fire isn't blamed on the crew when the bunker is empty" {
   var run = climbing(Setup { each_patch_g: 5000, bunker_g: 0 })
+  run.move(:injector, 0)
   run.advance(300)
   expect run.debrief().map(finding => finding.links.size) == [0]
+}
+
+fn causes_of(run: Run, supply: Supply) -> List<Cause> {
+  findings = run.debrief().filter(finding => finding.shortage.supply == supply)
+  findings.flat_map(finding => finding.links.map(link => link.cause))
+}
+
+test "an injector that's left on under load is blamed for the steam" {
+  var run = climbing(Setup { each_patch_g: 22_000, pressure_kpa: 1400 })
+  run.advance(30)
+  run.move(:injector, 100)
+  run.advance(240)
+  link = main_link(run, :steam)
+  expect link.cause == :water_under_load and link.deed == moved(0, :injector, 60)
+}
+
+test "but not if that water was needed over the summit" {
+  for (gradient, is_blamed) in [(0, true), (-30, false)] {
+    var run = climbing(Setup { each_patch_g: 22_000, pressure_kpa: 1400, train_kg: 150_000 })
+    run.move(:injector, 100)
+    run.advance(240)
+    run.set_gradient(gradient)
+    run.advance(10)
+    expect causes_of(run, :water).is_empty()
+    expect causes_of(run, :steam).has(:water_under_load) == is_blamed
+  }
+}
+
+test "a long cutoff at speed is put down to the driver" {
+  var run = climbing()
+  fire_for(edit run, 240)
+  run.move(:cutoff, 75)
+  fire_for(edit run, 120)
+  link = main_link(run, :steam)
+  expect link.cause == :long_cutoff and link.deed == moved(240, :cutoff, 75)
+}
+
+test "low water is traced to turning the injector off" {
+  var run = climbing(Setup { each_patch_g: 22_000 })
+  run.advance(60)
+  run.move(:injector, 0)
+  run.advance(600)
+  link = main_link(run, :water)
+  expect link.cause == :late_water and link.deed == moved(60, :injector, 0)
+}
+
+test "water that went through the safety valve is traced to the blower" {
+  var run = Run.new(Setup { level_mm: 100, tank_g: 0 })
+  run.advance(30)
+  run.move(:blower, 100)
+  run.advance(600)
+  link = main_link(run, :water)
+  expect link.cause == :blowing_off and link.deed == moved(30, :blower, 100)
+}
+
+test "a summit is blamed for just what the gradient took" {
+  var run = Run.new(Setup { level_mm: 105, each_patch_g: 0 })
+  run.advance(30)
+  run.set_gradient(-20)
+  run.advance(5)
+  link = main_link(run, :water)
+  expect link.cause == :downhill and link.gain == 60
+  expect link.deed == Deed { second: 30, action: :gradient(-20) }
 }

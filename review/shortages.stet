@@ -3,7 +3,6 @@
 must only panic explicitly
 
 import ../model/engine { Engine, Readings }
-import ../model/level
 import ./history { History }
 
 // Steam is short below 80% of the set pressure, while the regulator is open. Water is short while
@@ -30,7 +29,7 @@ fn Supply.is_short(self, engine: Engine) -> Bool {
       engine.controls.regulator > 0
         and engine.boiler.pressure() * 5 < engine.boiler.set_pressure * 4
     }
-    :water => level.is_low(engine.boiler.water.boiler, engine.gradient)
+    :water => engine.is_water_low()
   }
 }
 
