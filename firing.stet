@@ -14,6 +14,7 @@ import ./model/units { Gradient, Percent }
 import ./review/history { Deed, History }
 import ./review/links { Finding }
 import ./review/shortages { Shortage }
+import ./review/words
 
 // How the engine is handed over. It stands on level track, with a fire that has burnt through.
 pub data Setup {
@@ -127,3 +128,7 @@ export fn Run.shortages(self) -> List<Shortage> { shortages.find(@history, until
 export fn Run.debrief(self) -> List<Finding> {
   links.explain(@history, @shortages(), now: @engine.second)
 }
+
+// A finding in English: a line for the shortage, and an indented one for each link. Each line ends
+// with a newline. Times are minutes and seconds from the start of the run.
+export fn describe_finding(finding: Finding) -> Text { words.describe(finding) }

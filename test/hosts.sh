@@ -10,3 +10,6 @@ compile() {
 
 compile tests
 dist/tests
+
+compile demo
+dist/demo

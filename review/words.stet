@@ -1,0 +1,117 @@
+// Puts a finding into words that an instructor might use.
+
+must only panic explicitly
+
+import ../model/boiler { injector_kpa }
+import ../model/engine { Action }
+import ./causes { Cause }
+import ./links { Finding, Link }
+import ./shortages { Shortage, Supply }
+
+pub fn describe(finding: Finding) -> Text {
+  shortage = finding.shortage
+  var text = "{summary(shortage)}\n"
+  for hindrance in hindrances(shortage) { text.add("  {hindrance}\n") }
+  for link in finding.links { text.add("  {lesson(link)}\n") }
+  if finding.links.is_empty() {
+    text.add("  No one change beforehand was found to help much.\n")
+  }
+
+  text
+}
+
+fn summary(shortage: Shortage) -> Text {
+  (first, worst) = (shortage.first, shortage.worst)
+  when = "from {clock(first.second)} to {clock(shortage.last_second)}"
+  lowest = "{quantity(shortage.supply, shortage.supply.amount(worst))} at {clock(worst.second)}"
+  match shortage.supply {
+    :steam => "Steam was short {when}, and fell to {lowest}."
+    :water => "Water was low {when}, and fell to {lowest}. The glass was {first.gauge_percent}% full as the warning came."
+  }
+}
+
+// What else the readings show, which no link would.
+fn hindrances(shortage: Shortage) -> List<Str> {
+  (first, worst) = (shortage.first, shortage.worst)
+  var lines = List<Str>()
+  match shortage.supply {
+    :steam => {
+      if worst.coal_g.bunker == 0 { lines.push("The bunker was empty.") }
+    }
+    :water => {
+      if first.controls.gauge_cocks == 0 {
+        lines.push("The gauge's cocks were shut, so it couldn't move.")
+      }
+
+      if worst.water_g.tank == 0 { lines.push("The tank was empty.") }
+      if worst.pressure_kpa < injector_kpa {
+        lines.push("There was too little steam to work the injector.")
+      }
+
+      if worst.true_level_mm < 0 { lines.push("Part of the firebox was bare.") }
+    }
+  }
+
+  lines
+}
+
+fn lesson(link: Link) -> Text {
+  when = if link.from_second == link.to_second {
+    "At {clock(link.from_second)}"
+  } else {
+    "From {clock(link.from_second)} to {clock(link.to_second)}"
+  }
+
+  after = if link.deed is some(deed) {
+    " ({action_text(deed.action)} at {clock(deed.second)})"
+  } else {
+    ""
+  }
+
+  gain = quantity(link.cause.supply, link.gain)
+  "{when}, {what_happened(link.cause)}{after}. {remedy(link.cause)} would have left {gain} more."
+}
+
+table what_happened(cause: Cause) -> Str {
+  :late_coal        => "the fire was thin and got too little coal"
+  :uneven_coal      => "coal went on thick patches while a thin one drew cold air"
+  :too_much_coal    => "coal went on a fire that was already choked"
+  :door_left_open   => "the door stood open"
+  :damper_shut      => "the damper starved the fire of air"
+  :water_under_load => "the injector cooled a boiler that needed its heat"
+  :long_cutoff      => "the driver used a long cutoff at speed"
+  :late_water       => "the water was getting low and had too little feed"
+  :blowing_off      => "the fire was drawn hard at full pressure"
+  :downhill         => "the falling gradient sent the water off the firebox"
+}
+
+table remedy(cause: Cause) -> Str {
+  :late_coal        => "Building the fire sooner"
+  :uneven_coal      => "Firing the thinnest patch"
+  :too_much_coal    => "Letting it burn through"
+  :door_left_open   => "Closing it to a crack"
+  :damper_shut      => "Opening it"
+  :water_under_load => "Feeding only while there was steam to spare"
+  :long_cutoff      => "Shortening it"
+  :late_water       => "Feeding sooner"
+  :blowing_off      => "Shutting the damper"
+  :downhill         => "Level track"
+}
+
+fn action_text(action: Action) -> Text {
+  match action {
+    :shovel(shovelful) => "{shovelful.grams.with_commas()} g on patch {shovelful.patch}"
+    :move(movement) => "{movement.control.name} to {movement.percent}%"
+    :gradient(gradient) => "gradient to {gradient} in 1,000"
+    :train_kg(weight) => "train to {weight.with_commas()} kg"
+  }
+}
+
+fn quantity(supply: Supply, amount: Int) -> Text {
+  match supply {
+    :steam => "{amount.with_commas()} kPa"
+    :water => "{amount} mm"
+  }
+}
+
+fn clock(second: Size) -> Text { "{second / 60}:{(second % 60).zero_pad(2)}" }

@@ -1,0 +1,34 @@
+import ../firing { Run, Setup }
+
+fn in_words(run: Run) -> Text { run.debrief().map(finding => describe(finding)).join("") }
+
+test "a shortage is told with the action that led to it" {
+  var run = Run.new(Setup { level_mm: 105, each_patch_g: 0, tank_g: 0 })
+  run.move(:gauge_cocks, 0)
+  run.advance(65)
+  run.set_gradient(-20)
+  run.advance(5)
+  expect in_words(run).lines() == [
+    "Water was low from 1:06 to 1:10, and fell to 45 mm at 1:06. The glass was 40% full as the warning came.",
+    "  The gauge's cocks were shut, so it couldn't move.",
+    "  The tank was empty.",
+    "  At 1:05, the falling gradient sent the water off the firebox (gradient to -20 in 1,000 at 1:05). Level track would have left 60 mm more.",
+  ]
+}
+
+test "a shortage with no link says so" {
+  var run = Run.new(Setup { pressure_kpa: 0, each_patch_g: 0, bunker_g: 0 })
+  run.move(:regulator, 50)
+  run.advance(10)
+  expect in_words(run).lines() == [
+    "Steam was short from 0:01 to 0:10, and fell to 0 kPa at 0:01.",
+    "  The bunker was empty.",
+    "  No one change beforehand was found to help much.",
+  ]
+}
+
+test clock {
+  0    => "0:00"
+  605  => "10:05"
+  7200 => "120:00"
+}
