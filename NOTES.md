@@ -3,7 +3,7 @@
 ## Open questions
 - SPEC.md names no locomotive. This one is a two-cylinder engine of 70 tonnes, with a grate of 2.4 square metres. Its figures are plausible, but weren't measured on a real engine, so an instructor should judge how it feels.
 - SPEC.md doesn't say which way the engine faces. It runs chimney first, so a climb sends the water back over the firebox. Running bunker first isn't simulated.
-- SPEC.md doesn't say what a shortage is. Here it's low water, or less than 80% of the set pressure with the regulator open.
+- SPEC.md doesn't say what a shortage is. Here it's low water, or less than 85% of the set pressure with the regulator open.
 
 ## Rules that must always hold
 1. Every gram of coal is in the bunker, on the grate, burnt or gone as smoke.

@@ -146,3 +146,45 @@ test "only what was really done, and done earlier, is blamed" (steps: List<Step>
     }
   }
 }
+
+test "steam is short just below 85% of the set pressure" {
+  for (pressure, count) in [(849, 1), (851, 0)] {
+    var run = Run.new(Setup { set_pressure_kpa: 1000, pressure_kpa: pressure })
+    run.move(:regulator, 1)
+    run.advance(1)
+    expect run.shortages().size == count
+  }
+}
+
+// Eight minutes on the level, and then ten at 1 in 50. The fireman gives 400 kg of coal and 1,080
+// kg of water, at a steady rate for twelve minutes from the second that's given.
+fn over_the_hill(begins_at: Int) -> Run {
+  var run = Run.new(Setup {})
+  run.move(:regulator, 30)
+  run.move(:cutoff, 35)
+  run.move(:door, 20)
+  run.move(:blower, 30)
+  for second in 0..1080 {
+    if second == 480 {
+      run.set_gradient(20)
+      run.move(:regulator, 100)
+    }
+
+    is_working = begins_at <= second < begins_at + 720
+    if is_working and (second - begins_at) % 9 == 0 { run.shovel(second / 9 % 12, 5000) }
+    run.move(:injector, if is_working { 50 } else { 0 })
+    run.advance(1)
+  }
+
+  run
+}
+
+test "the same coal and water do more good minutes before the hill than on it" {
+  (early, late) = (over_the_hill(60), over_the_hill(360))
+  expect early.readings().coal_g.bunker == 2_600_000 == late.readings().coal_g.bunker
+  expect early.readings().water_g.tank == 7_920_000 == late.readings().water_g.tank
+
+  expect early.shortages().all(shortage => shortage.supply != :steam)
+  expect early.readings().distance_mm > late.readings().distance_mm + 3_000_000
+  expect late.debrief()[0].links.map(link => link.cause) == [:late_coal, :water_under_load]
+}

@@ -5,7 +5,7 @@ must only panic explicitly
 import ../model/engine { Engine, Readings }
 import ./history { History }
 
-// Steam is short below 80% of the set pressure, while the regulator is open. Water is short while
+// Steam is short below 85% of the set pressure, while the regulator is open. Water is short while
 // the low-water warning is on.
 pub type Supply = steam | water
 
@@ -27,7 +27,7 @@ fn Supply.is_short(self, engine: Engine) -> Bool {
   match self {
     :steam => {
       engine.controls.regulator > 0
-        and engine.boiler.pressure() * 5 < engine.boiler.set_pressure * 4
+        and engine.boiler.pressure() * 100 < engine.boiler.set_pressure * 85
     }
     :water => engine.is_water_low()
   }
