@@ -5,10 +5,10 @@
 
 must only panic explicitly
 
-import ../model/engine { Action, Engine, Movement }
 import ./causes { Cause }
 import ./history { Deed, History, Replay }
 import ./shortages { Shortage, Supply }
+import ./trial { Trial }
 
 pub data Link {
   cause: Cause,
@@ -60,9 +60,9 @@ fn link(cause: Cause, shortage: Shortage, history: History, before: Replay, now:
   if cause.supply != supply { return none }
   spell = try longest_spell(cause, history, before, shortage.worst.second)
 
-  var trial = Trial { cause, replay: before }
-  while trial.replay.engine.second < shortage.worst.second { trial.step(history) }
-  gain = supply.amount(trial.replay.engine.readings()) - supply.amount(shortage.worst)
+  var trial = Trial.new(cause, before)
+  while trial.real.engine.second < shortage.worst.second { trial.step(history) }
+  gain = supply.amount(trial.corrected.engine.readings()) - supply.amount(shortage.worst)
   if gain < least_gain(supply) { return none }
 
   // Nobody may be taught to buy steam with water that they need, then or over the summit.
@@ -78,41 +78,15 @@ fn link(cause: Cause, shortage: Shortage, history: History, before: Replay, now:
 
 // Whether putting a cause right would ever leave the water low when it really wasn't.
 fn costs_water(cause: Cause, history: History, before: Replay, until: Int) -> Bool {
-  var trial = Trial { cause, replay: before }, real = copy before
-  while real.engine.second < until {
+  var trial = Trial.new(cause, before)
+  while trial.real.engine.second < until {
     trial.step(history)
-    real.step(history)
-    if trial.replay.engine.is_water_low() and not real.engine.is_water_low() { return true }
+    if trial.corrected.engine.is_water_low() and not trial.real.engine.is_water_low() {
+      return true
+    }
   }
 
   false
-}
-
-// A replay in which one cause is put right. A setting is corrected for a second and then put back,
-// so that the crew's own holds again as soon as there's nothing wrong with it.
-data Trial { cause: Cause, replay: Replay, put_back: Action? = none }
-
-fn Trial.step(edit self, history: History) {
-  if @put_back.take() is some(action) { @replay.engine.apply(action) }
-  while @replay.next_action(history) is some(action) {
-    @replay.apply(@cause.instead_of(action, @replay.engine))
-  }
-
-  if @cause.correction(@replay) is some(correction) {
-    @put_back = undoing(correction, @replay.engine)
-    @replay.apply(correction)
-  }
-
-  @replay.engine.step()
-}
-
-fn undoing(action: Action, now: Engine) -> Action? {
-  match action {
-    :shovel(_) => none
-    :move(movement) => :move(Movement { ..movement, percent: now.controls.at(movement.control) })
-    :gradient(_) => :gradient(now.gradient)
-    :train_kg(_) => :train_kg(now.train.weight)
-  }
 }
 
 // A stretch of time in which a cause was at work, and how many deeds had been done as it began.

@@ -1,5 +1,5 @@
 import ../firing { Run, Setup }
-import ../model/engine { Control, Shovelful }
+import ../model/engine { Control, Movement, Shovelful }
 
 // An engine with a good fire, climbing about as hard as that fire can keep up with.
 fn climbing(setup: Setup = Setup { each_patch_g: 22_000, level_mm: 70 }) -> Run {
@@ -174,4 +174,11 @@ test "a summit is blamed for just what the gradient took" {
   link = main_link(run, :water)
   expect link.cause == :downhill and link.gain == 60
   expect link.deed == Deed { second: 30, action: :gradient(-20) }
+}
+
+test "a thin fire is blamed even if a better one would have needed more water" {
+  var run = climbing(Setup { each_patch_g: 9000, level_mm: 60, train_kg: 170_000 })
+  feed_for(edit run, 840)
+  link = main_link(run, :steam)
+  expect link.cause == :late_coal and link.gain > 200
 }
