@@ -106,7 +106,7 @@ test "low pressure is only a shortage while the regulator is open" {
 
   run.move(:regulator, 100)
   run.advance(30)
-  expect run.shortages().map(s => (s.supply, s.first.second, s.last_second)) == [(:steam, 31, 60)]
+  expect run.shortages().map(s => (s.supply, s.first.second, s.last.second)) == [(:steam, 31, 60)]
   expect run.shortages()[0].worst.pressure_kpa == run.readings().pressure_kpa < 1000
 }
 
@@ -117,7 +117,7 @@ test "water that's low again within a minute is the same shortage" {
     run.advance(seconds)
   }
 
-  expect run.shortages().map(s => (s.first.second, s.worst.second, s.last_second))
+  expect run.shortages().map(s => (s.first.second, s.worst.second, s.last.second))
     == [(1, 70, 79), (140, 140, 144)]
 }
 
@@ -126,7 +126,7 @@ test "nothing is found after the plug has melted" {
   run.set_gradient(-20)
   run.move(:regulator, 20)
   run.advance(3600)
-  expect run.shortages().map(s => (s.supply, s.last_second)) == [(:water, 20)]
+  expect run.shortages().map(s => (s.supply, s.last.second)) == [(:water, 20)]
 }
 
 test "only what was really done, and done earlier, is blamed" (steps: List<Step>) {

@@ -66,7 +66,7 @@ fn link(cause: Cause, shortage: Shortage, history: History, before: Replay, now:
   if gain < least_gain(supply) { return none }
 
   // Nobody may be taught to buy steam with water that they need, then or over the summit.
-  checked_until = min(shortage.last_second + look_ahead_seconds, now)
+  checked_until = min(shortage.last.second + look_ahead_seconds, now)
   if cause == :water_under_load and costs_water(cause, history, before, checked_until) {
     return none
   }

@@ -12,12 +12,10 @@ pub type Supply = steam | water
 pub data Shortage {
   supply: Supply,
 
-  // The readings in its first second, and in the first second that it was at its worst.
+  // The readings in its first second, in the first that it was at its worst, and in its last.
   first: Readings,
   worst: Readings,
-
-  // The last second in which the supply was short.
-  last_second: Size,
+  last: Readings,
 }
 
 // A supply that runs short again within this many seconds hasn't really recovered.
@@ -56,11 +54,11 @@ pub fn find(history: History, until: Size) -> List<Shortage> {
 
 fn note(edit found: List<Shortage>, supply: Supply, now: Readings) {
   if edit found.last_where(shortage => shortage.supply == supply) is some(latest)
-      and now.second - latest.last_second <= recovery_seconds {
-    latest.last_second = now.second
+      and now.second - latest.last.second <= recovery_seconds {
+    latest.last = now
     if supply.amount(now) < supply.amount(latest.worst) { latest.worst = now }
     return
   }
 
-  found.push(Shortage { supply, first: now, worst: now, last_second: now.second })
+  found.push(Shortage { supply, first: now, worst: now, last: now })
 }

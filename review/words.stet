@@ -22,7 +22,7 @@ pub fn describe(finding: Finding) -> Text {
 
 fn summary(shortage: Shortage) -> Text {
   (first, worst) = (shortage.first, shortage.worst)
-  when = "from {clock(first.second)} to {clock(shortage.last_second)}"
+  when = "from {clock(first.second)} to {clock(shortage.last.second)}"
   lowest = "{quantity(shortage.supply, shortage.supply.amount(worst))} at {clock(worst.second)}"
   match shortage.supply {
     :steam => "Steam was short {when}, and fell to {lowest}."
@@ -49,6 +49,9 @@ fn hindrances(shortage: Shortage) -> List<Str> {
       }
 
       if worst.true_level_mm < 0 { lines.push("Part of the firebox was bare.") }
+      if shortage.last.is_plug_melted {
+        lines.push("The fusible plug melted, and stopped the fire.")
+      }
     }
   }
 

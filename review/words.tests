@@ -27,6 +27,17 @@ test "a shortage with no link says so" {
   ]
 }
 
+test "a melted plug is told, though the level was no lower by then" {
+  var run = Run.new(Setup { level_mm: 10, pressure_kpa: 200 })
+  run.set_gradient(-20)
+  run.advance(60)
+  expect in_words(run).lines()[1..4] == [
+    "  There was too little steam to work the injector.",
+    "  Part of the firebox was bare.",
+    "  The fusible plug melted, and stopped the fire.",
+  ]
+}
+
 test clock {
   0    => "0:00"
   605  => "10:05"
