@@ -62,8 +62,24 @@ export fn describe_refusal(refusal: Refusal) -> Str { refusal.message }
 
 // One volunteer's turn on the footplate.
 pub type Run { engine: Engine, history: History }
+  // Nothing adds to the coal and water that the run began with, or alters the safety valve.
+  claim every method {
+    @all_coal() == (old self).all_coal()
+      and @all_water() == (old self).all_water()
+      and @set_pressure() == (old self).set_pressure()
+  }
+
+spec fn Run.all_coal(self) -> Int { @engine.fire.loaded }
+spec fn Run.all_water(self) -> Int { @engine.boiler.loaded }
+spec fn Run.set_pressure(self) -> Int { @engine.boiler.set_pressure }
 
 export fn Run.new(setup: Setup) -> Run fails Refusal {
+  claim if succeeds {
+    result.all_coal() == setup.bunker_g + 12 * setup.each_patch_g
+      and result.all_water() == setup.tank_g + 4_800_000 + 8000 * setup.level_mm
+      and result.set_pressure() == setup.set_pressure_kpa
+  }
+
   set_pressure = SetPressure.of(setup.set_pressure_kpa) else fail :bad_set_pressure
   if not 0 <= setup.pressure_kpa <= set_pressure { fail :bad_pressure }
   depth = Depth.of(setup.level_mm) else fail :bad_level
@@ -87,6 +103,15 @@ fn Run.act(edit self, action: Action) {
 
 // Puts coal from the bunker on one patch, through a door that isn't shut.
 export fn Run.shovel(edit self, patch: Int, grams: Int) fails Refusal {
+  spec was = old @engine
+
+  claim succeeds == (0 <= patch < 12 and 1 <= grams <= was.fire.bunker and was.controls.door > 0)
+  claim if fails { identical(self, old self) }
+  claim if succeeds {
+    @engine.fire.bunker == was.fire.bunker - grams
+      and @engine.fire.patches[patch].fresh == was.fire.patches[patch].fresh + grams
+  }
+
   number = PatchNumber.of(patch) else fail :bad_patch
   if grams < 1 { fail :empty_shovel }
   if grams > @engine.fire.bunker { fail :not_enough_coal }
@@ -96,29 +121,86 @@ export fn Run.shovel(edit self, patch: Int, grams: Int) fails Refusal {
 
 // Sets a valve, a lever or the door, from 0 to 100.
 export fn Run.move(edit self, control: Control, percent: Int) fails Refusal {
+  claim succeeds == (0 <= percent <= 100)
+  claim if fails { identical(self, old self) }
+
   setting = Percent.of(percent) else fail :bad_percent
   @act(:move(Movement { control, percent: setting }))
 }
 
 // Sets the gradient under the train, in metres of rise to the kilometre. 20 is 1 in 50 uphill.
 export fn Run.set_gradient(edit self, per_thousand: Int) fails Refusal {
+  claim succeeds == (-100 <= per_thousand <= 100)
+  claim if succeeds { @engine.gradient == per_thousand } else { identical(self, old self) }
+
   gradient = Gradient.of(per_thousand) else fail :bad_gradient
   @act(:gradient(gradient))
 }
 
 // Sets what's behind the engine, as when coaches are added at a station.
 export fn Run.set_train_weight(edit self, kg: Int) fails Refusal {
+  claim succeeds == (0 <= kg <= 10_000_000)
+  claim if fails { identical(self, old self) }
+
   weight = Weight.of(kg) else fail :bad_weight
   @act(:train_kg(weight))
 }
 
 // Lets time pass, with the controls as they are.
 export fn Run.advance(edit self, seconds: Int) fails Refusal {
+  spec was = old @engine.boiler
+
+  claim succeeds == (seconds >= 0)
+  claim if fails { identical(self, old self) }
+
+  // **Safety valve.** Above its setting, steam does leave by it.
+  claim if seconds > 0 and was.pressure() > was.set_pressure {
+    @engine.boiler.water.safety_valve > was.water.safety_valve
+  }
+
   if seconds < 0 { fail :bad_seconds }
-  for _ in 0..seconds { @engine.step() }
+  for done in 0..seconds {
+    invariant if done == 0 { identical(@engine.boiler, was) }
+    invariant if done > 0 and was.pressure() > was.set_pressure {
+      @engine.boiler.water.safety_valve > was.water.safety_valve
+    }
+
+    @engine.step()
+  }
 }
 
-export fn Run.readings(self) -> Readings { @engine.readings() }
+// Whether the water is under 50 mm deep, this many centimetres behind the middle of the boiler.
+// The firebox is from 100 to 300. This counts in grams, at 8,000 to a millimetre, so nothing
+// rounds.
+spec fn is_shallow_at(cm: Int, boiler_g: Int, gradient: Int) -> Bool {
+  boiler_g - 4_800_000 + 80 * gradient * cm < 50 * 8000
+}
+
+export fn Run.readings(self) -> Readings {
+  spec coal = result.coal_g
+  spec water = result.water_g
+
+  // **Coal** and **Water.** Every gram that the run began with is somewhere in the readings.
+  claim coal.bunker + coal.grate + coal.burnt + coal.smoke == @all_coal()
+  claim water.total() == @all_water()
+
+  // **Safety valve.** It's open above its setting, and the pressure never runs away.
+  claim if result.pressure_kpa > @set_pressure() { result.is_safety_valve_open }
+  claim result.pressure_kpa <= @set_pressure() + 50
+
+  // **Warning.** It's on if any part of the firebox has too little water, and only then.
+  claim result.gradient == @engine.gradient
+  claim every cm in 100..=300 {
+    if is_shallow_at(cm, water.boiler, result.gradient) { result.is_water_low }
+  }
+
+  claim if result.is_water_low {
+    is_shallow_at(100, water.boiler, result.gradient)
+      or is_shallow_at(300, water.boiler, result.gradient)
+  }
+
+  @engine.readings()
+}
 
 // The times so far when steam or water ran short, in the order that they began.
 export fn Run.shortages(self) -> List<Shortage> { shortages.find(@history, until: @engine.second) }

@@ -125,6 +125,9 @@ pub fn Engine.apply(edit self, action: Action) {
 
 // Runs for one second.
 pub fn Engine.step(edit self) {
+  // **Warning.** The plug never melts while the warning is off.
+  claim if @boiler.is_plug_melted() and not (old @boiler).is_plug_melted() { @is_water_low() }
+
   pressure = @boiler.pressure()
   work = @train.work(pressure, @controls.regulator, @controls.cutoff)
   pull = if level.is_priming(@boiler.water.boiler) {
