@@ -130,6 +130,8 @@ pub fn Boiler.step(edit self, fire_heat: Watts, demand: Demand, gradient: Gradie
 
   @boiling = valve + cylinders + blower + leak
   @temperature = warmed(@temperature, @water.boiler, heat, @boiling, fed)
+
+  // A second adds at most 26 kPa, and from 20 kPa over its setting the valve beats any fire.
   proof steam.pressure_follows(old @temperature, @temperature)
 
   @water = WaterAccount {

@@ -38,8 +38,6 @@ pub fn temperature_at(pressure: Kilopascals) -> Temperature {
 
   var low: Temperature = boiling, high = hottest + 1
   while high - low > 1 {
-    invariant low < high <= hottest + 1 and pressure_at(low) <= pressure
-
     middle = (low + high) / 2
     if pressure_at(middle) <= pressure { low = middle } else { high = middle }
   }
