@@ -12,4 +12,10 @@ compile tests
 dist/tests
 
 compile demo
-dist/demo
+dist/demo > dist/demo.txt
+
+# Only the fireman who waits runs short, and each of his shortages has a link.
+sed '/^Waiting/,$d' dist/demo.txt | grep -q '^Nothing ran short'
+sed '1,/^Waiting/d' dist/demo.txt | grep -q 'Building the fire sooner'
+sed '1,/^Waiting/d' dist/demo.txt | grep -q 'Feeding sooner'
+if grep 'No one change' dist/demo.txt; then exit 1; fi

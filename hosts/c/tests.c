@@ -64,6 +64,41 @@ static void a_standing_engine_blows_off(void) {
   firing_drop_Run(&run);
 }
 
+static void low_water_is_linked_to_the_summit(void) {
+  firing_Setup setup = firing_usual_setup();
+  setup.level_mm = 105;
+  firing_Run run = begin(setup);
+  ACCEPTED(firing_Run_advance(&run, 30));
+  ACCEPTED(firing_Run_set_gradient(&run, -20));
+  ACCEPTED(firing_Run_advance(&run, 5));
+
+  firing_FindingList findings = firing_Run_debrief(&run);
+  EXPECT(findings.size == 1 && findings.data[0].shortage.supply == firing_Supply_water);
+  EXPECT(findings.data[0].links.size == 1);
+  const firing_Link *link = &findings.data[0].links.data[0];
+  EXPECT(link->cause == firing_Cause_downhill && link->gain == 60);
+  EXPECT(link->deed.is_some && link->deed.value.second == 30);
+  EXPECT(link->deed.value.action.kind == firing_Action_gradient && link->deed.value.action.gradient == -20);
+  firing_drop_FindingList(&findings);
+  firing_drop_Run(&run);
+}
+
+// Shortages come as often as they can be told apart, which is the most work for a debrief.
+static void a_day_of_shortages_is_explained(void) {
+  firing_Setup setup = {.set_pressure_kpa = 1550, .level_mm = 90};
+  firing_Run run = begin(setup);
+  for (int second = 0; second < 24 * 3600; second++) {
+    ACCEPTED(firing_Run_set_gradient(&run, second % 61 == 0 ? -20 : 0));
+    ACCEPTED(firing_Run_advance(&run, 1));
+  }
+
+  firing_FindingList findings = firing_Run_debrief(&run);
+  EXPECT(findings.size == 1417);
+  for (size_t i = 0; i < findings.size; i++) EXPECT(findings.data[i].links.size == 1);
+  firing_drop_FindingList(&findings);
+  firing_drop_Run(&run);
+}
+
 static int64_t below(int64_t limit) {
   static uint64_t state = 1;
   state = state * 6364136223846793005u + 1442695040888963407u;
@@ -86,12 +121,22 @@ static void the_rules_hold_through_a_wild_day(firing_Setup setup, int64_t steepe
     EXPECT(now.pressure_kpa <= setup.set_pressure_kpa + (now.is_safety_valve_open ? 50 : 0));
     EXPECT(now.is_water_low == (now.true_level_mm < firing_low_water_mm));
   }
+
+  firing_FindingList findings = firing_Run_debrief(&run);
+  for (size_t i = 0; i < findings.size; i++) {
+    firing_Text text = firing_describe_finding(&findings.data[i]);
+    EXPECT(text.size > 0 && text.data[text.size - 1] == '\n');
+    firing_drop_Text(&text);
+  }
+  firing_drop_FindingList(&findings);
   firing_drop_Run(&run);
 }
 
 int main(void) {
   bad_numbers_are_refused();
   a_standing_engine_blows_off();
+  low_water_is_linked_to_the_summit();
+  a_day_of_shortages_is_explained();
 
   firing_Setup largest = {
       .set_pressure_kpa = 1800, .pressure_kpa = 1800, .level_mm = 350, .tank_g = 50000000,
