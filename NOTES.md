@@ -13,3 +13,16 @@
 5. A shortage is only blamed on something that really happened earlier, and that made it worse.
 6. Coal and water put in minutes ahead get the train up a hill better than waiting until they're needed.
 7. A number that is out of range is refused, and changes nothing.
+
+## Other rules
+- A run begins with the regulator, brake, blower, injector and door shut or off, the damper and the gauge's cocks open, and the cutoff at 75%.
+- The safety valve shuts again 30 kPa below its setting.
+- The injector gives up to 3 kg a second. It needs 300 kPa, and stops when the boiler is full.
+- The gauge reads high on a climb and while steam is drawn. Shutting its cocks freezes it.
+- Above 250 mm on level track, the boiler primes and the cylinders lose half their pull.
+- The fusible plug melts after 20 seconds with part of the firebox bare. The fire then stops for good, the steam leaks away, and no later shortage is reported.
+- A train that stalls is held, and never rolls back. Its wheels never slip.
+- A supply that runs short again within a minute is the same shortage.
+- A cause is named only if putting it right gives 25 kPa or 10 mm more at the shortage's worst moment. Each gain is for that cause alone, so gains don't add up.
+- In those replays, the driver and the gradients keep their real times, even if the train would have been further on. Where steam is in question, the feed keeps the level near the real run's.
+- The injector isn't blamed for a steam shortage if feeding differently would have brought low water, up to five minutes after the shortage.

@@ -73,6 +73,7 @@ spec fn Run.all_coal(self) -> Int { @engine.fire.loaded }
 spec fn Run.all_water(self) -> Int { @engine.boiler.loaded }
 spec fn Run.set_pressure(self) -> Int { @engine.boiler.set_pressure }
 
+// Begins a run at second 0. The trainer frees it when it's done.
 export fn Run.new(setup: Setup) -> Run fails Refusal {
   claim if succeeds {
     result.all_coal() == setup.bunker_g + 12 * setup.each_patch_g
@@ -176,6 +177,7 @@ spec fn is_shallow_at(cm: Int, boiler_g: Int, gradient: Int) -> Bool {
   boiler_g - 4_800_000 + 80 * gradient * cm < 50 * 8000
 }
 
+// What there is to draw at this moment.
 export fn Run.readings(self) -> Readings {
   spec coal = result.coal_g
   spec water = result.water_g
@@ -202,7 +204,8 @@ export fn Run.readings(self) -> Readings {
   @engine.readings()
 }
 
-// The times so far when steam or water ran short, in the order that they began.
+// The times so far when steam or water ran short, in the order that they began. This replays the
+// run.
 export fn Run.shortages(self) -> List<Shortage> { shortages.find(@history, until: @engine.second) }
 
 // Each shortage so far, with the earlier actions that led to it. This replays the run, so call it
