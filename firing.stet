@@ -113,6 +113,10 @@ export fn Run.shovel(edit self, patch: Int, grams: Int) fails Refusal {
       and @engine.fire.patches[patch].fresh == was.fire.patches[patch].fresh + grams
   }
 
+  claim every other in 0..12 {
+    other == patch or @engine.fire.patches[other] == was.fire.patches[other]
+  }
+
   number = PatchNumber.of(patch) else fail :bad_patch
   if grams < 1 { fail :empty_shovel }
   if grams > @engine.fire.bunker { fail :not_enough_coal }
@@ -189,6 +193,9 @@ export fn Run.readings(self) -> Readings {
   // **Safety valve.** It's open above its setting, and the pressure never runs away.
   claim if result.pressure_kpa > @set_pressure() { result.is_safety_valve_open }
   claim result.pressure_kpa <= @set_pressure() + 50
+
+  // These are the pressure and the account that `advance` makes its claim about.
+  claim result.pressure_kpa == @engine.boiler.pressure() and water == @engine.boiler.water
 
   // **Warning.** It's on if any part of the firebox has too little water, and only then.
   claim result.gradient == @engine.gradient
