@@ -5,7 +5,6 @@
 
 must only panic explicitly
 
-import arrays
 import ./boiler { Boiler, Demand, WaterAccount }
 import ./fire { Coal, Draught, Fire, PatchNumber, patch_count }
 import ./level { TrueLevel }
@@ -169,6 +168,11 @@ pub fn Engine.true_level_mm(self) -> TrueLevel {
 pub fn Engine.is_water_low(self) -> Bool { level.is_low(@boiler.water.boiler, @gradient) }
 
 pub fn Engine.readings(self) -> Readings {
+  var patches = [PatchReading { fresh_g: 0, burning_g: 0 }; patch_count]
+  for at, patch in @fire.patches {
+    patches[at] = PatchReading { fresh_g: patch.fresh, burning_g: patch.burning }
+  }
+
   Readings {
     second: @second,
     pressure_kpa: @boiler.pressure(),
@@ -182,10 +186,7 @@ pub fn Engine.readings(self) -> Readings {
     is_priming: level.is_priming(@boiler.water.boiler),
     is_plug_melted: @boiler.is_plug_melted(),
     heat_kw: @fire.heat / 1000,
-    patches: arrays.map(@fire.patches, p => PatchReading {
-      fresh_g: p.fresh,
-      burning_g: p.burning,
-    }),
+    patches,
     controls: @controls,
     gradient: @gradient,
     coal_g: CoalAccount {

@@ -2,7 +2,6 @@
 
 must only panic explicitly
 
-import arrays
 import ./units { BlowerFlow, Percent, SteamFlow, Watts, max_watts }
 
 // The grate has four rows of three patches. They're numbered from the left of the row by the door.
@@ -139,7 +138,9 @@ pub fn Fire.shovel(edit self, patch: PatchNumber, grams: Coal) {
 pub fn Fire.step(edit self, draught: Draught) {
   claim @loaded == old @loaded and @bunker == old @bunker
 
-  openings = arrays.map(@patches, p => p.opening())
+  var openings: [PatchOpening; patch_count] = [1; patch_count]
+  for at, patch in @patches { openings[at] = patch.opening() }
+
   bed = openings.sum()
   air = draught.air(bed)
   glow = @patches.sum(p => p.burning) / (4 * patch_count)
