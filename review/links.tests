@@ -182,3 +182,91 @@ test "a thin fire is blamed even if a better one would have needed more water" {
   link = main_link(run, :steam)
   expect link.cause == :late_coal and link.gain > 200
 }
+
+// Does each deed at its second, on a well prepared engine that nobody fires or feeds.
+fn unattended(take deeds: List<Deed>, until: Int) -> Run {
+  var run = Run.new(Setup { pressure_kpa: 1550, level_mm: 240, each_patch_g: 22_000 })
+  deeds.sort_by(deed => deed.second)
+  for deed in deeds {
+    run.advance(deed.second - run.readings().second)
+    match deed.action {
+      :move(movement) => run.move(movement.control, movement.percent)
+      :gradient(gradient) => run.set_gradient(gradient)
+      else => panic("nobody fires or couples")
+    }
+  }
+
+  run.advance(until - run.readings().second)
+  run
+}
+
+fn onto_the_hill(gradient: Int) -> List<Deed> {
+  [
+    moved(0, :door, 15),
+    moved(0, :blower, 40),
+    moved(420, :blower, 0),
+    moved(420, :regulator, 100),
+    moved(420, :cutoff, 40),
+    Deed { second: 420, action: :gradient(gradient) },
+  ]
+}
+
+// Seven minutes in the station and then a climb, with the door wide open between each pair of
+// times.
+fn with_door_open(openings: [(Size, Size)], until: Int) -> Run {
+  var deeds = onto_the_hill(18)
+  for (from, to) in openings {
+    deeds.extend([moved(from, :door, 100), moved(to, :door, 15)])
+  }
+
+  unattended(deeds, until)
+}
+
+fn only_link(run: Run, cause: Cause) -> Link {
+  links = run.debrief().flat_map(finding => finding.links.filter(link => link.cause == cause))
+  [link] = links else panic("{links.size} links")
+  link
+}
+
+test "a door that was open in the station isn't blamed for the one on the hill" {
+  run = with_door_open([(0, 300), (540, 780)], until: 780)
+  expect run.shortages().map(s => (s.first.second, s.worst.pressure_kpa)) == [(698, 1204)]
+
+  link = only_link(run, :door_left_open)
+  expect (link.from_second, link.to_second, link.gain) == (550, 779, 238)
+  expect link.deed == moved(540, :door, 100)
+}
+
+test "a door that's only open on the hill is blamed" {
+  link = only_link(with_door_open([(540, 780)], until: 780), :door_left_open)
+  expect (link.from_second, link.to_second, link.gain) == (550, 779, 232)
+  expect link.deed == moved(540, :door, 100)
+}
+
+test "a door that's only open in the station leaves nothing short" {
+  expect with_door_open([(0, 300)], until: 780).debrief().is_empty()
+}
+
+test "two openings that both did harm share a link" {
+  link = only_link(with_door_open([(480, 590), (680, 780)], until: 780), :door_left_open)
+  expect (link.from_second, link.to_second, link.gain) == (490, 779, 138)
+  expect link.deed == moved(480, :door, 100)
+}
+
+test "small lapses are reported together, without the earlier ones that add nothing" {
+  run = with_door_open([(480, 510), (570, 600), (660, 690), (750, 780), (840, 870)], until: 900)
+  link = only_link(run, :door_left_open)
+  expect (link.from_second, link.to_second, link.gain) == (670, 869, 50)
+  expect link.deed == moved(660, :door, 100)
+}
+
+test "a damper that was rightly shut isn't blamed for the one on the hill" {
+  gently = [moved(0, :regulator, 15), moved(0, :cutoff, 25), moved(0, :damper, 30)]
+  dampers = [moved(240, :damper, 100), moved(540, :damper, 30)]
+  run = unattended(onto_the_hill(10) + gently + dampers, until: 720)
+  expect run.shortages().map(s => s.worst.pressure_kpa) == [965]
+
+  link = only_link(run, :damper_shut)
+  expect (link.from_second, link.to_second, link.gain) == (540, 719, 158)
+  expect link.deed == moved(540, :damper, 30)
+}
