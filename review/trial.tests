@@ -1,0 +1,226 @@
+// Checks the debrief's promises against a second crew, who make the same trip by the library's own
+// calls and put right just what one link names. They go by the readings, and share no code with
+// the replays.
+
+import random
+import ../firing { Run, Setup }
+import ../model/engine { Controls, Readings, Shovelful }
+import ../model/units { Gradient }
+import ./shortages { Shortage }
+
+// What the first crew did in one second.
+data Turn { controls: Controls, gradient: Gradient, shovelful: Shovelful? }
+data Trip { setup: Setup, turns: List<Turn> }
+
+fn pick(edit rng: random.Rng, choices: [Int]) -> Int { choices[rng.below(choices.size)] }
+
+// Up to 25 minutes, in which the crew keeps falling into each mistake and out of it again.
+fn draw_trip(seed: u64) -> Trip {
+  var rng = random.new(seed)
+  setup = Setup {
+    pressure_kpa: pick(edit rng, [1400, 1550]),
+    level_mm: rng.between(70, 240),
+    each_patch_g: pick(edit rng, [12_000, 22_000, 22_000, 42_000]),
+  }
+
+  patches = pick(edit rng, [5, 12])
+  var turns = List<Turn>()
+  for _ in 0..rng.between(6, 15) {
+    controls = Controls {
+      regulator: pick(edit rng, [0, 30, 100]),
+      cutoff: pick(edit rng, [25, 35, 60]),
+      damper: pick(edit rng, [30, 100, 100]),
+      blower: pick(edit rng, [0, 60]),
+      injector: pick(edit rng, [0, 0, 50, 100]),
+      door: pick(edit rng, [15, 15, 100]),
+    }
+
+    gradient = pick(edit rng, [-15, 0, 10, 18])
+    every_seconds = pick(edit rng, [4, 15, 1000, 1000])
+    for second in 1..=rng.between(20, 100) {
+      shovelful = Shovelful { patch: rng.below(patches), grams: 5000 }
+      is_due = second % every_seconds == 0
+      turns.push(Turn { controls, gradient, shovelful: if is_due { shovelful } else { none } })
+    }
+  }
+
+  Trip { setup, turns }
+}
+
+// A crew that knows how to avoid one mistake.
+data Crew {
+  run: Run,
+  cause: Cause,
+  door: Int = 0,
+  door_used_at: Int = 0,
+  free_to_fire_at: Int = 0,
+
+  // The seconds in which they saw that mistake, whether or not they put it right.
+  lapses: List<Int> = [],
+}
+
+fn Crew.take_turn(edit self, turn: Turn, is_careful: Bool) {
+  for control in Control.all { @run.move(control, turn.controls.at(control)) }
+  @run.set_gradient(turn.gradient)
+  if @door <= 25 { @door_used_at = @run.readings().second }
+  @door = turn.controls.door
+
+  if turn.shovelful is some(shovelful) { @fire(shovelful, is_careful) }
+  if @sees_mistake() {
+    @lapses.push(@run.readings().second)
+    if is_careful { @put_right() }
+  }
+}
+
+fn Crew.fire(edit self, shovelful: Shovelful, is_careful: Bool) {
+  now = @run.readings()
+  thicker_by = grams_on(now, shovelful.patch) - grams_on(now, thinnest(now))
+  is_uneven = @cause == :uneven_coal and thicker_by > 8000
+  is_choking = @cause == :too_much_coal and now.coal_g.grate > 480_000
+  if is_uneven or is_choking { @lapses.push(now.second) }
+  if is_careful and is_choking { return }
+
+  @run.shovel(if is_careful and is_uneven { thinnest(now) } else { shovelful.patch }, 5000)
+  @door_used_at = now.second
+  @free_to_fire_at = now.second + 10
+}
+
+fn Crew.sees_mistake(self) -> Bool {
+  now = @run.readings()
+  (set, is_steaming) = (now.controls, now.controls.regulator > 0)
+  match @cause {
+    :late_coal => now.coal_g.grate < 240_000 and now.second >= @free_to_fire_at
+    :uneven_coal | :too_much_coal => false
+    :door_left_open => set.door > 25 and now.second >= @door_used_at + 10
+    :damper_shut => is_steaming and set.damper < 70
+    :water_under_load => is_steaming and set.injector > 0 and now.pressure_kpa < 1395
+    :long_cutoff => is_steaming and set.cutoff > 40 and now.speed_mm_per_s > 6000
+    :late_water => set.injector < 100 and now.true_level_mm < 100
+    :blowing_off => set.damper > 0 and now.pressure_kpa >= 1519
+    :downhill => now.gradient < 0
+  }
+}
+
+fn Crew.put_right(edit self) {
+  now = @run.readings()
+  match @cause {
+    :late_coal => @fire(Shovelful { patch: thinnest(now), grams: 5000 }, is_careful: false)
+    :uneven_coal | :too_much_coal => {}
+    :door_left_open => @run.move(:door, 25)
+    :damper_shut => @run.move(:damper, 100)
+    :water_under_load => if now.true_level_mm > 100 { @run.move(:injector, 0) }
+    :long_cutoff => @run.move(:cutoff, 40)
+    :late_water => @run.move(:injector, 100)
+    :blowing_off => @run.move(:damper, 0)
+    :downhill => @run.set_gradient(0)
+  }
+}
+
+fn grams_on(now: Readings, patch: Int) -> Int {
+  now.patches[patch].fresh_g + now.patches[patch].burning_g
+}
+
+fn thinnest(now: Readings) -> Int {
+  var best = 0
+  for patch in 1..12 {
+    if grams_on(now, patch) < grams_on(now, best) { best = patch }
+  }
+
+  best
+}
+
+// The first crew, who put nothing right, and their true level in each second.
+fn first_crew(trip: Trip, cause: Cause) -> (Crew, List<Int>) {
+  var crew = Crew { run: Run.new(trip.setup), cause }, levels = List<Int>()
+  for turn in trip.turns {
+    crew.take_turn(turn, is_careful: false)
+    levels.push(crew.run.readings().true_level_mm)
+    crew.run.advance(1)
+  }
+
+  (crew, levels)
+}
+
+// How much more a second crew has at the worst moment, if they're careful from one second to
+// another.
+fn gain_of(trip: Trip, levels: [Int], shortage: Shortage, cause: Cause, from: Int, to: Int) -> Int {
+  var crew = Crew { run: Run.new(trip.setup), cause }
+  for second, turn in trip.turns[..shortage.worst.second] {
+    crew.take_turn(turn, is_careful: from <= second <= to)
+
+    now = crew.run.readings()
+    if cause == :water_under_load {
+      // The injector's remedy includes filling the boiler beforehand, while there's steam to spare.
+      is_beforehand = shortage.first.second - 900 <= second <= to
+      if is_beforehand and now.pressure_kpa >= 1473 and now.true_level_mm < 200 {
+        crew.run.move(:injector, 100)
+      }
+    } else if cause.supply == :steam and (now.true_level_mm - levels[second]).abs() > 20 {
+      // They keep their water near the first crew's.
+      crew.run.move(:injector, if now.true_level_mm < levels[second] { 100 } else { 0 })
+    }
+
+    crew.run.advance(1)
+  }
+
+  shortage.supply.amount(crew.run.readings()) - shortage.supply.amount(shortage.worst)
+}
+
+test "a crew that puts right just what a link names gets its gain" (seed: u64) {
+  trip = draw_trip(seed)
+  (first, levels) = first_crew(trip, :downhill)
+  for finding in first.run.debrief() {
+    for link in finding.links {
+      gain = gain_of(trip, levels, finding.shortage, link.cause, link.from_second, link.to_second)
+      expect (link.cause, link.gain) == (link.cause, gain)
+    }
+  }
+}
+
+// The first and last seconds of each stretch before a shortage. A minute's break doesn't end one.
+fn stretches_before(shortage: Shortage, lapses: [Int]) -> List<(Int, Int)> {
+  var stretches = List<(Int, Int)>()
+  for second in lapses.filter(at => shortage.first.second - 900 <= at < shortage.worst.second) {
+    if edit stretches.last() is some(stretch) and second - stretch.1 <= 60 {
+      stretch.1 = second
+    } else {
+      stretches.push((second, second))
+    }
+  }
+
+  stretches
+}
+
+test "a link goes back as far as the harm does, and no further" (seed: u64) {
+  trip = draw_trip(seed)
+  findings = first_crew(trip, :downhill).0.run.debrief()
+  for cause in Cause.all {
+    (crew, levels) = first_crew(trip, cause)
+    (least, least_extra) = if cause.supply == :steam { (25, 10) } else { (10, 4) }
+    for finding in findings.filter(finding => finding.shortage.supply == cause.supply) {
+      shortage = finding.shortage
+      stretches = stretches_before(shortage, crew.lapses)
+      links = finding.links.filter(link => link.cause == cause)
+      until = links.first()?.to_second else shortage.worst.second
+      gains = stretches
+        .filter(stretch => stretch.0 <= until)
+        .map(stretch => gain_of(trip, levels, shortage, cause, stretch.0, until))
+
+      [link] = links else {
+        // The injector is let off if its water was needed, which links.tests tries.
+        expect links.is_empty()
+        expect cause == :water_under_load or gains.all(gain => gain < least)
+        continue
+      }
+
+      first = stretches.find_where(stretch => stretch.0 == link.from_second) else panic("no start")
+      expect stretches.any(stretch => stretch.1 == link.to_second)
+      expect link.gain >= least and gains.all(gain => gain < link.gain + least_extra)
+
+      // Beginning any later would lose the link, or lose too much of what could be gained.
+      for later in gains[first + 1..] {
+        expect later < least or gains.any(gain => gain >= later + least_extra)
+      }
+    }
+  }
+}
