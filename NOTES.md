@@ -1,9 +1,7 @@
 # Notes
 
 ## Open questions
-- SPEC.md names no locomotive. This one is a two-cylinder engine of 70 tonnes, with a grate of 2.4 square metres. Its figures are plausible, but weren't measured on a real engine, so an instructor should judge how it feels.
-- SPEC.md doesn't say which way the engine faces. It runs chimney first, so a climb sends the water back over the firebox. Running bunker first isn't simulated.
-- SPEC.md doesn't say what a shortage is. Here it's low water, or less than 85% of the set pressure with the regulator open.
+- The ticket doesn't say how long a break makes two stretches of a mistake separate. Here it's more than a minute, as before. So a door that's shut for less than that between the station and the hill counts as one stretch, and the link names the opening in the station.
 
 ## Rules that must always hold
 1. Every gram of coal is in the bunker, on the grate, burnt or gone as smoke.
@@ -13,8 +11,10 @@
 5. A shortage is only blamed on something that really happened earlier, and that made it worse.
 6. Coal and water put in minutes ahead get the train up a hill better than waiting until they're needed.
 7. A number that is out of range is refused, and changes nothing.
+8. A crew that puts right just what a link names gets the gain that it promises.
 
 ## Other rules
+- The engine has two cylinders, weighs 70 tonnes, and has a grate of 2.4 square metres. It runs chimney first, so a climb sends the water back over the firebox.
 - A run begins with the regulator, brake, blower, injector and door shut or off, the damper and the gauge's cocks open, and the cutoff at 75%.
 - The safety valve shuts again 30 kPa below its setting.
 - The injector gives up to 3 kg a second. It needs 300 kPa, and stops when the boiler is full.
@@ -22,7 +22,11 @@
 - Above 250 mm on level track, the boiler primes and the cylinders lose half their pull.
 - The fusible plug melts after 20 seconds with part of the firebox bare. The fire then stops for good, the steam leaks away, and no later shortage is reported.
 - A train that stalls is held, and never rolls back. Its wheels never slip.
+- A shortage is low water, or less than 85% of the set pressure with the regulator open.
 - A supply that runs short again within a minute is the same shortage.
 - A cause is named only if putting it right gives 25 kPa or 10 mm more at the shortage's worst moment. Each gain is for that cause alone, so gains don't add up.
-- In those replays, the driver and the gradients keep their real times, even if the train would have been further on. Where steam is in question, the feed keeps the level near the real run's.
+- A finding has one link at most for each cause. A link covers one or more stretches of that mistake, runs from the first to the last, names the action that began the first, and says how many there were.
+- A link's gain comes from putting the mistake right within the link's own times, and at no other. The injector's remedy also feeds earlier, while there's steam to spare.
+- A link leaves out earlier stretches that together add less than 10 kPa or 4 mm, unless it needs them to be named at all. So small lapses that only matter together are reported.
+- In the debrief's replays, the driver and the gradients keep their real times, even if the train would have been further on. Where steam is in question, the feed keeps the level near the real run's.
 - The injector isn't blamed for a steam shortage if feeding differently would have brought low water, up to five minutes after the shortage.

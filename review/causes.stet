@@ -72,8 +72,6 @@ pub fn Cause.correction(self, replay: Replay) -> Action? {
       if now.controls.door > ajar and now.second - replay.door_used_at >= door_seconds =>
         setting(:door, ajar)
     :damper_shut if now.controls.damper < 70 and now.controls.regulator > 0 => setting(:damper, 100)
-    :water_under_load if pressure_percent(now) >= 95 and now.true_level_mm() < well_filled_mm =>
-      setting(:injector, 100)
     :water_under_load if is_feeding_under_load(now) and now.true_level_mm() > safe_level_mm =>
       setting(:injector, 0)
     :long_cutoff
@@ -84,6 +82,15 @@ pub fn Cause.correction(self, replay: Replay) -> Action? {
       setting(:injector, 100)
     :blowing_off if now.controls.damper > 0 and pressure_percent(now) >= 98 => setting(:damper, 0)
     :downhill if now.gradient < 0 => :gradient(0)
+    else => none
+  }
+}
+
+// What a good crew would do beforehand, so as to have no need of this mistake later.
+pub fn Cause.preparation(self, now: Engine) -> Action? {
+  match self {
+    :water_under_load if pressure_percent(now) >= 95 and now.true_level_mm() < well_filled_mm =>
+      setting(:injector, 100)
     else => none
   }
 }

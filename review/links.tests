@@ -1,5 +1,6 @@
 import ../firing { Run, Setup }
 import ../model/engine { Control, Movement, Shovelful }
+import ./shortages { Supply }
 
 // An engine with a good fire, climbing about as hard as that fire can keep up with.
 fn climbing(setup: Setup = Setup { each_patch_g: 22_000, level_mm: 70 }) -> Run {
@@ -234,13 +235,13 @@ test "a door that was open in the station isn't blamed for the one on the hill" 
 
   link = only_link(run, :door_left_open)
   expect (link.from_second, link.to_second, link.gain) == (550, 779, 238)
-  expect link.deed == moved(540, :door, 100)
+  expect link.deed == moved(540, :door, 100) and link.stretch_count == 1
 }
 
 test "a door that's only open on the hill is blamed" {
   link = only_link(with_door_open([(540, 780)], until: 780), :door_left_open)
   expect (link.from_second, link.to_second, link.gain) == (550, 779, 232)
-  expect link.deed == moved(540, :door, 100)
+  expect link.deed == moved(540, :door, 100) and link.stretch_count == 1
 }
 
 test "a door that's only open in the station leaves nothing short" {
@@ -250,14 +251,14 @@ test "a door that's only open in the station leaves nothing short" {
 test "two openings that both did harm share a link" {
   link = only_link(with_door_open([(480, 590), (680, 780)], until: 780), :door_left_open)
   expect (link.from_second, link.to_second, link.gain) == (490, 779, 138)
-  expect link.deed == moved(480, :door, 100)
+  expect link.deed == moved(480, :door, 100) and link.stretch_count == 2
 }
 
 test "small lapses are reported together, without the earlier ones that add nothing" {
   run = with_door_open([(480, 510), (570, 600), (660, 690), (750, 780), (840, 870)], until: 900)
   link = only_link(run, :door_left_open)
   expect (link.from_second, link.to_second, link.gain) == (670, 869, 50)
-  expect link.deed == moved(660, :door, 100)
+  expect link.deed == moved(660, :door, 100) and link.stretch_count == 3
 }
 
 test "a damper that was rightly shut isn't blamed for the one on the hill" {
@@ -268,5 +269,5 @@ test "a damper that was rightly shut isn't blamed for the one on the hill" {
 
   link = only_link(run, :damper_shut)
   expect (link.from_second, link.to_second, link.gain) == (540, 719, 158)
-  expect link.deed == moved(540, :damper, 30)
+  expect link.deed == moved(540, :damper, 30) and link.stretch_count == 1
 }

@@ -1,4 +1,4 @@
-// Runs a history again with one cause put right, beside the history as it really went.
+// Runs a history again with one cause put right for a time, beside the history as it really went.
 
 must only panic explicitly
 
@@ -9,13 +9,19 @@ import ./history { History, Replay }
 // How far the water may stray from the real run's before the crew would have noticed.
 const noticed_mm = 20
 
-pub type Trial { cause: Cause, pub readonly real: Replay, pub readonly corrected: Replay }
+// A cause, and the first and last seconds in which it's put right.
+pub data Remedy { cause: Cause, from: Size, to: Size }
 
-pub fn Trial.new(cause: Cause, from: Replay) -> Trial {
-  Trial { cause, real: from, corrected: from }
+pub type Trial { remedy: Remedy, pub readonly real: Replay, pub readonly corrected: Replay }
+
+pub fn Trial.new(remedy: Remedy, start: Replay) -> Trial {
+  Trial { remedy, real: start, corrected: start }
 }
 
 pub fn Trial.step(edit self, history: History) {
+  (cause, now) = (@remedy.cause, @real.engine.second)
+  is_careful = @remedy.from <= now <= @remedy.to
+
   // A correction lasts a second, so the crew's own setting holds as soon as it isn't at fault.
   for control in Control.all {
     @set(:move(Movement { control, percent: @real.engine.controls.at(control) }))
@@ -25,11 +31,15 @@ pub fn Trial.step(edit self, history: History) {
 
   while @real.next_action(history) is some(action) {
     @real.apply(action)
-    @corrected.apply(@cause.instead_of(action, @corrected.engine))
+    @corrected.apply(if is_careful { cause.instead_of(action, @corrected.engine) } else { action })
   }
 
-  if @cause.correction(@corrected) is some(action) { @corrected.apply(action) }
-  if @cause.supply == :steam and @cause != :water_under_load { @match_water() }
+  if now <= @remedy.to and cause.preparation(@corrected.engine) is some(action) {
+    @corrected.apply(action)
+  }
+
+  if is_careful and cause.correction(@corrected) is some(action) { @corrected.apply(action) }
+  if cause.supply == :steam and cause != :water_under_load { @match_water() }
 
   @corrected.engine.step()
   @real.engine.step()

@@ -214,7 +214,7 @@ test "a link goes back as far as the harm does, and no further" (seed: u64) {
       }
 
       first = stretches.find_where(stretch => stretch.0 == link.from_second) else panic("no start")
-      expect stretches.any(stretch => stretch.1 == link.to_second)
+      expect stretches[first + link.stretch_count - 1].1 == link.to_second
       expect link.gain >= least and gains.all(gain => gain < link.gain + least_extra)
 
       // Beginning any later would lose the link, or lose too much of what could be gained.
