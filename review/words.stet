@@ -59,10 +59,13 @@ fn hindrances(shortage: Shortage) -> List<Str> {
 }
 
 fn lesson(link: Link) -> Text {
-  when = if link.from_second == link.to_second {
-    "At {clock(link.from_second)}"
+  (from, to) = (clock(link.from_second), clock(link.to_second))
+  when = if link.stretch_count > 1 {
+    "In {link.stretch_count} stretches from {from} to {to}"
+  } else if link.from_second == link.to_second {
+    "At {from}"
   } else {
-    "From {clock(link.from_second)} to {clock(link.to_second)}"
+    "From {from} to {to}"
   }
 
   after = if link.deed is some(deed) {

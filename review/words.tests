@@ -16,6 +16,25 @@ test "a shortage is told with the action that led to it" {
   ]
 }
 
+test "a link says how many stretches it covers, if there are several" {
+  var run = Run.new(Setup { pressure_kpa: 1550, level_mm: 240, each_patch_g: 22_000 })
+  run.move(:door, 15)
+  run.move(:blower, 40)
+  run.advance(420)
+  run.move(:blower, 0)
+  run.move(:regulator, 100)
+  run.move(:cutoff, 40)
+  run.set_gradient(18)
+  for (door, seconds) in [(15, 60), (100, 110), (15, 90), (100, 100)] {
+    run.move(:door, door)
+    run.advance(seconds)
+  }
+
+  expect in_words(run).lines().filter(line => line.contains("door")) == [
+    "  In 2 stretches from 8:10 to 12:59, the door stood open (door to 100% at 8:00). Closing it to a crack would have left 138 kPa more.",
+  ]
+}
+
 test "a shortage with no link says so" {
   var run = Run.new(Setup { pressure_kpa: 0, each_patch_g: 0, bunker_g: 0 })
   run.move(:regulator, 50)

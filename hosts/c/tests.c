@@ -83,6 +83,34 @@ static void low_water_is_linked_to_the_summit(void) {
   firing_drop_Run(&run);
 }
 
+static void small_lapses_share_a_link(void) {
+  firing_Setup setup = firing_usual_setup();
+  setup.pressure_kpa = 1550;
+  setup.level_mm = 240;
+  setup.each_patch_g = 22000;
+  firing_Run run = begin(setup);
+  ACCEPTED(firing_Run_move(&run, firing_Control_door, 15));
+  ACCEPTED(firing_Run_move(&run, firing_Control_blower, 40));
+  ACCEPTED(firing_Run_advance(&run, 420));
+  ACCEPTED(firing_Run_move(&run, firing_Control_blower, 0));
+  ACCEPTED(firing_Run_move(&run, firing_Control_regulator, 100));
+  ACCEPTED(firing_Run_move(&run, firing_Control_cutoff, 40));
+  ACCEPTED(firing_Run_set_gradient(&run, 18));
+  for (int second = 420; second < 900; second++) {
+    bool is_open = second >= 480 && (second - 480) % 90 < 30;
+    ACCEPTED(firing_Run_move(&run, firing_Control_door, is_open ? 100 : 15));
+    ACCEPTED(firing_Run_advance(&run, 1));
+  }
+
+  firing_FindingList findings = firing_Run_debrief(&run);
+  EXPECT(findings.size == 1 && findings.data[0].links.size == 2);
+  const firing_Link *link = &findings.data[0].links.data[1];
+  EXPECT(link->cause == firing_Cause_door_left_open && link->stretch_count == 3);
+  EXPECT(link->from_second == 670 && link->to_second == 869 && link->gain == 50);
+  firing_drop_FindingList(&findings);
+  firing_drop_Run(&run);
+}
+
 // Shortages come as often as they can be told apart, which is the most work for a debrief.
 static void a_day_of_shortages_is_explained(void) {
   firing_Setup setup = {.set_pressure_kpa = 1550, .level_mm = 90};
@@ -136,6 +164,7 @@ int main(void) {
   bad_numbers_are_refused();
   a_standing_engine_blows_off();
   low_water_is_linked_to_the_summit();
+  small_lapses_share_a_link();
   a_day_of_shortages_is_explained();
 
   firing_Setup largest = {
