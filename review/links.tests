@@ -271,3 +271,12 @@ test "a damper that was rightly shut isn't blamed for the one on the hill" {
   expect (link.from_second, link.to_second, link.gain) == (540, 719, 158)
   expect link.deed == moved(540, :damper, 30) and link.stretch_count == 1
 }
+
+test "a last opening that came too late to matter isn't blamed with the one that did" {
+  run = with_door_open([(720, 840), (948, 960)], until: 960)
+  expect run.shortages().map(s => s.worst.second) == [960]
+
+  link = only_link(run, :door_left_open)
+  expect (link.from_second, link.to_second, link.stretch_count) == (730, 839, 1)
+  expect link == only_link(with_door_open([(720, 840)], until: 960), :door_left_open)
+}
