@@ -224,3 +224,16 @@ test "a link goes back as far as the harm does, and no further" (seed: u64) {
     }
   }
 }
+
+test "a link begins and ends with stretches that made things worse" (seed: u64) {
+  trip = draw_trip(seed)
+  for finding in first_crew(trip, :downhill).0.run.debrief() {
+    for link in finding.links.filter(link => link.stretch_count > 1) {
+      (crew, levels) = first_crew(trip, link.cause)
+      (shortage, from, to) = (finding.shortage, link.from_second, link.to_second)
+      named = stretches_before(shortage, crew.lapses).filter(stretch => from <= stretch.0 <= to)
+      expect gain_of(trip, levels, shortage, link.cause, named[1].0, to) < link.gain
+      expect gain_of(trip, levels, shortage, link.cause, from, named[named.size - 2].1) < link.gain
+    }
+  }
+}
