@@ -28,5 +28,6 @@
 - A finding has one link at most for each cause. A link covers one or more stretches of that mistake, runs from the first to the last, names the action that began the first, and says how many there were.
 - A link's gain comes from putting the mistake right within the link's own times, and at no other. The injector's remedy also feeds earlier, while there's steam to spare.
 - A link leaves out earlier stretches that together add less than 10 kPa or 4 mm, unless it needs them to be named at all. So small lapses that only matter together are reported.
+- A link leaves out later stretches that add nothing to its gain.
 - In the debrief's replays, the driver and the gradients keep their real times, even if the train would have been further on. Where steam is in question, the feed keeps the level near the real run's.
 - The injector isn't blamed for a steam shortage if feeding differently would have brought low water, up to five minutes after the shortage.

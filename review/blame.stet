@@ -23,10 +23,31 @@ pub data Blame { first: Size, last: Size, gain: Int }
 // don't add up, and one stretch may undo another, so each choice has to be tried as a whole.
 pub fn choose(supply: Supply, count: Size, gain_of: fn(Size, Size) -> Int) -> Blame? {
   if count == 0 { return none }
-  last = count - 1
-  gains = List.filled_by(count, first => gain_of(first, last))
-  first = try first_to_blame(supply, gains)
-  Blame { first, last, gain: gains[first] }
+  var last = count - 1
+  loop {
+    gains = List.filled_by(last + 1, first => gain_of(first, last))
+    first = first_to_blame(supply, gains)
+
+    // Later stretches that add nothing aren't blamed, and mustn't hide the harm of earlier ones.
+    // Without them, the best place to begin may be different.
+    end = best_end(first else 0, last, gain_of)
+    if end == last {
+      return first.map(at => Blame { first: at, last, gain: gains[at] })
+    }
+
+    last = end
+  }
+}
+
+// The earliest stretch at which to stop, of those that gain the most.
+fn best_end(first: Size, last: Size, gain_of: fn(Size, Size) -> Int) -> Size {
+  var best = first, most = gain_of(first, first)
+  for end in first + 1..=last {
+    gain = gain_of(first, end)
+    if gain > most { (best, most) = (end, gain) }
+  }
+
+  best
 }
 
 // Each gain is from putting right one stretch and all that follow it. The greatest needn't be the

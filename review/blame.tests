@@ -12,3 +12,21 @@ test first_to_blame {
   :water, [11, 10, 9]          => 1
   :water, [9]                  => none
 }
+
+// The first and last that are blamed, and the gain, if each stretch costs so many kPa by itself.
+fn blamed(costs: [Int]) -> (Int, Int, Int)? {
+  blame = try choose(:steam, costs.size, (first, last) => costs[first..last + 1].sum())
+  (blame.first, blame.last, blame.gain)
+}
+
+test blamed {
+  []            => none
+  [0, 0, 0]     => none
+  [9, 9, 9]     => (0, 2, 27)
+  [100, 1]      => (0, 1, 101)
+  [100, 0, 0]   => (0, 0, 100)
+  [100, -90]    => (0, 0, 100)
+  [50, -60, 5]  => (0, 0, 50)
+  [50, 0, 50]   => (0, 2, 100)
+  [5, 100, -90] => (1, 1, 100)
+}

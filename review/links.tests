@@ -273,10 +273,10 @@ test "a damper that was rightly shut isn't blamed for the one on the hill" {
 }
 
 test "a last opening that came too late to matter isn't blamed with the one that did" {
-  run = with_door_open([(720, 840), (948, 960)], until: 960)
-  expect run.shortages().map(s => s.worst.second) == [960]
+  run = with_door_open([(720, 840), (943, 955)], until: 955)
+  expect run.shortages().map(s => s.worst.second) == [955]
 
   link = only_link(run, :door_left_open)
   expect (link.from_second, link.to_second, link.stretch_count) == (730, 839, 1)
-  expect link == only_link(with_door_open([(720, 840)], until: 960), :door_left_open)
+  expect link.deed == moved(720, :door, 100) and link.gain == 73
 }
