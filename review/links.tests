@@ -280,3 +280,17 @@ test "a last opening that came too late to matter isn't blamed with the one that
   expect (link.from_second, link.to_second, link.stretch_count) == (730, 839, 1)
   expect link.deed == moved(720, :door, 100) and link.gain == 73
 }
+
+test "the gain from a shorter cutoff doesn't count on shutting the injector off too" {
+  var careless = climbing(Setup { each_patch_g: 22_000, level_mm: 200, train_kg: 100_000 })
+  careless.advance(240)
+  var careful = copy careless
+  careless.move(:cutoff, 75)
+  careful.move(:cutoff, 40)
+  careless.advance(300)
+  careful.advance(300)
+
+  link = only_link(careless, :long_cutoff)
+  expect (link.from_second, link.to_second) == (240, 539)
+  expect link.gain == careful.readings().pressure_kpa - careless.readings().pressure_kpa
+}
