@@ -1,4 +1,4 @@
-import ../firing { Run, Setup }
+import ../firing { Run, Setup, describe_finding }
 import ../model/engine { Control, Movement, Shovelful }
 import ./shortages { Supply }
 
@@ -182,6 +182,14 @@ test "a thin fire is blamed even if a better one would have needed more water" {
   feed_for(edit run, 840)
   link = main_link(run, :steam)
   expect link.cause == :late_coal and link.gain > 200
+}
+
+test "and then the link says that its gain allows for more feed" {
+  var run = climbing(Setup { each_patch_g: 9000, level_mm: 60, train_kg: 170_000 })
+  feed_for(edit run, 840)
+  text = run.debrief().map(finding => describe_finding(finding)).join("")
+  line = text.lines().first_where(line => line.contains("Building the fire")) else panic("no link")
+  expect line.ends_with(" kPa more. That allows for more feed, to keep the level up.")
 }
 
 // Does each deed at its second, on a well prepared engine that nobody fires or feeds.
