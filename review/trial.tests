@@ -14,7 +14,8 @@ data Trip { setup: Setup, turns: List<Turn> }
 
 fn pick(edit rng: random.Rng, choices: [Int]) -> Int { choices[rng.below(choices.size)] }
 
-// Up to 25 minutes, in which the crew keeps falling into each mistake and out of it again.
+// Up to 25 minutes, in which the crew keeps falling into each mistake and out of it again. Some
+// crews change things often, and some leave them alone for minutes.
 fn draw_trip(seed: u64) -> Trip {
   var rng = random.new(seed)
   setup = Setup {
@@ -25,7 +26,8 @@ fn draw_trip(seed: u64) -> Trip {
 
   patches = pick(edit rng, [5, 12])
   var turns = List<Turn>()
-  for _ in 0..rng.between(6, 15) {
+  pace = pick(edit rng, [1, 1, 5])
+  for _ in 0..rng.between(6, 15) / pace {
     controls = Controls {
       regulator: pick(edit rng, [0, 30, 100]),
       cutoff: pick(edit rng, [25, 35, 60]),
@@ -37,7 +39,7 @@ fn draw_trip(seed: u64) -> Trip {
 
     gradient = pick(edit rng, [-15, 0, 10, 18])
     every_seconds = pick(edit rng, [4, 15, 1000, 1000])
-    for second in 1..=rng.between(20, 100) {
+    for second in 1..=rng.between(20, 100) * pace {
       shovelful = Shovelful { patch: rng.below(patches), grams: 5000 }
       is_due = second % every_seconds == 0
       turns.push(Turn { controls, gradient, shovelful: if is_due { shovelful } else { none } })
@@ -236,4 +238,28 @@ test "a link begins and ends with stretches that made things worse" (seed: u64) 
       expect gain_of(trip, levels, shortage, link.cause, from, named[named.size - 2].1) < link.gain
     }
   }
+}
+
+fn expect_gains_with_the_same_feed(trip: Trip) {
+  for finding in first_crew(trip, :downhill).0.run.debrief() {
+    shortage = finding.shortage
+    for link in finding.links.filter(link => link.cause != :water_under_load) {
+      var crew = Crew { run: Run.new(trip.setup), cause: link.cause }
+      for second, turn in trip.turns[..shortage.worst.second] {
+        crew.take_turn(turn, is_careful: link.from_second <= second <= link.to_second)
+        crew.run.advance(1)
+      }
+
+      supply = shortage.supply
+      expect supply.amount(crew.run.readings()) - supply.amount(shortage.worst) == link.gain
+    }
+  }
+}
+
+test "a crew needn't change its feed to get a gain, unless the link says so" (seed: u64) {
+  expect_gains_with_the_same_feed(draw_trip(seed))
+}
+
+test "that holds on trips where a different feed would add to a gain, or save the plug" {
+  expect_gains_with_the_same_feed(draw_trip(each(9, 5225, 21_474_836_491)))
 }
