@@ -29,5 +29,6 @@
 - A link's gain comes from putting the mistake right within the link's own times, and at no other. The injector's remedy also feeds earlier, while there's steam to spare.
 - A link leaves out earlier stretches that together add less than 10 kPa or 4 mm, unless it needs them to be named at all. So small lapses that only matter together are reported.
 - A link leaves out later stretches that add nothing to its gain.
-- In the debrief's replays, the driver and the gradients keep their real times, even if the train would have been further on. Where steam is in question, the feed keeps the level near the real run's.
+- In the debrief's replays, the driver and the gradients keep their real times, even if the train would have been further on.
+- The feed is the real run's too, unless a remedy for steam leaves the level over 20 mm below the real run's. The injector then makes that up, and the link says so. Only a link about the injector ever counts on feeding less.
 - The injector isn't blamed for a steam shortage if feeding differently would have brought low water, up to five minutes after the shortage.

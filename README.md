@@ -11,7 +11,7 @@ A library that simulates a steam locomotive's fire, boiler and cylinders, for a 
 It takes one train over one hill twice. The fireman who looks ahead climbs at 37 km/h. The one who waits for the gauges drops to 20, and is told why:
 
     Steam was short from 9:37 to 11:48, and fell to 1,292 kPa at 10:44.
-      From 0:00 to 8:55, the fire was thin and got too little coal. Building the fire sooner would have left 256 kPa more.
+      From 0:00 to 8:55, the fire was thin and got too little coal. Building the fire sooner would have left 256 kPa more. That allows for more feed, to keep the level up.
 
 ## Call it
 
@@ -59,7 +59,7 @@ int main(void) {
 - Time moves in whole seconds, and the same calls always give the same results. Sending an unchanged control in every frame is harmless.
 - The grate is four rows of three patches. Patches 0 to 2 are by the door, from left to right.
 - Fresh coal takes two or three minutes to catch. A thin patch draws cold air and robs the others. A door on a crack clears smoke, and one that's wide open costs heat.
-- The debrief runs the quarter of an hour before each shortage again, with one thing put right at a time, and names what would have helped. Its findings are also plain structs, for a trainer that has its own words.
+- The debrief runs the quarter of an hour before each shortage again, with one thing put right at a time, and names what would have helped. A link's gain comes from just the stretches within its own times, and `stretch_count` says how many those are. Its findings are also plain structs, for a trainer that has its own words.
 - A number that's out of range is refused. A `firing_Control` or another enum that isn't one of its constants stops the process. Use a run from one thread at a time.
 
 ## What's proved

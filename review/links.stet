@@ -28,6 +28,10 @@ pub data Link {
 
   // How many separate stretches there were between those times. One may have short breaks in it.
   stretch_count: Size,
+
+  // Whether the remedy boils away so much more water that the gain allows for more feed. That's the
+  // injector full on, whenever the level is over 20 mm below what it really was.
+  needs_more_feed: Bool,
 }
 
 // The links are in order of their gain, greatest first. There may be none.
@@ -55,52 +59,48 @@ pub fn explain(history: History, shortages: [Shortage], now: Size) -> List<Findi
 }
 
 fn link(cause: Cause, shortage: Shortage, history: History, before: Replay, now: Size) -> Link? {
-  if cause.supply != shortage.supply { return none }
+  supply = shortage.supply
+  if cause.supply != supply { return none }
   stretches = find_stretches(cause, history, before, shortage.worst.second)
 
-  blamed = try blame.choose(cause.supply, stretches.size, (first, last) => {
-    // Only the injector's remedy does anything before the first stretch.
-    start = if cause == :water_under_load { before } else { stretches[first].start }
-    gain_of(remedy_for(cause, stretches[first], stretches[last]), shortage, history, start)
+  blamed = try blame.choose(supply, stretches.size, (first, last) => {
+    var trial = begin_trial(cause, stretches[first], stretches[last], before)
+    trial.run_until(shortage.worst.second, history)
+    supply.amount(trial.corrected.engine.readings()) - supply.amount(shortage.worst)
   })
 
-  first = stretches[blamed.first]
-  remedy = remedy_for(cause, first, stretches[blamed.last])
+  (first, last) = (stretches[blamed.first], stretches[blamed.last])
+  var trial = begin_trial(cause, first, last, before)
 
   // Nobody may be taught to buy steam with water that they need, then or over the summit.
   checked_until = min(shortage.last.second + look_ahead_seconds, now)
-  if cause == :water_under_load and costs_water(remedy, history, before, checked_until) {
-    return none
-  }
+  if cause == :water_under_load and costs_water(trial, history, checked_until) { return none }
 
+  trial.run_until(shortage.worst.second, history)
   deed =
     history.deeds.first_items(first.deeds_done).last_where(deed => cause.begins_with(deed.action))
   Link {
     cause,
-    from_second: remedy.from,
-    to_second: remedy.to,
+    from_second: first.start.engine.second,
+    to_second: last.to,
     deed,
     gain: blamed.gain,
     stretch_count: blamed.last - blamed.first + 1,
+    needs_more_feed: trial.is_topped_up,
   }
 }
 
-fn remedy_for(cause: Cause, first: Stretch, last: Stretch) -> Remedy {
-  Remedy { cause, from: first.start.engine.second, to: last.to }
+// A trial that puts right these two stretches and those between them.
+fn begin_trial(cause: Cause, first: Stretch, last: Stretch, before: Replay) -> Trial {
+  remedy = Remedy { cause, from: first.start.engine.second, to: last.to }
+
+  // Only the injector's remedy does anything before the first stretch.
+  Trial.new(remedy, if cause == :water_under_load { before } else { first.start })
 }
 
-// How much more a remedy would have left at the shortage's worst moment.
-fn gain_of(remedy: Remedy, shortage: Shortage, history: History, start: Replay) -> Int {
-  var trial = Trial.new(remedy, start)
-  while trial.real.engine.second < shortage.worst.second { trial.step(history) }
-
-  supply = shortage.supply
-  supply.amount(trial.corrected.engine.readings()) - supply.amount(shortage.worst)
-}
-
-// Whether a remedy would ever leave the water low when it really wasn't.
-fn costs_water(remedy: Remedy, history: History, before: Replay, until: Int) -> Bool {
-  var trial = Trial.new(remedy, before)
+// Whether a trial's remedy would ever leave the water low when it really wasn't.
+fn costs_water(begun: Trial, history: History, until: Int) -> Bool {
+  var trial = copy begun
   while trial.real.engine.second < until {
     trial.step(history)
     if trial.corrected.engine.is_water_low() and not trial.real.engine.is_water_low() {

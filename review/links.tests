@@ -192,6 +192,13 @@ test "and then the link says that its gain allows for more feed" {
   expect line.ends_with(" kPa more. That allows for more feed, to keep the level up.")
 }
 
+test "a link doesn't ask for more feed from an empty tank" {
+  var run = climbing(Setup { each_patch_g: 9000, level_mm: 240, tank_g: 0 })
+  run.advance(600)
+  link = main_link(run, :steam)
+  expect link.cause == :late_coal and not link.needs_more_feed
+}
+
 // Does each deed at its second, on a well prepared engine that nobody fires or feeds.
 fn unattended(take deeds: List<Deed>, until: Int) -> Run {
   var run = Run.new(Setup { pressure_kpa: 1550, level_mm: 240, each_patch_g: 22_000 })
@@ -244,6 +251,7 @@ test "a door that was open in the station isn't blamed for the one on the hill" 
   link = only_link(run, :door_left_open)
   expect (link.from_second, link.to_second, link.gain) == (550, 779, 238)
   expect link.deed == moved(540, :door, 100) and link.stretch_count == 1
+  expect not link.needs_more_feed
 }
 
 test "a door that's only open on the hill is blamed" {

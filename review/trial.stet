@@ -6,16 +6,27 @@ import ../model/engine { Action, Control, Movement }
 import ./causes { Cause }
 import ./history { History, Replay }
 
-// How far the water may stray from the real run's before the crew would have noticed.
+// How far the water may fall below the real run's before the crew would have noticed.
 const noticed_mm = 20
 
 // A cause, and the first and last seconds in which it's put right.
 pub data Remedy { cause: Cause, from: Size, to: Size }
 
-pub type Trial { remedy: Remedy, pub readonly real: Replay, pub readonly corrected: Replay }
+pub type Trial {
+  remedy: Remedy,
+  pub readonly real: Replay,
+  pub readonly corrected: Replay,
+
+  // Whether the corrected run has been fed more than the real one, to keep its level up.
+  pub readonly is_topped_up: Bool = false,
+}
 
 pub fn Trial.new(remedy: Remedy, start: Replay) -> Trial {
   Trial { remedy, real: start, corrected: start }
+}
+
+pub fn Trial.run_until(edit self, second: Size, history: History) {
+  while @real.engine.second < second { @step(history) }
 }
 
 pub fn Trial.step(edit self, history: History) {
@@ -39,18 +50,21 @@ pub fn Trial.step(edit self, history: History) {
   }
 
   if is_careful and cause.correction(@corrected) is some(action) { @corrected.apply(action) }
-  if cause.supply == :steam and cause != :water_under_load { @match_water() }
+  if cause.supply == :steam and cause != :water_under_load { @top_up_water() }
 
   @corrected.engine.step()
   @real.engine.step()
 }
 
 // An engine that steams better drinks more, and its crew would have fed it by the glass. With the
-// real run's feed alone, it could boil dry, and a good remedy would seem to do harm.
-fn Trial.match_water(edit self) {
-  surplus = @corrected.engine.true_level_mm() - @real.engine.true_level_mm()
-  if surplus.abs() > noticed_mm {
-    @set(:move(Movement { control: :injector, percent: if surplus < 0 { 100 } else { 0 } }))
+// real run's feed alone, it could boil dry, and a good remedy would seem to do harm. The feed is
+// never turned down, since that would add to the gain by a remedy that the link doesn't name.
+fn Trial.top_up_water(edit self) {
+  now = @corrected.engine
+  can_feed_more = now.controls.injector < 100 and now.boiler.water.tank > 0
+  if can_feed_more and @real.engine.true_level_mm() - now.true_level_mm() > noticed_mm {
+    @set(:move(Movement { control: :injector, percent: 100 }))
+    @is_topped_up = true
   }
 }
 

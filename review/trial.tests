@@ -157,9 +157,9 @@ fn gain_of(trip: Trip, levels: [Int], shortage: Shortage, cause: Cause, from: In
       if is_beforehand and now.pressure_kpa >= 1473 and now.true_level_mm < 200 {
         crew.run.move(:injector, 100)
       }
-    } else if cause.supply == :steam and (now.true_level_mm - levels[second]).abs() > 20 {
-      // They keep their water near the first crew's.
-      crew.run.move(:injector, if now.true_level_mm < levels[second] { 100 } else { 0 })
+    } else if cause.supply == :steam and now.true_level_mm < levels[second] - 20 {
+      // They make up the extra water that a better fire boils away.
+      crew.run.move(:injector, 100)
     }
 
     crew.run.advance(1)
@@ -243,7 +243,9 @@ test "a link begins and ends with stretches that made things worse" (seed: u64) 
 fn expect_gains_with_the_same_feed(trip: Trip) {
   for finding in first_crew(trip, :downhill).0.run.debrief() {
     shortage = finding.shortage
-    for link in finding.links.filter(link => link.cause != :water_under_load) {
+    for link in finding.links {
+      if link.cause == :water_under_load or link.needs_more_feed { continue }
+
       var crew = Crew { run: Run.new(trip.setup), cause: link.cause }
       for second, turn in trip.turns[..shortage.worst.second] {
         crew.take_turn(turn, is_careful: link.from_second <= second <= link.to_second)

@@ -75,7 +75,8 @@ fn lesson(link: Link) -> Text {
   }
 
   gain = quantity(link.cause.supply, link.gain)
-  "{when}, {what_happened(link.cause)}{after}. {remedy(link.cause)} would have left {gain} more."
+  feed = if link.needs_more_feed { " That allows for more feed, to keep the level up." } else { "" }
+  "{when}, {what_happened(link.cause)}{after}. {remedy(link.cause)} would have left {gain} more.{feed}"
 }
 
 table what_happened(cause: Cause) -> Str {
