@@ -15,7 +15,8 @@ test first_to_blame {
 
 // The first and last that are blamed, and the gain, if each stretch costs so many kPa by itself.
 fn blamed(costs: [Int]) -> (Int, Int, Int)? {
-  blame = try choose(:steam, costs.size, (first, last) => costs[first..last + 1].sum())
+  positions = List.filled_by(costs.size, at => at)
+  blame = try choose(:steam, positions, (first, last) => costs[first..last + 1].sum())
   (blame.first, blame.last, blame.gain)
 }
 

@@ -63,8 +63,8 @@ fn link(cause: Cause, shortage: Shortage, history: History, before: Replay, now:
   if cause.supply != supply { return none }
   stretches = find_stretches(cause, history, before, shortage.worst.second)
 
-  blamed = try blame.choose(supply, stretches.size, (first, last) => {
-    var trial = begin_trial(cause, stretches[first], stretches[last], before)
+  blamed = try blame.choose(supply, stretches, (first, last) => {
+    var trial = begin_trial(cause, first, last, before)
     trial.run_until(shortage.worst.second, history)
     supply.amount(trial.corrected.engine.readings()) - supply.amount(shortage.worst)
   })
