@@ -59,7 +59,8 @@ int main(void) {
 - Time moves in whole seconds, and the same calls always give the same results. Sending an unchanged control in every frame is harmless.
 - The grate is four rows of three patches. Patches 0 to 2 are by the door, from left to right.
 - Fresh coal takes two or three minutes to catch. A thin patch draws cold air and robs the others. A door on a crack clears smoke, and one that's wide open costs heat.
-- The debrief runs the quarter of an hour before each shortage again, with one thing put right at a time, and names what would have helped. A link's gain comes from just the stretches within its own times, and `stretch_count` says how many those are. Its findings are also plain structs, for a trainer that has its own words.
+- The debrief runs the quarter of an hour before each shortage again, with one thing put right at a time, and names what would have helped. A link's gain comes from just the stretches within its own times, and `stretch_count` says how many those are. If that remedy would need more water too, `needs_more_feed` is set. The findings are plain structs, for a trainer that has its own words.
+- A debrief's time grows with the square of the stretches before one shortage. One that lasts an hour, with a lapse in every minute, takes about 50 ms, and one that lasts a day about 25 seconds.
 - A number that's out of range is refused. A `firing_Control` or another enum that isn't one of its constants stops the process. Use a run from one thread at a time.
 
 ## What's proved
@@ -73,6 +74,6 @@ int main(void) {
 
 ## What's only tested
 
-How fast coal burns, the pressure that heat gives, smoke, speed, the gauge, the refusal of a bad setup, and all of the debrief. So is the lesson itself, that the same coal and water do more good minutes early. The tests show that the model behaves sensibly, and not that it matches a real engine.
+How fast coal burns, the pressure that heat gives, smoke, speed, the gauge, the refusal of a bad setup, and the debrief. Its links are tested on drawn trips against a second crew, who put right just what a link names and have to get exactly its gain. Also only tested is the lesson itself, that the same coal and water do more good minutes early. The tests show that the model behaves sensibly, and not that it matches a real engine.
 
 firing.stet has the calls, model/ the engine, and review/ the debrief. hosts/c/ has the demo and the C tests, which test/hosts.sh builds and runs.
