@@ -111,7 +111,7 @@ static void small_lapses_share_a_link(void) {
   firing_drop_Run(&run);
 }
 
-// Shortages come as often as they can be told apart, which is the most work for a debrief.
+// Shortages come as often as they can be told apart, each with fifteen stretches before it.
 static void a_day_of_shortages_is_explained(void) {
   firing_Setup setup = {.set_pressure_kpa = 1550, .level_mm = 90};
   firing_Run run = begin(setup);
@@ -123,6 +123,24 @@ static void a_day_of_shortages_is_explained(void) {
   firing_FindingList findings = firing_Run_debrief(&run);
   EXPECT(findings.size == 1417);
   for (size_t i = 0; i < findings.size; i++) EXPECT(findings.data[i].links.size == 1);
+  firing_drop_FindingList(&findings);
+  firing_drop_Run(&run);
+}
+
+// One long shortage, with as many stretches as can be told apart. Only the last does any harm.
+static void six_hours_of_lapses_are_sifted(void) {
+  firing_Setup setup = {.set_pressure_kpa = 1550, .level_mm = 40};
+  firing_Run run = begin(setup);
+  const int last = 354 * 61;
+  for (int second = 0; second <= last; second++) {
+    ACCEPTED(firing_Run_set_gradient(&run, second == last ? -10 : second % 61 == 0 ? -5 : 0));
+    ACCEPTED(firing_Run_advance(&run, 1));
+  }
+
+  firing_FindingList findings = firing_Run_debrief(&run);
+  EXPECT(findings.size == 1 && findings.data[0].links.size == 1);
+  const firing_Link *link = &findings.data[0].links.data[0];
+  EXPECT(link->from_second == last && link->stretch_count == 1 && link->gain == 30);
   firing_drop_FindingList(&findings);
   firing_drop_Run(&run);
 }
@@ -166,6 +184,7 @@ int main(void) {
   low_water_is_linked_to_the_summit();
   small_lapses_share_a_link();
   a_day_of_shortages_is_explained();
+  six_hours_of_lapses_are_sifted();
 
   firing_Setup largest = {
       .set_pressure_kpa = 1800, .pressure_kpa = 1800, .level_mm = 350, .tank_g = 50000000,
