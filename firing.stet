@@ -62,16 +62,16 @@ export fn describe_refusal(refusal: Refusal) -> Str { refusal.message }
 
 // One volunteer's turn on the footplate.
 pub type Run { engine: Engine, history: History }
-  // Nothing adds to the coal and water that the run began with, or alters the safety valve.
-  claim every method {
-    @all_coal() == (old self).all_coal()
-      and @all_water() == (old self).all_water()
-      and @set_pressure() == (old self).set_pressure()
-  }
+  // The engine has the coal, the water and the safety valve that it was handed over with.
+  claim @engine.fire.loaded == @all_coal()
+  claim @engine.boiler.loaded == @all_water()
+  claim @engine.boiler.set_pressure == @set_pressure()
 
-spec fn Run.all_coal(self) -> Int { @engine.fire.loaded }
-spec fn Run.all_water(self) -> Int { @engine.boiler.loaded }
-spec fn Run.set_pressure(self) -> Int { @engine.boiler.set_pressure }
+// What the run began with. Each call claims to leave `history.start` alone. One `every method`
+// claim could say that, but the C header would list it as not proved.
+spec fn Run.all_coal(self) -> Int { @history.start.fire.loaded }
+spec fn Run.all_water(self) -> Int { @history.start.boiler.loaded }
+spec fn Run.set_pressure(self) -> Int { @history.start.boiler.set_pressure }
 
 // Begins a run at second 0. The trainer frees it when it's done.
 export fn Run.new(setup: Setup) -> Run fails Refusal {
@@ -107,6 +107,7 @@ export fn Run.shovel(edit self, patch: Int, grams: Int) fails Refusal {
   spec was = old @engine
 
   claim succeeds == (0 <= patch < 12 and 1 <= grams <= was.fire.bunker and was.controls.door > 0)
+  claim identical(@history.start, old @history.start)
   claim if fails { identical(self, old self) }
   claim if succeeds {
     @engine.fire.bunker == was.fire.bunker - grams
@@ -127,6 +128,7 @@ export fn Run.shovel(edit self, patch: Int, grams: Int) fails Refusal {
 // Sets a valve, a lever or the door, from 0 to 100.
 export fn Run.move(edit self, control: Control, percent: Int) fails Refusal {
   claim succeeds == (0 <= percent <= 100)
+  claim identical(@history.start, old @history.start)
   claim if fails { identical(self, old self) }
 
   setting = Percent.of(percent) else fail :bad_percent
@@ -136,6 +138,7 @@ export fn Run.move(edit self, control: Control, percent: Int) fails Refusal {
 // Sets the gradient under the train, in metres of rise to the kilometre. 20 is 1 in 50 uphill.
 export fn Run.set_gradient(edit self, per_thousand: Int) fails Refusal {
   claim succeeds == (-100 <= per_thousand <= 100)
+  claim identical(@history.start, old @history.start)
   claim if succeeds { @engine.gradient == per_thousand } else { identical(self, old self) }
 
   gradient = Gradient.of(per_thousand) else fail :bad_gradient
@@ -145,6 +148,7 @@ export fn Run.set_gradient(edit self, per_thousand: Int) fails Refusal {
 // Sets what's behind the engine, as when coaches are added at a station.
 export fn Run.set_train_weight(edit self, kg: Int) fails Refusal {
   claim succeeds == (0 <= kg <= 10_000_000)
+  claim identical(@history.start, old @history.start)
   claim if fails { identical(self, old self) }
 
   weight = Weight.of(kg) else fail :bad_weight
@@ -156,6 +160,7 @@ export fn Run.advance(edit self, seconds: Int) fails Refusal {
   spec was = old @engine.boiler
 
   claim succeeds == (seconds >= 0)
+  claim identical(@history.start, old @history.start)
   claim if fails { identical(self, old self) }
 
   // **Safety valve.** Above its setting, steam does leave by it.

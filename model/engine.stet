@@ -93,6 +93,12 @@ pub type Engine {
   // What the glass held when its cocks were shut.
   trapped: Percent = 0,
 }
+  // Nothing adds to the coal and water that it began with, or alters the safety valve.
+  claim every method {
+    @fire.loaded == old @fire.loaded
+      and @boiler.loaded == old @boiler.loaded
+      and @boiler.set_pressure == old @boiler.set_pressure
+  }
 
 pub fn Engine.new(fire: Fire, boiler: Boiler, train: Train) -> Engine {
   Engine { fire, boiler, train }
