@@ -73,13 +73,38 @@ spec fn Run.all_coal(self) -> Int { @history.start.fire.loaded }
 spec fn Run.all_water(self) -> Int { @history.start.boiler.loaded }
 spec fn Run.set_pressure(self) -> Int { @history.start.boiler.set_pressure }
 
+spec fn Setup.is_in_range(self) -> Bool {
+  800 <= @set_pressure_kpa <= 1800
+    and 0 <= @pressure_kpa <= @set_pressure_kpa
+    and 0 <= @level_mm <= 350
+    and 0 <= @tank_g <= 50_000_000
+    and @bunker_g >= 0
+    and @each_patch_g >= 0
+    and @bunker_g + 12 * @each_patch_g <= 20_000_000
+    and 0 <= @train_kg <= 10_000_000
+}
+
+spec fn Setup.describes(self, engine: Engine) -> Bool {
+  engine.second == 0
+    and engine.gradient == 0
+    and engine.boiler.pressure() == @pressure_kpa
+    and engine.true_level_mm() == @level_mm
+    and engine.boiler.water.tank == @tank_g
+    and engine.fire.bunker == @bunker_g
+    and engine.fire.patches.all(patch => patch.fresh == 0 and patch.burning == @each_patch_g)
+    and engine.train.weight == @train_kg
+}
+
 // Begins a run at second 0. The trainer frees it when it's done.
 export fn Run.new(setup: Setup) -> Run fails Refusal {
+  claim succeeds == setup.is_in_range()
   claim if succeeds {
     result.all_coal() == setup.bunker_g + 12 * setup.each_patch_g
       and result.all_water() == setup.tank_g + 4_800_000 + 8000 * setup.level_mm
       and result.set_pressure() == setup.set_pressure_kpa
   }
+
+  claim if succeeds { setup.describes(result.engine) }
 
   set_pressure = SetPressure.of(setup.set_pressure_kpa) else fail :bad_set_pressure
   if not 0 <= setup.pressure_kpa <= set_pressure { fail :bad_pressure }

@@ -34,10 +34,13 @@ pub proof fn pressure_follows(before: Temperature, after: Temperature) {
 
 // The hottest water whose steam is at no more than this pressure.
 pub fn temperature_at(pressure: Kilopascals) -> Temperature {
-  claim pressure_at(result) <= pressure
+  claim pressure_at(result) == min(pressure, 2219)
 
   var low: Temperature = boiling, high = hottest + 1
   while high - low > 1 {
+    invariant pressure_at(low) <= pressure and low < high <= hottest + 1
+    invariant high > hottest or pressure_at(high) > pressure
+
     middle = (low + high) / 2
     if pressure_at(middle) <= pressure { low = middle } else { high = middle }
   }
