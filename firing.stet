@@ -6,7 +6,7 @@
 must only panic explicitly
 
 import ./model/boiler { Boiler, SetPressure, TankWater }
-import ./model/engine { Action, Control, Engine, Movement, Readings, Shovelful }
+import ./model/engine { Action, Control, Controls, Engine, Movement, Readings, Shovelful }
 import ./model/fire { Coal, Fire, PatchNumber, max_coal_g, patch_count }
 import ./model/level { Depth }
 import ./model/train { Train, Weight }
@@ -120,6 +120,18 @@ export fn Run.new(setup: Setup) -> Run fails Refusal {
   Run { engine: start, history: History { start, deeds: [] } }
 }
 
+// The parts of the engine that a call may change.
+type Part = fire | boiler | train | controls | gradient | clock
+
+spec fn changes_only(parts: [Part], was: Engine, now: Engine) -> Bool {
+  (parts.has(:fire) or identical(now.fire, was.fire))
+    and (parts.has(:boiler) or identical(now.boiler, was.boiler))
+    and (parts.has(:train) or identical(now.train, was.train))
+    and (parts.has(:controls) or now.controls == was.controls)
+    and (parts.has(:gradient) or now.gradient == was.gradient)
+    and (parts.has(:clock) or now.second == was.second)
+}
+
 // A trainer may send every control in every frame, so only what changes something is kept.
 fn Run.act(edit self, action: Action) {
   if @engine.already_has(action) { return }
@@ -139,6 +151,7 @@ export fn Run.shovel(edit self, patch: Int, grams: Int) fails Refusal {
       and @engine.fire.patches[patch].fresh == was.fire.patches[patch].fresh + grams
   }
 
+  claim changes_only([:fire], was, @engine)
   claim every other in 0..12 {
     other == patch or @engine.fire.patches[other] == was.fire.patches[other]
   }
@@ -150,11 +163,30 @@ export fn Run.shovel(edit self, patch: Int, grams: Int) fails Refusal {
   @act(:shovel(Shovelful { patch: number, grams }))
 }
 
+// This names each field itself, so that a slip in `Controls.at` would show.
+spec fn with_setting(controls: Controls, control: Control, percent: Percent) -> Controls {
+  match control {
+    :regulator => Controls { ..controls, regulator: percent }
+    :cutoff => Controls { ..controls, cutoff: percent }
+    :brake => Controls { ..controls, brake: percent }
+    :damper => Controls { ..controls, damper: percent }
+    :blower => Controls { ..controls, blower: percent }
+    :injector => Controls { ..controls, injector: percent }
+    :door => Controls { ..controls, door: percent }
+    :gauge_cocks => Controls { ..controls, gauge_cocks: percent }
+  }
+}
+
 // Sets a valve, a lever or the door, from 0 to 100.
 export fn Run.move(edit self, control: Control, percent: Int) fails Refusal {
   claim succeeds == (0 <= percent <= 100)
   claim identical(@history.start, old @history.start)
   claim if fails { identical(self, old self) }
+  claim if succeeds {
+    @engine.controls == with_setting(old @engine.controls, control, percent)
+  }
+
+  claim changes_only([:controls], old @engine, @engine)
 
   setting = Percent.of(percent) else fail :bad_percent
   @act(:move(Movement { control, percent: setting }))
@@ -165,6 +197,7 @@ export fn Run.set_gradient(edit self, per_thousand: Int) fails Refusal {
   claim succeeds == (-100 <= per_thousand <= 100)
   claim identical(@history.start, old @history.start)
   claim if succeeds { @engine.gradient == per_thousand } else { identical(self, old self) }
+  claim changes_only([:gradient], old @engine, @engine)
 
   gradient = Gradient.of(per_thousand) else fail :bad_gradient
   @act(:gradient(gradient))
@@ -174,7 +207,10 @@ export fn Run.set_gradient(edit self, per_thousand: Int) fails Refusal {
 export fn Run.set_train_weight(edit self, kg: Int) fails Refusal {
   claim succeeds == (0 <= kg <= 10_000_000)
   claim identical(@history.start, old @history.start)
-  claim if fails { identical(self, old self) }
+  claim if succeeds { @engine.train.weight == kg } else { identical(self, old self) }
+  claim changes_only([:train], old @engine, @engine)
+  claim @engine.train.speed_mm_per_s() == (old @engine.train).speed_mm_per_s()
+  claim @engine.train.distance_mm == old @engine.train.distance_mm
 
   weight = Weight.of(kg) else fail :bad_weight
   @act(:train_kg(weight))
@@ -188,6 +224,12 @@ export fn Run.advance(edit self, seconds: Int) fails Refusal {
   claim identical(@history.start, old @history.start)
   claim if fails { identical(self, old self) }
 
+  // The clock moves by just that much, and nothing that the trainer has set moves by itself.
+  claim if succeeds { @engine.second == old @engine.second + seconds }
+  claim changes_only([:fire, :boiler, :train, :clock], old @engine, @engine)
+  claim @engine.train.weight == old @engine.train.weight
+  claim @engine.fire.bunker == old @engine.fire.bunker
+
   // **Safety valve.** Above its setting, steam does leave by it.
   claim if seconds > 0 and was.pressure() > was.set_pressure {
     @engine.boiler.water.safety_valve > was.water.safety_valve
@@ -195,6 +237,7 @@ export fn Run.advance(edit self, seconds: Int) fails Refusal {
 
   if seconds < 0 { fail :bad_seconds }
   for done in 0..seconds {
+    invariant @engine.second == old @engine.second + done
     invariant if done == 0 { identical(@engine.boiler, was) }
     invariant if done > 0 and was.pressure() > was.set_pressure {
       @engine.boiler.water.safety_valve > was.water.safety_valve
@@ -224,8 +267,16 @@ export fn Run.readings(self) -> Readings {
   claim if result.pressure_kpa > @set_pressure() { result.is_safety_valve_open }
   claim result.pressure_kpa <= @set_pressure() + 50
 
-  // These are the pressure and the account that `advance` makes its claim about.
+  // These are the things that the other calls make their claims about.
   claim result.pressure_kpa == @engine.boiler.pressure() and water == @engine.boiler.water
+  claim result.second == @engine.second and result.controls == @engine.controls
+  claim result.speed_mm_per_s == @engine.train.speed_mm_per_s()
+  claim result.distance_mm == @engine.train.distance_mm
+  claim result.is_plug_melted == @engine.boiler.is_plug_melted()
+  claim coal.bunker == @engine.fire.bunker
+  claim every at, patch in @engine.fire.patches {
+    result.patches[at].fresh_g == patch.fresh and result.patches[at].burning_g == patch.burning
+  }
 
   // **Warning.** It's on if any part of the firebox has too little water, and only then.
   claim result.gradient == @engine.gradient
