@@ -247,11 +247,11 @@ export fn Run.advance(edit self, seconds: Int) fails Refusal {
   }
 }
 
-// Whether the water is under 50 mm deep, this many centimetres behind the middle of the boiler.
-// The firebox is from 100 to 300. This counts in grams, at 8,000 to a millimetre, so nothing
-// rounds.
-spec fn is_shallow_at(cm: Int, boiler_g: Int, gradient: Int) -> Bool {
-  boiler_g - 4_800_000 + 80 * gradient * cm < 50 * 8000
+// Whether the water is under this many millimetres deep, so many centimetres behind the middle of
+// the boiler. The firebox is from 100 to 300. This counts in grams, at 8,000 to a millimetre, so
+// nothing rounds.
+spec fn is_under(mm: Int, cm: Int, boiler_g: Int, gradient: Int) -> Bool {
+  boiler_g - 4_800_000 + 80 * gradient * cm < mm * 8000
 }
 
 // What there is to draw at this moment.
@@ -281,13 +281,22 @@ export fn Run.readings(self) -> Readings {
   // **Warning.** It's on if any part of the firebox has too little water, and only then.
   claim result.gradient == @engine.gradient
   claim every cm in 100..=300 {
-    if is_shallow_at(cm, water.boiler, result.gradient) { result.is_water_low }
+    if is_under(50, cm, water.boiler, result.gradient) { result.is_water_low }
   }
 
   claim if result.is_water_low {
-    is_shallow_at(100, water.boiler, result.gradient)
-      or is_shallow_at(300, water.boiler, result.gradient)
+    is_under(50, 100, water.boiler, result.gradient)
+      or is_under(50, 300, water.boiler, result.gradient)
   }
+
+  // **True level.** The warning goes by this reading, which is the least depth over the firebox,
+  // rounded down.
+  spec true_mm = result.true_level_mm
+
+  claim result.is_water_low == (true_mm < 50)
+  claim every cm in 100..=300 { not is_under(true_mm, cm, water.boiler, result.gradient) }
+  claim is_under(true_mm + 1, 100, water.boiler, result.gradient)
+    or is_under(true_mm + 1, 300, water.boiler, result.gradient)
 
   @engine.readings()
 }
