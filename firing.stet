@@ -216,6 +216,16 @@ export fn Run.set_train_weight(edit self, kg: Int) fails Refusal {
   @act(:train_kg(weight))
 }
 
+// Whether the plug melts in the second after this many, with the warning on at both ends of it.
+spec fn melts_with_warning(start: Engine, seconds: Int) -> Bool {
+  start.later(seconds) is some(was)
+    and start.later(seconds + 1) is some(now)
+    and not was.boiler.is_plug_melted()
+    and now.boiler.is_plug_melted()
+    and was.is_water_low()
+    and now.is_water_low()
+}
+
 // Lets time pass, with the controls as they are.
 export fn Run.advance(edit self, seconds: Int) fails Refusal {
   spec was = old @engine.boiler
@@ -230,14 +240,34 @@ export fn Run.advance(edit self, seconds: Int) fails Refusal {
   claim @engine.train.weight == old @engine.train.weight
   claim @engine.fire.bunker == old @engine.fire.bunker
 
+  // A long wait is just so many waits of a second, so it can't skip a moment that a rule is about.
+  claim if succeeds { (old @engine).later(seconds) == @engine }
+
   // **Safety valve.** Above its setting, steam does leave by it.
   claim if seconds > 0 and was.pressure() > was.set_pressure {
     @engine.boiler.water.safety_valve > was.water.safety_valve
   }
 
+  // **Warning.** It's on both before and after the second in which the plug melts, though it may be
+  // off again by the end of a long wait. A wait that begins with it off is safe for 20 seconds.
+  claim if @engine.boiler.is_plug_melted() and not was.is_plug_melted() {
+    (any second in 0..seconds { melts_with_warning(old @engine, second) })
+      and (seconds > 1 or @engine.is_water_low())
+      and (seconds > 20 or (old @engine).is_water_low())
+  }
+
   if seconds < 0 { fail :bad_seconds }
   for done in 0..seconds {
     invariant @engine.second == old @engine.second + done
+    invariant (old @engine).later(done) == @engine
+    invariant if @engine.boiler.is_plug_melted() and not was.is_plug_melted() {
+      any second in 0..done { melts_with_warning(old @engine, second) }
+    }
+
+    invariant if done > 0 and not (old @engine).is_water_low() and not was.is_plug_melted() {
+      @engine.boiler.seconds_bare < done
+    }
+
     invariant if done == 0 { identical(@engine.boiler, was) }
     invariant if done > 0 and was.pressure() > was.set_pressure {
       @engine.boiler.water.safety_valve > was.water.safety_valve
@@ -273,6 +303,7 @@ export fn Run.readings(self) -> Readings {
   claim result.speed_mm_per_s == @engine.train.speed_mm_per_s()
   claim result.distance_mm == @engine.train.distance_mm
   claim result.is_plug_melted == @engine.boiler.is_plug_melted()
+  claim result.is_water_low == @engine.is_water_low()
   claim coal.bunker == @engine.fire.bunker
   claim every at, patch in @engine.fire.patches {
     result.patches[at].fresh_g == patch.fresh and result.patches[at].burning_g == patch.burning

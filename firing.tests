@@ -129,6 +129,16 @@ test "nothing is found after the plug has melted" {
   expect run.shortages().map(s => (s.supply, s.last.second)) == [(:water, 20)]
 }
 
+test "a plug that melts in a long wait is reported, though the warning is off again by its end" {
+  var run = Run.new(Setup { level_mm: 0, pressure_kpa: 1550 })
+  run.set_gradient(-3)
+  run.move(:injector, 100)
+  run.advance(600)
+  expect run.readings().is_plug_melted and not run.readings().is_water_low
+  expect run.shortages().map(s => (s.supply, s.last.second, s.last.is_plug_melted))
+    == [(:water, 20, true)]
+}
+
 test "only what was really done, and done earlier, is blamed" (steps: List<Step>) {
   var run = Run.new(Setup { pressure_kpa: 1300, level_mm: 80, each_patch_g: 8000 })
   run.move(:regulator, 60)

@@ -51,8 +51,8 @@ pub type Boiler {
   pub readonly water: WaterAccount,
   pub readonly set_pressure: SetPressure,
   pub readonly is_valve_open: Bool = false,
+  pub readonly seconds_bare: Int = 0,
   temperature: Temperature,
-  seconds_bare: Int = 0,
 
   // The steam that left in the last second. Its bubbles lift the water in the gauge.
   boiling: Flow = 0,

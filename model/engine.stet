@@ -163,6 +163,17 @@ pub fn Engine.step(edit self) {
   @second = Size.of(@second + 1) else panic("a run is shorter than 900,000 years")
 }
 
+// The engine after so many steps, for claims. It's none if the clock or the distance runs out.
+pub spec fn Engine.later(self, seconds: Int) -> Engine? {
+  if seconds <= 0 { self } else { stepped(try @later(seconds - 1)) }
+}
+
+fn stepped(engine: Engine) -> Engine? {
+  var next = engine
+  next.step()
+  next
+}
+
 fn Engine.gauge(self) -> Percent {
   if @controls.gauge_cocks == 0 { @trapped } else { @boiler.gauge(@gradient) }
 }
