@@ -149,6 +149,7 @@ export fn Run.shovel(edit self, patch: Int, grams: Int) fails Refusal {
   claim if succeeds {
     @engine.fire.bunker == was.fire.bunker - grams
       and @engine.fire.patches[patch].fresh == was.fire.patches[patch].fresh + grams
+      and @engine.fire.patches[patch].burning == was.fire.patches[patch].burning
   }
 
   claim changes_only([:fire], was, @engine)
@@ -226,6 +227,20 @@ spec fn melts_with_warning(start: Engine, seconds: Int) -> Bool {
     and now.is_water_low()
 }
 
+// Water only goes from the tank to the boiler and out, and never by a way that's shut.
+spec fn water_takes_open_ways(start: Engine, end: Engine) -> Bool {
+  (was, now, controls) = (start.boiler.water, end.boiler.water, start.controls)
+  passes(was.tank - now.tank, is_open: controls.injector > 0)
+    and passes(now.cylinders - was.cylinders, is_open: controls.regulator > 0)
+    and passes(now.blower - was.blower, is_open: controls.blower > 0)
+    and passes(now.melted_plug - was.melted_plug, is_open: end.boiler.is_plug_melted())
+    and now.safety_valve >= was.safety_valve
+}
+
+spec fn passes(grams: Int, is_open: Bool) -> Bool {
+  if is_open { grams >= 0 } else { grams == 0 }
+}
+
 // Lets time pass, with the controls as they are.
 export fn Run.advance(edit self, seconds: Int) fails Refusal {
   spec was = old @engine.boiler
@@ -243,9 +258,19 @@ export fn Run.advance(edit self, seconds: Int) fails Refusal {
   // A long wait is just so many waits of a second, so it can't skip a moment that a rule is about.
   claim if succeeds { (old @engine).later(seconds) == @engine }
 
+  // **Coal** and **Water.** Totals would still add up if a gram were counted in the wrong place.
+  claim @engine.fire.burnt >= old @engine.fire.burnt
+  claim @engine.fire.smoked >= old @engine.fire.smoked
+  claim water_takes_open_ways(old @engine, @engine)
+
   // **Safety valve.** Above its setting, steam does leave by it.
   claim if seconds > 0 and was.pressure() > was.set_pressure {
     @engine.boiler.water.safety_valve > was.water.safety_valve
+  }
+
+  // A shut valve passes nothing.
+  claim if seconds == 1 and not was.is_valve_open {
+    @engine.boiler.water.safety_valve == was.water.safety_valve
   }
 
   // **Warning.** It's on both before and after the second in which the plug melts, though it may be
@@ -266,6 +291,11 @@ export fn Run.advance(edit self, seconds: Int) fails Refusal {
 
     invariant if done > 0 and not (old @engine).is_water_low() and not was.is_plug_melted() {
       @engine.boiler.seconds_bare < done
+    }
+
+    invariant water_takes_open_ways(old @engine, @engine)
+    invariant if done == 1 and not was.is_valve_open {
+      @engine.boiler.water.safety_valve == was.water.safety_valve
     }
 
     invariant if done == 0 { identical(@engine.boiler, was) }
@@ -304,7 +334,9 @@ export fn Run.readings(self) -> Readings {
   claim result.distance_mm == @engine.train.distance_mm
   claim result.is_plug_melted == @engine.boiler.is_plug_melted()
   claim result.is_water_low == @engine.is_water_low()
+  claim result.is_safety_valve_open == @engine.boiler.is_valve_open
   claim coal.bunker == @engine.fire.bunker
+  claim coal.burnt == @engine.fire.burnt and coal.smoke == @engine.fire.smoked
   claim every at, patch in @engine.fire.patches {
     result.patches[at].fresh_g == patch.fresh and result.patches[at].burning_g == patch.burning
   }

@@ -137,6 +137,7 @@ pub fn Fire.shovel(edit self, patch: PatchNumber, grams: Coal) {
 // Burns for one second.
 pub fn Fire.step(edit self, draught: Draught) {
   claim @loaded == old @loaded and @bunker == old @bunker
+  claim @burnt >= old @burnt and @smoked >= old @smoked
 
   var openings: [PatchOpening; patch_count] = [1; patch_count]
   for at, patch in @patches { openings[at] = patch.opening() }
