@@ -371,6 +371,13 @@ export fn Run.shortages(self) -> List<Shortage> { shortages.find(@history, until
 // Each shortage so far, with the earlier actions that led to it. This replays the run, so call it
 // at a stop and not in every frame.
 export fn Run.debrief(self) -> List<Finding> {
+  // **Blame.** A link names what was done before the worst moment, and promises a clear gain.
+  claim every finding in result {
+    finding.links.all(link => link.is_fair(finding.shortage, @history))
+  }
+
+  claim result.map(finding => finding.shortage) == @shortages()
+
   links.explain(@history, @shortages(), now: @engine.second)
 }
 

@@ -30,6 +30,16 @@ const grams_per_second = 500
 
 pub fn History.replay(self) -> Replay { Replay { engine: @start } }
 
+// Whether the first so many deeds were all done by a second.
+pub spec fn History.is_done_by(self, count: Int, second: Int) -> Bool {
+  count <= @deeds.size and every at in 0..count { @deeds[at].second <= second }
+}
+
+// Whether a replay has done no deed before its time.
+pub spec fn Replay.has_kept_time(self, history: History) -> Bool {
+  history.is_done_by(@done, @engine.second)
+}
+
 // Moves past the next deed and returns its action, if that's due now. The caller applies it.
 pub fn Replay.next_action(edit self, history: History) -> Action? {
   deed = try history.deeds.get(@done)
@@ -51,6 +61,15 @@ pub fn Replay.apply(edit self, action: Action) {
 
 // Goes through one second as it really went.
 pub fn Replay.step(edit self, history: History) {
-  while @next_action(history) is some(action) { @apply(action) }
+  claim @engine.second == old @engine.second + 1
+  claim if (old self).has_kept_time(history) { @has_kept_time(history) }
+
+  while @next_action(history) is some(action) {
+    invariant @engine.second == old @engine.second
+    invariant if (old self).has_kept_time(history) { @has_kept_time(history) }
+
+    @apply(action)
+  }
+
   @engine.step()
 }

@@ -34,6 +34,16 @@ pub data Link {
   needs_more_feed: Bool,
 }
 
+pub spec fn Link.is_fair(self, shortage: Shortage, history: History) -> Bool {
+  @cause.supply == shortage.supply
+    and @gain >= blame.clear_gain(shortage.supply)
+    and @from_second <= @to_second < shortage.worst.second
+    and match @deed {
+      some(deed) => history.deeds.has(deed) and deed.second <= @from_second
+      none => true
+    }
+}
+
 // The links are in order of their gain, greatest first. There may be none.
 pub data Finding { shortage: Shortage, links: List<Link> }
 
@@ -46,9 +56,24 @@ const break_seconds = 60
 
 // The shortages have to be in the order that they began, so that one replay can serve them all.
 pub fn explain(history: History, shortages: [Shortage], now: Size) -> List<Finding> {
+  claim result.map(finding => finding.shortage) == shortages
+  claim every finding in result {
+    finding.links.all(link => link.is_fair(finding.shortage, history))
+  }
+
   var findings = List<Finding>(), before = history.replay()
-  for shortage in shortages {
-    while before.engine.second < shortage.first.second - look_back_seconds { before.step(history) }
+  for at, shortage in shortages {
+    invariant before.has_kept_time(history)
+    invariant findings.map(finding => finding.shortage) == shortages[..at]
+    invariant every finding in findings {
+      finding.links.all(link => link.is_fair(finding.shortage, history))
+    }
+
+    while before.engine.second < shortage.first.second - look_back_seconds {
+      invariant before.has_kept_time(history)
+
+      before.step(history)
+    }
 
     var links = Cause.all.filter_map(cause => link(cause, shortage, history, before, now))
     links.sort_with((a, b) => a.gain > b.gain)
@@ -59,6 +84,10 @@ pub fn explain(history: History, shortages: [Shortage], now: Size) -> List<Findi
 }
 
 fn link(cause: Cause, shortage: Shortage, history: History, before: Replay, now: Size) -> Link? {
+  claim if before.has_kept_time(history) and result is some(found) {
+    found.is_fair(shortage, history)
+  }
+
   supply = shortage.supply
   if cause.supply != supply { return none }
   stretches = find_stretches(cause, history, before, shortage.worst.second)
@@ -121,12 +150,33 @@ data Stretch {
   deeds_done: Size,
 }
 
+// Whether stretches follow each other, end before a second, and begin after the deeds they count.
+spec fn are_in_order(stretches: [Stretch], history: History, until: Int) -> Bool {
+  every at, stretch in stretches {
+    stretch.start.engine.second <= stretch.to < until
+      and history.is_done_by(stretch.deeds_done, stretch.start.engine.second)
+      and every earlier in 0..at { stretches[earlier].to < stretch.start.engine.second }
+  }
+}
+
 // Watches the history as it really went, and gives the stretches in order.
 fn find_stretches(cause: Cause, history: History, before: Replay, until: Size) -> List<Stretch> {
+  claim if before.has_kept_time(history) { are_in_order(result, history, until) }
+
   var replay = before, stretches = List<Stretch>()
   while replay.engine.second < until {
+    invariant if before.has_kept_time(history) {
+      replay.has_kept_time(history)
+        and are_in_order(stretches, history, min(replay.engine.second, until))
+    }
+
     start = replay
     while replay.next_action(history) is some(action) {
+      invariant replay.engine.second == start.engine.second
+      invariant if before.has_kept_time(history) {
+        replay.has_kept_time(history) and are_in_order(stretches, history, replay.engine.second + 1)
+      }
+
       if cause.instead_of(action, replay.engine) != action {
         note_lapse(edit stretches, start, replay.done)
       }
