@@ -46,7 +46,12 @@ test "adding coaches slows the train" {
   expect 0 < heavy.readings().speed_mm_per_s < light.readings().speed_mm_per_s * 6 / 10
 }
 
-type Step = shovel(PatchNumber, u16) | move(Control, Percent) | tilt(Gradient) | wait(u8)
+type Step =
+  | shovel(PatchNumber, u16)
+  | move(Control, Percent)
+  | tilt(Gradient)
+  | couple(Weight)
+  | wait(u8)
 
 // Takes a step as a trainer would. It may be refused, as when the door is shut.
 fn Run.take_step(edit self, step: Step) {
@@ -54,6 +59,7 @@ fn Run.take_step(edit self, step: Step) {
     :shovel(patch, grams) => @shovel(patch, grams) catch _ {}
     :move(control, percent) => @move(control, percent)
     :tilt(gradient) => @set_gradient(gradient)
+    :couple(kg) => @set_train_weight(kg)
     :wait(seconds) => @advance(seconds)
   }
 }
