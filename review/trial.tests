@@ -9,7 +9,7 @@ import ../model/units { Gradient }
 import ./shortages { Shortage }
 
 // What the first crew did in one second.
-data Turn { controls: Controls, gradient: Gradient, shovelful: Shovelful? }
+data Turn { controls: Controls, gradient: Gradient, train_kg: Int, shovelful: Shovelful? }
 data Trip { setup: Setup, turns: List<Turn> }
 
 fn pick(edit rng: random.Rng, choices: [Int]) -> Int { choices[rng.below(choices.size)] }
@@ -42,16 +42,62 @@ fn draw_trip(seed: u64) -> Trip {
     for second in 1..=rng.between(20, 100) * pace {
       shovelful = Shovelful { patch: rng.below(patches), grams: 5000 }
       is_due = second % every_seconds == 0
-      turns.push(Turn { controls, gradient, shovelful: if is_due { shovelful } else { none } })
+      turns.push(Turn {
+        controls,
+        gradient,
+        train_kg: setup.train_kg,
+        shovelful: if is_due { shovelful } else { none },
+      })
     }
   }
 
   Trip { setup, turns }
 }
 
+// The same on any engine, with coal or water that may run out, and shovelfuls of all sizes. Coaches
+// come and go, and the controls are often just either side of what counts as a mistake.
+fn draw_odd_trip(seed: u64) -> Trip {
+  var trip = draw_trip(seed), rng = random.new(~seed)
+  trip.setup.set_pressure_kpa = rng.between(800, 1800)
+  trip.setup.pressure_kpa = trip.setup.set_pressure_kpa - rng.below(200)
+  trip.setup.bunker_g = pick(edit rng, [0, 62_000, 3_000_000, 3_000_000])
+  trip.setup.tank_g = pick(edit rng, [0, 400_000, 9_000_000, 9_000_000])
+
+  var coal_left = trip.setup.bunker_g, habit = copy trip.turns[0]
+  for second, edit turn in trip.turns {
+    if second % 150 == 0 {
+      habit.train_kg = rng.between(0, 400_000)
+      habit.gradient = pick(edit rng, [-30, -1, 0, 25])
+      habit.controls = Controls {
+        regulator: pick(edit rng, [0, 1, 60]),
+        cutoff: pick(edit rng, [40, 41, 75]),
+        brake: pick(edit rng, [0, 0, 20]),
+        damper: pick(edit rng, [0, 1, 69, 70]),
+        injector: pick(edit rng, [0, 1, 99]),
+        door: pick(edit rng, [0, 25, 26]),
+        gauge_cocks: pick(edit rng, [0, 100]),
+      }
+    }
+
+    turn.train_kg = habit.train_kg
+    if second / 150 % 2 == 1 {
+      (turn.controls, turn.gradient) = (habit.controls, habit.gradient)
+    }
+
+    if turn.shovelful is some(usual) {
+      grams = min(rng.between(1, 12_000), coal_left)
+      coal_left -= grams
+      turn.shovelful = if grams > 0 { Shovelful { patch: usual.patch, grams } } else { none }
+    }
+  }
+
+  trip
+}
+
 // A crew that knows how to avoid one mistake.
 data Crew {
   run: Run,
+  set_pressure: Int,
   cause: Cause,
   door: Int = 0,
   door_used_at: Int = 0,
@@ -61,9 +107,18 @@ data Crew {
   lapses: List<Int> = [],
 }
 
+fn Crew.new(trip: Trip, cause: Cause) -> Crew {
+  Crew { run: Run.new(trip.setup), set_pressure: trip.setup.set_pressure_kpa, cause }
+}
+
+fn Crew.has_pressure(self, percent: Int) -> Bool {
+  100 * @run.readings().pressure_kpa >= percent * @set_pressure
+}
+
 fn Crew.take_turn(edit self, turn: Turn, is_careful: Bool) {
   for control in Control.all { @run.move(control, turn.controls.at(control)) }
   @run.set_gradient(turn.gradient)
+  @run.set_train_weight(turn.train_kg)
   if @door <= 25 { @door_used_at = @run.readings().second }
   @door = turn.controls.door
 
@@ -82,9 +137,13 @@ fn Crew.fire(edit self, shovelful: Shovelful, is_careful: Bool) {
   if is_uneven or is_choking { @lapses.push(now.second) }
   if is_careful and is_choking { return }
 
-  @run.shovel(if is_careful and is_uneven { thinnest(now) } else { shovelful.patch }, 5000)
+  // They open the door if they have to, and fire what's left if that's less.
+  patch = if is_careful and is_uneven { thinnest(now) } else { shovelful.patch }
+  @run.move(:door, max(now.controls.door, 1))
+  if now.coal_g.bunker > 0 { @run.shovel(patch, min(shovelful.grams, now.coal_g.bunker)) }
+  @run.move(:door, now.controls.door)
   @door_used_at = now.second
-  @free_to_fire_at = now.second + 10
+  @free_to_fire_at = now.second + shovelful.grams / 500
 }
 
 fn Crew.sees_mistake(self) -> Bool {
@@ -95,10 +154,10 @@ fn Crew.sees_mistake(self) -> Bool {
     :uneven_coal | :too_much_coal => false
     :door_left_open => set.door > 25 and now.second >= @door_used_at + 10
     :damper_shut => is_steaming and set.damper < 70
-    :water_under_load => is_steaming and set.injector > 0 and now.pressure_kpa < 1395
+    :water_under_load => is_steaming and set.injector > 0 and not @has_pressure(90)
     :long_cutoff => is_steaming and set.cutoff > 40 and now.speed_mm_per_s > 6000
     :late_water => set.injector < 100 and now.true_level_mm < 100
-    :blowing_off => set.damper > 0 and now.pressure_kpa >= 1519
+    :blowing_off => set.damper > 0 and @has_pressure(98)
     :downhill => now.gradient < 0
   }
 }
@@ -133,7 +192,7 @@ fn thinnest(now: Readings) -> Int {
 
 // The first crew, who put nothing right, and their true level in each second.
 fn first_crew(trip: Trip, cause: Cause) -> (Crew, List<Int>) {
-  var crew = Crew { run: Run.new(trip.setup), cause }, levels = List<Int>()
+  var crew = Crew.new(trip, cause), levels = List<Int>()
   for turn in trip.turns {
     crew.take_turn(turn, is_careful: false)
     levels.push(crew.run.readings().true_level_mm)
@@ -146,7 +205,7 @@ fn first_crew(trip: Trip, cause: Cause) -> (Crew, List<Int>) {
 // How much more a second crew has at the worst moment, if they're careful from one second to
 // another.
 fn gain_of(trip: Trip, levels: [Int], shortage: Shortage, cause: Cause, from: Int, to: Int) -> Int {
-  var crew = Crew { run: Run.new(trip.setup), cause }
+  var crew = Crew.new(trip, cause)
   for second, turn in trip.turns[..shortage.worst.second] {
     crew.take_turn(turn, is_careful: from <= second <= to)
 
@@ -154,7 +213,7 @@ fn gain_of(trip: Trip, levels: [Int], shortage: Shortage, cause: Cause, from: In
     if cause == :water_under_load {
       // The injector's remedy includes filling the boiler beforehand, while there's steam to spare.
       is_beforehand = shortage.first.second - 900 <= second <= to
-      if is_beforehand and now.pressure_kpa >= 1473 and now.true_level_mm < 200 {
+      if is_beforehand and crew.has_pressure(95) and now.true_level_mm < 200 {
         crew.run.move(:injector, 100)
       }
     } else if cause.supply == :steam and now.true_level_mm < levels[second] - 20 {
@@ -169,7 +228,7 @@ fn gain_of(trip: Trip, levels: [Int], shortage: Shortage, cause: Cause, from: In
 }
 
 test "a crew that puts right just what a link names gets its gain" (seed: u64) {
-  trip = draw_trip(seed)
+  trip = each(draw_trip(seed), draw_odd_trip(seed))
   (first, levels) = first_crew(trip, :downhill)
   for finding in first.run.debrief() {
     for link in finding.links {
@@ -194,7 +253,7 @@ fn stretches_before(shortage: Shortage, lapses: [Int]) -> List<(Int, Int)> {
 }
 
 test "a link goes back as far as the harm does, and no further" (seed: u64) {
-  trip = draw_trip(seed)
+  trip = each(draw_trip(seed), draw_odd_trip(seed))
   findings = first_crew(trip, :downhill).0.run.debrief()
   for cause in Cause.all {
     (crew, levels) = first_crew(trip, cause)
@@ -228,7 +287,7 @@ test "a link goes back as far as the harm does, and no further" (seed: u64) {
 }
 
 test "a link begins and ends with stretches that made things worse" (seed: u64) {
-  trip = draw_trip(seed)
+  trip = each(draw_trip(seed), draw_odd_trip(seed))
   for finding in first_crew(trip, :downhill).0.run.debrief() {
     for link in finding.links.filter(link => link.stretch_count > 1) {
       (crew, levels) = first_crew(trip, link.cause)
@@ -246,7 +305,7 @@ fn expect_gains_with_the_same_feed(trip: Trip) {
     for link in finding.links {
       if link.cause == :water_under_load or link.needs_more_feed { continue }
 
-      var crew = Crew { run: Run.new(trip.setup), cause: link.cause }
+      var crew = Crew.new(trip, link.cause)
       for second, turn in trip.turns[..shortage.worst.second] {
         crew.take_turn(turn, is_careful: link.from_second <= second <= link.to_second)
         crew.run.advance(1)
@@ -259,7 +318,7 @@ fn expect_gains_with_the_same_feed(trip: Trip) {
 }
 
 test "a crew needn't change its feed to get a gain, unless the link says so" (seed: u64) {
-  expect_gains_with_the_same_feed(draw_trip(seed))
+  expect_gains_with_the_same_feed(each(draw_trip(seed), draw_odd_trip(seed)))
 }
 
 test "that holds on trips where a different feed would add to a gain, or save the plug" {
