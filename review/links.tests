@@ -140,6 +140,22 @@ test "but not if that water was needed over the summit" {
   }
 }
 
+test "that looks five minutes past the end of the shortage, and no further" {
+  for (seconds, is_blamed) in [(299, false), (300, true)] {
+    var run = climbing(Setup { each_patch_g: 22_000, pressure_kpa: 1400, train_kg: 150_000 })
+    run.move(:injector, 100)
+    run.advance(240)
+    run.move(:regulator, 0)
+    run.move(:injector, 0)
+    run.move(:damper, 0)
+    run.advance(seconds)
+    run.set_gradient(-30)
+    run.advance(10)
+    expect run.shortages().map(s => (s.supply, s.last.second)) == [(:steam, 240)]
+    expect causes_of(run, :steam).has(:water_under_load) == is_blamed
+  }
+}
+
 test "a long cutoff at speed is put down to the driver" {
   var run = climbing()
   fire_for(edit run, 240)

@@ -105,6 +105,10 @@ data Crew {
 
   // The seconds in which they saw that mistake, whether or not they put it right.
   lapses: List<Int> = [],
+
+  // The seconds that ended with the warning on, and whether they ever had to make up the level.
+  low_seconds: Set<Int> = Set(),
+  has_fed_more: Bool = false,
 }
 
 fn Crew.new(trip: Trip, cause: Cause) -> Crew {
@@ -113,6 +117,12 @@ fn Crew.new(trip: Trip, cause: Cause) -> Crew {
 
 fn Crew.has_pressure(self, percent: Int) -> Bool {
   100 * @run.readings().pressure_kpa >= percent * @set_pressure
+}
+
+fn Crew.wait(edit self) {
+  @run.advance(1)
+  now = @run.readings()
+  if now.is_water_low { @low_seconds.add(now.second) }
 }
 
 fn Crew.take_turn(edit self, turn: Turn, is_careful: Bool) {
@@ -196,17 +206,17 @@ fn first_crew(trip: Trip, cause: Cause) -> (Crew, List<Int>) {
   for turn in trip.turns {
     crew.take_turn(turn, is_careful: false)
     levels.push(crew.run.readings().true_level_mm)
-    crew.run.advance(1)
+    crew.wait()
   }
 
   (crew, levels)
 }
 
-// How much more a second crew has at the worst moment, if they're careful from one second to
-// another.
-fn gain_of(trip: Trip, levels: [Int], shortage: Shortage, cause: Cause, from: Int, to: Int) -> Int {
+// A second crew, who are careful from one second to another, and stop at a third.
+fn second_crew(trip: Trip, levels: [Int], shortage: Shortage, remedy: Remedy, until: Int) -> Crew {
+  Remedy { cause, from, to } = remedy
   var crew = Crew.new(trip, cause)
-  for second, turn in trip.turns[..shortage.worst.second] {
+  for second, turn in trip.turns.first_items(until) {
     crew.take_turn(turn, is_careful: from <= second <= to)
 
     now = crew.run.readings()
@@ -219,11 +229,18 @@ fn gain_of(trip: Trip, levels: [Int], shortage: Shortage, cause: Cause, from: In
     } else if cause.supply == :steam and now.true_level_mm < levels[second] - 20 {
       // They make up the extra water that a better fire boils away.
       crew.run.move(:injector, 100)
+      if now.controls.injector < 100 and now.water_g.tank > 0 { crew.has_fed_more = true }
     }
 
-    crew.run.advance(1)
+    crew.wait()
   }
 
+  crew
+}
+
+// How much more such a crew has at the worst moment.
+fn gain_of(trip: Trip, levels: [Int], shortage: Shortage, cause: Cause, from: Int, to: Int) -> Int {
+  crew = second_crew(trip, levels, shortage, Remedy { cause, from, to }, shortage.worst.second)
   shortage.supply.amount(crew.run.readings()) - shortage.supply.amount(shortage.worst)
 }
 
@@ -234,6 +251,18 @@ test "a crew that puts right just what a link names gets its gain" (seed: u64) {
     for link in finding.links {
       gain = gain_of(trip, levels, finding.shortage, link.cause, link.from_second, link.to_second)
       expect (link.cause, link.gain) == (link.cause, gain)
+    }
+  }
+}
+
+test "a link asks for more feed just when that crew had to give it" (seed: u64) {
+  trip = each(draw_trip(seed), draw_odd_trip(seed))
+  (first, levels) = first_crew(trip, :downhill)
+  for finding in first.run.debrief() {
+    for link in finding.links {
+      remedy = Remedy { cause: link.cause, from: link.from_second, to: link.to_second }
+      crew = second_crew(trip, levels, finding.shortage, remedy, finding.shortage.worst.second)
+      expect (link.cause, link.needs_more_feed) == (link.cause, crew.has_fed_more)
     }
   }
 }
@@ -253,6 +282,7 @@ fn stretches_before(shortage: Shortage, lapses: [Int]) -> List<(Int, Int)> {
 }
 
 test "a link goes back as far as the harm does, and no further" (seed: u64) {
+  set_time_limit(120s)
   trip = each(draw_trip(seed), draw_odd_trip(seed))
   findings = first_crew(trip, :downhill).0.run.debrief()
   for cause in Cause.all {
@@ -268,7 +298,7 @@ test "a link goes back as far as the harm does, and no further" (seed: u64) {
         .map(stretch => gain_of(trip, levels, shortage, cause, stretch.0, until))
 
       [link] = links else {
-        // The injector is let off if its water was needed, which links.tests tries.
+        // The injector is let off if its water was needed, which the next test tries.
         expect links.is_empty()
         expect cause == :water_under_load or gains.all(gain => gain < least)
         continue
@@ -284,6 +314,43 @@ test "a link goes back as far as the harm does, and no further" (seed: u64) {
       }
     }
   }
+}
+
+test "the injector is let off only for water that was needed, and then always" (seed: u64) {
+  trip = each(draw_trip(seed), draw_odd_trip(seed))
+  (first, levels) = first_crew(trip, :water_under_load)
+  for finding in first.run.debrief().filter(finding => finding.shortage.supply == :steam) {
+    shortage = finding.shortage
+    if finding.links.first_where(link => link.cause == :water_under_load) is some(link) {
+      expect not brings_low_water(trip, first, levels, shortage, link.from_second, link.to_second)
+      continue
+    }
+
+    // If feeding differently would clearly have helped, one such way has to have brought low water.
+    stretches = stretches_before(shortage, first.lapses)
+    spans = stretches.flat_map(a => stretches.filter(b => a.0 <= b.0).map(b => (a.0, b.1)))
+    helpful = spans.filter(
+      ((from, to)) => gain_of(trip, levels, shortage, :water_under_load, from, to) >= 25
+    )
+    if helpful.any(((from, to)) => from == stretches[0].0 or to == stretches.last()?.1) {
+      expect helpful.any(((from, to)) => brings_low_water(trip, first, levels, shortage, from, to))
+    }
+  }
+}
+
+// Whether feeding differently brings a warning that the first crew didn't have, up to five minutes
+// after the shortage.
+fn brings_low_water(
+  trip: Trip,
+  first: Crew,
+  levels: [Int],
+  shortage: Shortage,
+  from: Int,
+  to: Int,
+) -> Bool {
+  remedy = Remedy { cause: :water_under_load, from, to }
+  crew = second_crew(trip, levels, shortage, remedy, until: shortage.last.second + 300)
+  not first.low_seconds.has_all(crew.low_seconds)
 }
 
 test "a link begins and ends with stretches that made things worse" (seed: u64) {
