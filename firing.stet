@@ -377,6 +377,7 @@ export fn Run.debrief(self) -> List<Finding> {
   }
 
   claim result.map(finding => finding.shortage) == @shortages()
+  claim result.all(finding => finding.has_greatest_first())
 
   links.explain(@history, @shortages(), now: @engine.second)
 }

@@ -47,6 +47,10 @@ pub spec fn Link.is_fair(self, shortage: Shortage, history: History) -> Bool {
 // The links are in order of their gain, greatest first. There may be none.
 pub data Finding { shortage: Shortage, links: List<Link> }
 
+pub spec fn Finding.has_greatest_first(self) -> Bool {
+  every at in 1..@links.size { @links[at - 1].gain >= @links[at].gain }
+}
+
 // How long before a shortage its causes are looked for, and how long after it a remedy is checked.
 const look_back_seconds = 15 * 60
 const look_ahead_seconds = 5 * 60
@@ -57,6 +61,7 @@ const break_seconds = 60
 // The shortages have to be in the order that they began, so that one replay can serve them all.
 pub fn explain(history: History, shortages: [Shortage], now: Size) -> List<Finding> {
   claim result.map(finding => finding.shortage) == shortages
+  claim result.all(finding => finding.has_greatest_first())
   claim every finding in result {
     finding.links.all(link => link.is_fair(finding.shortage, history))
   }
@@ -65,6 +70,7 @@ pub fn explain(history: History, shortages: [Shortage], now: Size) -> List<Findi
   for at, shortage in shortages {
     invariant before.has_kept_time(history)
     invariant findings.map(finding => finding.shortage) == shortages[..at]
+    invariant findings.all(finding => finding.has_greatest_first())
     invariant every finding in findings {
       finding.links.all(link => link.is_fair(finding.shortage, history))
     }
