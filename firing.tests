@@ -5,6 +5,19 @@ test "a run begins as it was set up" {
   expect now.water_g.tank == 9_000_000 and now.water_g.boiler == 6_000_000
 }
 
+test "a run begins with the damper and the gauge's cocks open, in full gear, and all else shut" {
+  expect Run.new(usual_setup()).readings().controls == Controls {
+    regulator: 0,
+    cutoff: 75,
+    brake: 0,
+    damper: 100,
+    blower: 0,
+    injector: 0,
+    door: 0,
+    gauge_cocks: 100,
+  }
+}
+
 test "a setup is refused for the number that's wrong" {
   expect Run.new(Setup { set_pressure_kpa: each(799, 1801) }) fails :bad_set_pressure
   expect Run.new(Setup { pressure_kpa: each(-1, 1551) }) fails :bad_pressure

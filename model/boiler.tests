@@ -38,6 +38,12 @@ test "the injector needs steam, water in the tank and room in the boiler" {
   }
 }
 
+test "the injector picks up at 300 kPa" {
+  var boiler = in_steam(300)
+  boiler.run_for(1, 0, Demand { ..idle, injector: 100 })
+  expect boiler.water.tank == 8_997_000
+}
+
 test "the safety valve opens just above its setting, and shuts a little below" {
   var boiler = in_steam(1540)
   while boiler.pressure() <= 1550 {
@@ -90,4 +96,10 @@ test "the plug stands a moment bare, but not twenty seconds" {
   boiler.run_for(3600, 5_000_000, idle)
   expect boiler.is_plug_melted() and boiler.pressure() < 100
   expect boiler.water.melted_plug == 5_200_000 - boiler.water.boiler > 500_000
+}
+
+test "the plug is safe while the firebox is just covered" {
+  var boiler = Boiler.new(1550, 1400, 0, 9_000_000)
+  boiler.run_for(60, 0, idle)
+  expect not boiler.is_plug_melted()
 }

@@ -69,6 +69,22 @@ test "an overfull boiler primes, and pulls worse" {
   expect brimming.readings().is_priming and not usual.readings().is_priming
 }
 
+test "priming costs just half the pull" {
+  var brimming = with_depth(251), train = Train.new(230_000)
+  brimming.move(:regulator, 100)
+  train.step(train.work(1400, 100, 75).pull_newtons / 2, 0, 0)
+  expect brimming.after(1).speed_mm_per_s == train.speed_mm_per_s() > 100
+}
+
+test "the smoke and heat that are read are the fire's" {
+  var engine = with_depth(150)
+  engine.move(:blower, 50)
+  for patch in 0..patch_count { engine.apply(:shovel(Shovelful { patch, grams: 20_000 })) }
+  now = engine.after(60)
+  expect now.smoke_percent == engine.fire.smoke > 0
+  expect now.heat_kw == engine.fire.heat / 1000 > 100
+}
+
 test "a melted plug stops the fire" {
   var engine = with_depth(0)
   engine.apply(:gradient(-5))
