@@ -1,6 +1,10 @@
 const idle = Demand { cylinders: 0, blower: 0, injector: 0 }
 
-fn in_steam(pressure: Kilopascals) -> Boiler { Boiler.new(1550, pressure, 150, 9_000_000) }
+fn in_steam(pressure: Kilopascals) -> Boiler {
+  require pressure <= 1550
+
+  Boiler.new(1550, pressure, 150, 9_000_000)
+}
 
 fn Boiler.run_for(edit self, seconds: Int, heat: Watts, demand: Demand) {
   for _ in 0..seconds { @step(heat, demand, 0) }

@@ -7,6 +7,8 @@ fn Fire.burn_for(edit self, seconds: Int, draught: Draught) {
 
 // Keeps every patch at its depth for twenty minutes, apart from the first few, which get nothing.
 fn kept_up(depth: Coal, draught: Draught, neglected: Int = 0) -> Fire {
+  require 5_000_000 + patch_count * depth <= max_coal_g
+
   var fire = Fire.new(5_000_000, depth)
   for _ in 0..1200 {
     fire.step(draught)
