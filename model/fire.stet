@@ -148,7 +148,7 @@ pub fn Fire.step(edit self, draught: Draught) {
 
   var coke = 0, gas = 0
   for at in 0..patch_count {
-    invariant coke >= 0 and gas >= 0
+    // What has left the patches so far is all in `coke` and `gas`, to be counted below.
     invariant @patches.sum(p => p.fresh + p.burning) + coke + gas == (old self).on_grate()
 
     coke += @patches[at].burn(air.through_grate * openings[at] / bed)

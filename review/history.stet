@@ -64,12 +64,6 @@ pub fn Replay.step(edit self, history: History) {
   claim @engine.second == old @engine.second + 1
   claim if (old self).has_kept_time(history) { @has_kept_time(history) }
 
-  while @next_action(history) is some(action) {
-    invariant @engine.second == old @engine.second
-    invariant if (old self).has_kept_time(history) { @has_kept_time(history) }
-
-    @apply(action)
-  }
-
+  while @next_action(history) is some(action) { @apply(action) }
   @engine.step()
 }

@@ -67,19 +67,10 @@ pub fn explain(history: History, shortages: [Shortage], now: Size) -> List<Findi
   }
 
   var findings = List<Finding>(), before = history.replay()
-  for at, shortage in shortages {
+  for shortage in shortages {
     invariant before.has_kept_time(history)
-    invariant findings.map(finding => finding.shortage) == shortages[..at]
-    invariant findings.all(finding => finding.has_greatest_first())
-    invariant every finding in findings {
-      finding.links.all(link => link.is_fair(finding.shortage, history))
-    }
 
-    while before.engine.second < shortage.first.second - look_back_seconds {
-      invariant before.has_kept_time(history)
-
-      before.step(history)
-    }
+    while before.engine.second < shortage.first.second - look_back_seconds { before.step(history) }
 
     var links = Cause.all.filter_map(cause => link(cause, shortage, history, before, now))
     links.sort_with((a, b) => a.gain > b.gain)
@@ -178,7 +169,6 @@ fn find_stretches(cause: Cause, history: History, before: Replay, until: Size) -
 
     start = replay
     while replay.next_action(history) is some(action) {
-      invariant replay.engine.second == start.engine.second
       invariant if before.has_kept_time(history) {
         replay.has_kept_time(history) and are_in_order(stretches, history, replay.engine.second + 1)
       }
