@@ -88,6 +88,7 @@ spec fn Setup.describes(self, engine: Engine) -> Bool {
   engine.second == 0
     and engine.gradient == 0
     and engine.boiler.pressure() == @pressure_kpa
+    and not engine.boiler.is_plug_melted()
     and engine.true_level_mm() == @level_mm
     and engine.boiler.water.tank == @tank_g
     and engine.fire.bunker == @bunker_g
