@@ -1,6 +1,7 @@
 # Notes
 
 ## Open questions
+- How widely is rule 6 meant? It holds for a sensible fireman on a hard hill, but not for any coal or water that goes in early. Feeding early without steam to spare, filling the boiler until it primes, or heaping coal on a thick fire can be slower than waiting. A hill that the train can rush, or that leaves steam to spare, can go a few seconds either way. And unless the fire is well built, early water may add nothing to early coal, or cost some seconds. That seems true to an engine, so the model and the rule stand as they were.
 - The ticket doesn't say how long a break makes two stretches of a mistake separate. Here it's more than a minute, as before. So a door that's shut for less than that between the station and the hill counts as one stretch, and the link names the opening in the station.
 
 ## Rules that must always hold

@@ -65,15 +65,32 @@ int main(void) {
 
 ## What's proved
 
-- The coal in the bunker, on the grate, burnt and gone as smoke always adds up to what the run began with, to the gram. A shovelful moves just its weight from the bunker to its patch.
-- The water in the tank and the boiler, and what has left by the cylinders, the blower, the safety valve and a melted plug, always adds up to what the run began with, to the gram.
-- Whenever the pressure that's read is above the setting, the safety valve is open, and steam leaves by it in the next second. That pressure is never more than 50 kPa above the setting.
-- The low-water warning is on exactly when some part of the firebox has less than 50 mm over it on the present gradient. The gauge has no part in that, and the plug never melts while it's off.
-- A shovelful, a movement, a gradient, a weight or a wait is refused exactly when it's out of range, or for a shovelful when the door is shut or the coal isn't there. A refusal changes nothing.
-- No sum overflows and no index is out of range. The clock and the distance are checked as they run, and last 900,000 years.
+A release's out/firing.h lists the claims on each call as proved. A plain `stet build` proves nothing, so its header lists them all as not proved.
+
+- **Coal.** What's in the bunker, on the grate, burnt and gone as smoke always adds up to what the run began with, to the gram. A shovelful moves just its weight from the bunker to its patch. Waiting takes none from the bunker, and brings none back from what's burnt or smoke.
+- **Water.** What's in the tank and the boiler, and what has left by the cylinders, the blower, the safety valve and a melted plug, always adds up to what the run began with, to the gram. None comes back, and none passes an injector, a regulator, a blower or a safety valve that's shut, or a plug that's whole.
+- **The safety valve.** Whenever the pressure that's read is above the setting, the valve is open, and steam leaves by it in the next second. That pressure is never more than 50 kPa above the setting.
+- **The warning.** `true_level_mm` is the least depth over the firebox on the present gradient, rounded down, and the warning is on exactly when it's under 50. The gauge has no part in that.
+- **The plug** only melts in `advance`, in a second that begins and ends with the warning on. It outlasts any wait of up to 20 seconds that begins with the warning off. A longer wait can melt it and end with the warning off, so read `is_plug_melted` too.
+- **The calls.** A run begins with its setup's numbers. A movement, a gradient or a weight sets just what it names. A wait moves the clock by its seconds, leaves those settings alone, and gives the same engine as that many waits of one second.
+- **Refusals.** A setup, a shovelful, a movement, a gradient, a weight or a wait is refused exactly when it's out of range, or for a shovelful when the door is shut or the coal isn't there. A refusal changes nothing.
+- **Links.** Each shortage has a finding, whose links come greatest gain first. A link's cause is one for that supply, its times are before the worst moment, and any action that it names is in the run's record, no later than the link begins. It promises at least 25 kPa or 10 mm.
+- **The choice of stretches,** given what the replays say that each choice would gain. The gain is that of just the stretches chosen. Beginning later or ending earlier would gain less, and beginning earlier would add under 10 kPa or 4 mm. A choice is always made if putting things right from the very first stretch, or up to the very last, gains enough to be named. Harm that lies between stretches that did more good can be missed.
+- No sum overflows and no index is out of range.
+
+These are about calls that return. That `shortages` and `debrief` finish, and how soon, is only tested.
+
+## What's checked as it runs
+
+- The clock and the distance, which last 900,000 years.
+- That an enum from C is one of its constants, and that a finding given to `describe_finding` has its numbers in range.
 
 ## What's only tested
 
-How fast coal burns, the pressure that heat gives, smoke, speed, the gauge, the refusal of a bad setup, and the debrief. Its links are tested on drawn trips against a second crew, who put right just what a link names and have to get exactly its gain. Also only tested is the lesson itself, that the same coal and water do more good minutes early. The tests show that the model behaves sensibly, and not that it matches a real engine.
+- How fast coal burns, how much steam and water flow, the pressure that heat gives, smoke, speed, the gauge, and when a bare plug melts. The tests show that the model behaves sensibly, and not that it matches a real engine.
+- Which reason a refusal gives, and the words of a finding.
+- That the record and its replays are true to the run, and that the shortages are the right ones. On drawn runs, they have to match the readings of each second.
+- The rest of a link: finding the stretches, which action it names, what a replay gains, `needs_more_feed`, and letting the injector off. On drawn trips and engines, a second crew puts right just what a link names, and has to get exactly its gain.
+- The lesson itself. lesson.tests draws hills from 1 in 100 to 1 in 30, trains from 18 to 712 tonnes, and thin and thick fires. A fireman who begins three to six minutes ahead, with no more coal or water, has to reach the summit sooner than one who waits, wherever that one runs short of steam and takes over four minutes. NOTES.md says where the lesson doesn't hold.
 
 firing.stet has the calls, model/ the engine, and review/ the debrief. hosts/c/ has the demo and the C tests, which test/hosts.sh builds and runs.
