@@ -215,6 +215,15 @@ test "a link doesn't ask for more feed from an empty tank" {
   expect link.cause == :late_coal and not link.needs_more_feed
 }
 
+test "a link asks for more feed unless the injector was already full on" {
+  for (injector, needs_more_feed) in [(99, true), (100, false)] {
+    var run = climbing(Setup { each_patch_g: 9000, level_mm: 60, train_kg: 170_000 })
+    run.move(:injector, injector)
+    run.advance(600)
+    expect only_link(run, :late_coal).needs_more_feed == needs_more_feed
+  }
+}
+
 // Does each deed at its second, on a well prepared engine that nobody fires or feeds.
 fn unattended(take deeds: List<Deed>, until: Int) -> Run {
   var run = Run.new(Setup { pressure_kpa: 1550, level_mm: 240, each_patch_g: 22_000 })
