@@ -140,6 +140,31 @@ test "but not if that water was needed over the summit" {
   }
 }
 
+test "nor if the water was low over the summit anyway, and less feed would have melted the plug" {
+  setup = Setup { each_patch_g: 22_000, pressure_kpa: 1400, level_mm: 70, train_kg: 150_000 }
+  var run = climbing(setup), thrifty = climbing(setup)
+  run.move(:injector, 100)
+  run.advance(240)
+  for _ in 0..240 {
+    thrifty.move(:injector, if thrifty.readings().true_level_mm > 100 { 0 } else { 100 })
+    thrifty.advance(1)
+  }
+
+  go_over_the_summit(edit run)
+  go_over_the_summit(edit thrifty)
+  expect run.readings().is_water_low and not run.readings().is_plug_melted
+  expect thrifty.readings().is_plug_melted
+  expect run.shortages()[0].supply == :steam
+  expect not causes_of(run, :steam).has(:water_under_load)
+}
+
+fn go_over_the_summit(edit run: Run) {
+  run.set_gradient(-38)
+  run.move(:regulator, 0)
+  run.move(:injector, 0)
+  run.advance(30)
+}
+
 test "that looks five minutes past the end of the shortage, and no further" {
   for (seconds, is_blamed) in [(299, false), (300, true)] {
     var run = climbing(Setup { each_patch_g: 22_000, pressure_kpa: 1400, train_kg: 150_000 })
