@@ -94,6 +94,35 @@ fn draw_odd_trip(seed: u64) -> Trip {
   trip
 }
 
+// A hard climb on which the crew feeds by its own habit, and then a summit. Its sudden fall often
+// brings the warning in the same second, whatever was fed.
+fn draw_hill_trip(seed: u64) -> Trip {
+  var rng = random.new(seed)
+  setup = Setup {
+    pressure_kpa: pick(edit rng, [1400, 1550]),
+    level_mm: rng.between(70, 200),
+    each_patch_g: pick(edit rng, [12_000, 22_000]),
+    train_kg: 150_000,
+  }
+
+  up = Controls {
+    regulator: 100,
+    cutoff: 32,
+    damper: pick(edit rng, [50, 100]),
+    injector: pick(edit rng, [40, 70, 100]),
+    door: pick(edit rng, [15, 100]),
+  }
+
+  var turns = List<Turn>()
+  climb = Turn { controls: up, gradient: 18, train_kg: setup.train_kg, shovelful: none }
+  turns.grow_by(rng.between(120, 400), climb)
+
+  down = Controls { injector: pick(edit rng, [0, 100]) }
+  descent = Turn { ..climb, controls: down, gradient: -rng.between(15, 50) }
+  turns.grow_by(rng.between(10, 90), descent)
+  Trip { setup, turns }
+}
+
 // A crew that knows how to avoid one mistake.
 data Crew {
   run: Run,
@@ -106,8 +135,8 @@ data Crew {
   // The seconds in which they saw that mistake, whether or not they put it right.
   lapses: List<Int> = [],
 
-  // The seconds that ended with the warning on, and whether they ever had to make up the level.
-  low_seconds: Set<Int> = Set(),
+  // The true level as each second ended, and whether they ever had to make it up.
+  levels_left: List<Int> = [],
   has_fed_more: Bool = false,
 }
 
@@ -121,8 +150,7 @@ fn Crew.has_pressure(self, percent: Int) -> Bool {
 
 fn Crew.wait(edit self) {
   @run.advance(1)
-  now = @run.readings()
-  if now.is_water_low { @low_seconds.add(now.second) }
+  @levels_left.push(@run.readings().true_level_mm)
 }
 
 fn Crew.take_turn(edit self, turn: Turn, is_careful: Bool) {
@@ -317,7 +345,7 @@ test "a link goes back as far as the harm does, and no further" (seed: u64) {
 }
 
 test "the injector is let off only for water that was needed, and then always" (seed: u64) {
-  trip = each(draw_trip(seed), draw_odd_trip(seed))
+  trip = each(draw_trip(seed), draw_odd_trip(seed), draw_hill_trip(seed))
   (first, levels) = first_crew(trip, :water_under_load)
   for finding in first.run.debrief().filter(finding => finding.shortage.supply == :steam) {
     shortage = finding.shortage
@@ -338,8 +366,8 @@ test "the injector is let off only for water that was needed, and then always" (
   }
 }
 
-// Whether feeding differently brings a warning that the first crew didn't have, up to five minutes
-// after the shortage.
+// Whether feeding differently ever leaves the water low, and lower than the first crew had it, up
+// to five minutes after the shortage.
 fn brings_low_water(
   trip: Trip,
   first: Crew,
@@ -350,7 +378,11 @@ fn brings_low_water(
 ) -> Bool {
   remedy = Remedy { cause: :water_under_load, from, to }
   crew = second_crew(trip, levels, shortage, remedy, until: shortage.last.second + 300)
-  not first.low_seconds.has_all(crew.low_seconds)
+  for second, level in crew.levels_left {
+    if level < 50 and level < first.levels_left[second] { return true }
+  }
+
+  false
 }
 
 test "a link begins and ends with stretches that made things worse" (seed: u64) {
