@@ -124,14 +124,13 @@ fn begin_trial(cause: Cause, first: Stretch, last: Stretch, before: Replay) -> T
   Trial.new(remedy, if cause == :water_under_load { before } else { first.start })
 }
 
-// Whether a trial's remedy would ever leave the water low when it really wasn't.
+// Whether a trial's remedy would ever leave the water low, and lower than it really was.
 fn costs_water(begun: Trial, history: History, until: Int) -> Bool {
   var trial = copy begun
   while trial.real.engine.second < until {
     trial.step(history)
-    if trial.corrected.engine.is_water_low() and not trial.real.engine.is_water_low() {
-      return true
-    }
+    (real, corrected) = (trial.real.engine, trial.corrected.engine)
+    if corrected.is_water_low() and corrected.true_level_mm() < real.true_level_mm() { return true }
   }
 
   false
