@@ -240,6 +240,21 @@ test "a link doesn't ask for more feed from an empty tank" {
   expect link.cause == :late_coal and not link.needs_more_feed
 }
 
+test "a link says so if a better fire would have boiled the firebox bare and melted the plug" {
+  setup = Setup { each_patch_g: 9000, level_mm: 120, tank_g: 0, train_kg: 170_000 }
+  var run = climbing(setup), keen = climbing(setup)
+  run.advance(600)
+  for shovelful in 0..60 {
+    if keen.readings().coal_g.grate < 240_000 { keen.shovel(shovelful % 12, 5000) }
+    keen.advance(10)
+  }
+
+  expect run.shortages().map(shortage => shortage.supply) == [:steam]
+  expect keen.readings().is_plug_melted
+  expect only_link(run, :late_coal).gain == 75
+  expect describe_finding(run.debrief()[0]).contains("the fusible plug would have melted")
+}
+
 test "a link asks for more feed unless the injector was already full on" {
   for (injector, needs_more_feed) in [(99, true), (100, false)] {
     var run = climbing(Setup { each_patch_g: 9000, level_mm: 60, train_kg: 170_000 })
