@@ -3,9 +3,10 @@
 // the replays.
 
 import random
-import ../firing { Run, Setup }
+import ../firing { Run, Setup, describe_finding }
 import ../model/engine { Controls, Readings, Shovelful }
 import ../model/units { Gradient }
+import ./links { Finding }
 import ./shortages { Shortage }
 
 // What the first crew did in one second.
@@ -138,6 +139,7 @@ data Crew {
   // The true level as each second ended, and whether they ever had to make it up.
   levels_left: List<Int> = [],
   has_fed_more: Bool = false,
+  plug_melted_at: Int? = none,
 }
 
 fn Crew.new(trip: Trip, cause: Cause) -> Crew {
@@ -150,7 +152,9 @@ fn Crew.has_pressure(self, percent: Int) -> Bool {
 
 fn Crew.wait(edit self) {
   @run.advance(1)
-  @levels_left.push(@run.readings().true_level_mm)
+  now = @run.readings()
+  @levels_left.push(now.true_level_mm)
+  if now.is_plug_melted and @plug_melted_at is none { @plug_melted_at = now.second }
 }
 
 fn Crew.take_turn(edit self, turn: Turn, is_careful: Bool) {
@@ -291,6 +295,21 @@ test "a link asks for more feed just when that crew had to give it" (seed: u64) 
       remedy = Remedy { cause: link.cause, from: link.from_second, to: link.to_second }
       crew = second_crew(trip, levels, finding.shortage, remedy, finding.shortage.worst.second)
       expect (link.cause, link.needs_more_feed) == (link.cause, crew.has_fed_more)
+    }
+  }
+}
+
+test "a link warns of the plug just when that crew melts it before the first did" (seed: u64) {
+  trip = each(draw_trip(seed), draw_odd_trip(seed), draw_hill_trip(seed))
+  (first, levels) = first_crew(trip, :downhill)
+  for finding in first.run.debrief() {
+    for link in finding.links {
+      remedy = Remedy { cause: link.cause, from: link.from_second, to: link.to_second }
+      crew = second_crew(trip, levels, finding.shortage, remedy, finding.shortage.last.second + 300)
+      is_sooner = crew.plug_melted_at is some(at) and at < (first.plug_melted_at else at + 1)
+
+      words = describe_finding(Finding { shortage: finding.shortage, links: [link] })
+      expect (link.cause, words.contains("plug would have melted")) == (link.cause, is_sooner)
     }
   }
 }
