@@ -32,6 +32,10 @@ pub data Link {
   // Whether the remedy boils away so much more water that the gain allows for more feed. That's the
   // injector full on, whenever the level is over 20 mm below what it really was.
   needs_more_feed: Bool,
+
+  // When the remedy would have melted the fusible plug for want of water, if it was really whole
+  // then. The mistake is still a mistake, but putting it right alone isn't safe.
+  plug_melts_at: Size?,
 }
 
 pub spec fn Link.is_fair(self, shortage: Shortage, history: History) -> Bool {
@@ -97,12 +101,13 @@ fn link(cause: Cause, shortage: Shortage, history: History, before: Replay, now:
 
   (first, last) = (stretches[blamed.first], stretches[blamed.last])
   var trial = begin_trial(cause, first, last, before)
+  trial.run_until(shortage.worst.second, history)
+  needs_more_feed = trial.is_topped_up
 
   // Nobody may be taught to buy steam with water that they need, then or over the summit.
-  checked_until = min(shortage.last.second + look_ahead_seconds, now)
-  if cause == :water_under_load and costs_water(trial, history, checked_until) { return none }
+  trial.run_until(min(shortage.last.second + look_ahead_seconds, now), history)
+  if cause == :water_under_load and trial.has_cost_water { return none }
 
-  trial.run_until(shortage.worst.second, history)
   deed =
     history.deeds.first_items(first.deeds_done).last_where(deed => cause.begins_with(deed.action))
   Link {
@@ -112,7 +117,8 @@ fn link(cause: Cause, shortage: Shortage, history: History, before: Replay, now:
     deed,
     gain: blamed.gain,
     stretch_count: blamed.last - blamed.first + 1,
-    needs_more_feed: trial.is_topped_up,
+    needs_more_feed,
+    plug_melts_at: trial.plug_melted_at,
   }
 }
 
@@ -122,18 +128,6 @@ fn begin_trial(cause: Cause, first: Stretch, last: Stretch, before: Replay) -> T
 
   // Only the injector's remedy does anything before the first stretch.
   Trial.new(remedy, if cause == :water_under_load { before } else { first.start })
-}
-
-// Whether a trial's remedy would ever leave the water low, and lower than it really was.
-fn costs_water(begun: Trial, history: History, until: Int) -> Bool {
-  var trial = copy begun
-  while trial.real.engine.second < until {
-    trial.step(history)
-    (real, corrected) = (trial.real.engine, trial.corrected.engine)
-    if corrected.is_water_low() and corrected.true_level_mm() < real.true_level_mm() { return true }
-  }
-
-  false
 }
 
 // A time in which a cause was at work.

@@ -252,7 +252,9 @@ test "a link says so if a better fire would have boiled the firebox bare and mel
   expect run.shortages().map(shortage => shortage.supply) == [:steam]
   expect keen.readings().is_plug_melted
   expect only_link(run, :late_coal).gain == 75
-  expect describe_finding(run.debrief()[0]).contains("the fusible plug would have melted")
+  expect describe_finding(run.debrief()[0]).ends_with(
+    " more. But the water would have run short, and the fusible plug would have melted at 8:46.\n"
+  )
 }
 
 test "a link asks for more feed unless the injector was already full on" {

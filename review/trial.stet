@@ -19,6 +19,12 @@ pub type Trial {
 
   // Whether the corrected run has been fed more than the real one, to keep its level up.
   pub readonly is_topped_up: Bool = false,
+
+  // Whether its water has ever been low, and lower than the real run's.
+  pub readonly has_cost_water: Bool = false,
+
+  // When its plug melted, if the real run's was still whole.
+  pub readonly plug_melted_at: Size? = none,
 }
 
 pub fn Trial.new(remedy: Remedy, start: Replay) -> Trial {
@@ -54,6 +60,17 @@ pub fn Trial.step(edit self, history: History) {
 
   @corrected.engine.step()
   @real.engine.step()
+  @note_harm()
+}
+
+fn Trial.note_harm(edit self) {
+  (real, corrected) = (@real.engine, @corrected.engine)
+  if corrected.is_water_low() and corrected.true_level_mm() < real.true_level_mm() {
+    @has_cost_water = true
+  }
+
+  has_melted_first = corrected.boiler.is_plug_melted() and not real.boiler.is_plug_melted()
+  if has_melted_first and @plug_melted_at is none { @plug_melted_at = corrected.second }
 }
 
 // An engine that steams better drinks more, and its crew would have fed it by the glass. With the

@@ -3,10 +3,9 @@
 // the replays.
 
 import random
-import ../firing { Run, Setup, describe_finding }
+import ../firing { Run, Setup }
 import ../model/engine { Controls, Readings, Shovelful }
 import ../model/units { Gradient }
-import ./links { Finding }
 import ./shortages { Shortage }
 
 // What the first crew did in one second.
@@ -139,7 +138,7 @@ data Crew {
   // The true level as each second ended, and whether they ever had to make it up.
   levels_left: List<Int> = [],
   has_fed_more: Bool = false,
-  plug_melted_at: Int? = none,
+  plug_melted_at: Size? = none,
 }
 
 fn Crew.new(trip: Trip, cause: Cause) -> Crew {
@@ -307,9 +306,7 @@ test "a link warns of the plug just when that crew melts it before the first did
       remedy = Remedy { cause: link.cause, from: link.from_second, to: link.to_second }
       crew = second_crew(trip, levels, finding.shortage, remedy, finding.shortage.last.second + 300)
       is_sooner = crew.plug_melted_at is some(at) and at < (first.plug_melted_at else at + 1)
-
-      words = describe_finding(Finding { shortage: finding.shortage, links: [link] })
-      expect (link.cause, words.contains("plug would have melted")) == (link.cause, is_sooner)
+      expect link.plug_melts_at == if is_sooner { crew.plug_melted_at } else { none }
     }
   }
 }

@@ -76,7 +76,13 @@ fn lesson(link: Link) -> Text {
 
   gain = quantity(link.cause.supply, link.gain)
   feed = if link.needs_more_feed { " That allows for more feed, to keep the level up." } else { "" }
-  "{when}, {what_happened(link.cause)}{after}. {remedy(link.cause)} would have left {gain} more.{feed}"
+  plug = if link.plug_melts_at is some(second) {
+    " But the water would have run short, and the fusible plug would have melted at {clock(second)}."
+  } else {
+    ""
+  }
+
+  "{when}, {what_happened(link.cause)}{after}. {remedy(link.cause)} would have left {gain} more.{feed}{plug}"
 }
 
 table what_happened(cause: Cause) -> Str {

@@ -111,6 +111,27 @@ static void small_lapses_share_a_link(void) {
   firing_drop_Run(&run);
 }
 
+static void a_remedy_that_would_melt_the_plug_says_when(void) {
+  firing_Setup setup = firing_usual_setup();
+  setup.level_mm = 120;
+  setup.tank_g = 0;
+  setup.each_patch_g = 9000;
+  setup.train_kg = 170000;
+  firing_Run run = begin(setup);
+  ACCEPTED(firing_Run_set_gradient(&run, 18));
+  ACCEPTED(firing_Run_move(&run, firing_Control_cutoff, 32));
+  ACCEPTED(firing_Run_move(&run, firing_Control_regulator, 100));
+  ACCEPTED(firing_Run_move(&run, firing_Control_door, 15));
+  ACCEPTED(firing_Run_advance(&run, 600));
+
+  firing_FindingList findings = firing_Run_debrief(&run);
+  EXPECT(findings.size == 1 && findings.data[0].links.size == 1);
+  const firing_Link *link = &findings.data[0].links.data[0];
+  EXPECT(link->plug_melts_at.is_some && link->plug_melts_at.value == 526);
+  firing_drop_FindingList(&findings);
+  firing_drop_Run(&run);
+}
+
 // Shortages come as often as they can be told apart, each with fifteen stretches before it.
 static void a_day_of_shortages_is_explained(void) {
   firing_Setup setup = {.set_pressure_kpa = 1550, .level_mm = 90};
@@ -183,6 +204,7 @@ int main(void) {
   a_standing_engine_blows_off();
   low_water_is_linked_to_the_summit();
   small_lapses_share_a_link();
+  a_remedy_that_would_melt_the_plug_says_when();
   a_day_of_shortages_is_explained();
   six_hours_of_lapses_are_sifted();
 
