@@ -181,6 +181,31 @@ test "that looks five minutes past the end of the shortage, and no further" {
   }
 }
 
+test "the injector's gain doesn't come from filling the boiler until it primes" {
+  var run = Run.new(Setup { pressure_kpa: 1550, each_patch_g: 22_000 })
+  run.move(:door, 15)
+  run.move(:blower, 100)
+  run.advance(300)
+
+  // There's room for this, but not for filling the boiler in the first five minutes as well.
+  run.move(:injector, 100)
+  run.advance(300)
+  run.move(:blower, 0)
+  run.move(:regulator, 100)
+  run.move(:cutoff, 40)
+  run.set_gradient(10)
+
+  var careful = copy run
+  run.advance(120)
+  for _ in 0..120 {
+    careful.move(:injector, if careful.readings().pressure_kpa < 1395 { 0 } else { 100 })
+    careful.advance(1)
+  }
+
+  gain = careful.readings().pressure_kpa - run.readings().pressure_kpa
+  expect only_link(run, :water_under_load).gain == gain
+}
+
 test "a long cutoff at speed is put down to the driver" {
   var run = climbing()
   fire_for(edit run, 240)
