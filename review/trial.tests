@@ -94,8 +94,8 @@ fn draw_odd_trip(seed: u64) -> Trip {
   trip
 }
 
-// A hard climb on which the crew feeds by its own habit, and then a summit. Its sudden fall often
-// brings the warning in the same second, whatever was fed.
+// A wait in the station, in which the crew may fill the boiler, then a hard climb, and a summit.
+// Its sudden fall often brings the warning in the same second, whatever was fed.
 fn draw_hill_trip(seed: u64) -> Trip {
   var rng = random.new(seed)
   setup = Setup {
@@ -115,6 +115,11 @@ fn draw_hill_trip(seed: u64) -> Trip {
 
   var turns = List<Turn>()
   climb = Turn { controls: up, gradient: 18, train_kg: setup.train_kg, shovelful: none }
+  for injector in [0, 100] {
+    standing = Controls { blower: 100, door: 15, injector }
+    turns.grow_by(pick(edit rng, [0, 150, 300]), Turn { ..climb, controls: standing, gradient: 0 })
+  }
+
   turns.grow_by(rng.between(120, 400), climb)
 
   down = Controls { injector: pick(edit rng, [0, 100]) }
@@ -138,7 +143,9 @@ data Crew {
   // The true level as each second ended, and whether they ever had to make it up.
   levels_left: List<Int> = [],
   has_fed_more: Bool = false,
+
   plug_melted_at: Size? = none,
+  primed_seconds: Set<Int> = Set(),
 }
 
 fn Crew.new(trip: Trip, cause: Cause) -> Crew {
@@ -153,6 +160,7 @@ fn Crew.wait(edit self) {
   @run.advance(1)
   now = @run.readings()
   @levels_left.push(now.true_level_mm)
+  if now.is_priming { @primed_seconds.add(now.second) }
   if now.is_plug_melted and @plug_melted_at is none { @plug_melted_at = now.second }
 }
 
@@ -307,6 +315,18 @@ test "a link warns of the plug just when that crew melts it before the first did
       crew = second_crew(trip, levels, finding.shortage, remedy, finding.shortage.last.second + 300)
       is_sooner = crew.plug_melted_at is some(at) and at < (first.plug_melted_at else at + 1)
       expect link.plug_melts_at == if is_sooner { crew.plug_melted_at } else { none }
+    }
+  }
+}
+
+test "a crew that fills the boiler earlier, as a link has it, doesn't make it prime" (seed: u64) {
+  trip = each(draw_trip(seed), draw_odd_trip(seed), draw_hill_trip(seed))
+  (first, levels) = first_crew(trip, :downhill)
+  for finding in first.run.debrief() {
+    for link in finding.links.filter(link => link.cause == :water_under_load) {
+      remedy = Remedy { cause: link.cause, from: link.from_second, to: link.to_second }
+      crew = second_crew(trip, levels, finding.shortage, remedy, finding.shortage.worst.second)
+      expect first.primed_seconds.has_all(crew.primed_seconds)
     }
   }
 }
