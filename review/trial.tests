@@ -140,7 +140,8 @@ data Crew {
   // The seconds in which they saw that mistake, whether or not they put it right.
   lapses: List<Int> = [],
 
-  // The true level as each second ended, and whether they ever had to make it up.
+  // The true level as each second began and ended, and whether they ever had to make it up.
+  levels_found: List<Int> = [],
   levels_left: List<Int> = [],
   has_fed_more: Bool = false,
 
@@ -157,6 +158,7 @@ fn Crew.has_pressure(self, percent: Int) -> Bool {
 }
 
 fn Crew.wait(edit self) {
+  @levels_found.push(@run.readings().true_level_mm)
   @run.advance(1)
   now = @run.readings()
   @levels_left.push(now.true_level_mm)
@@ -239,20 +241,19 @@ fn thinnest(now: Readings) -> Int {
   best
 }
 
-// The first crew, who put nothing right, and their true level in each second.
-fn first_crew(trip: Trip, cause: Cause) -> (Crew, List<Int>) {
-  var crew = Crew.new(trip, cause), levels = List<Int>()
+// The first crew, who put nothing right.
+fn first_crew(trip: Trip, cause: Cause) -> Crew {
+  var crew = Crew.new(trip, cause)
   for turn in trip.turns {
     crew.take_turn(turn, is_careful: false)
-    levels.push(crew.run.readings().true_level_mm)
     crew.wait()
   }
 
-  (crew, levels)
+  crew
 }
 
 // A second crew, who are careful from one second to another, and stop at a third.
-fn second_crew(trip: Trip, levels: [Int], shortage: Shortage, remedy: Remedy, until: Int) -> Crew {
+fn second_crew(trip: Trip, first: Crew, shortage: Shortage, remedy: Remedy, until: Int) -> Crew {
   Remedy { cause, from, to } = remedy
   var crew = Crew.new(trip, cause)
   for second, turn in trip.turns.first_items(until) {
@@ -265,7 +266,7 @@ fn second_crew(trip: Trip, levels: [Int], shortage: Shortage, remedy: Remedy, un
       if is_beforehand and crew.has_pressure(95) and now.true_level_mm < 200 {
         crew.run.move(:injector, 100)
       }
-    } else if cause.supply == :steam and now.true_level_mm < levels[second] - 20 {
+    } else if cause.supply == :steam and now.true_level_mm < first.levels_found[second] - 20 {
       // They make up the extra water that a better fire boils away.
       crew.run.move(:injector, 100)
       if now.controls.injector < 100 and now.water_g.tank > 0 { crew.has_fed_more = true }
@@ -278,17 +279,17 @@ fn second_crew(trip: Trip, levels: [Int], shortage: Shortage, remedy: Remedy, un
 }
 
 // How much more such a crew has at the worst moment.
-fn gain_of(trip: Trip, levels: [Int], shortage: Shortage, cause: Cause, from: Int, to: Int) -> Int {
-  crew = second_crew(trip, levels, shortage, Remedy { cause, from, to }, shortage.worst.second)
+fn gain_of(trip: Trip, first: Crew, shortage: Shortage, cause: Cause, from: Int, to: Int) -> Int {
+  crew = second_crew(trip, first, shortage, Remedy { cause, from, to }, shortage.worst.second)
   shortage.supply.amount(crew.run.readings()) - shortage.supply.amount(shortage.worst)
 }
 
 test "a crew that puts right just what a link names gets its gain" (seed: u64) {
   trip = each(draw_trip(seed), draw_odd_trip(seed))
-  (first, levels) = first_crew(trip, :downhill)
+  first = first_crew(trip, :downhill)
   for finding in first.run.debrief() {
     for link in finding.links {
-      gain = gain_of(trip, levels, finding.shortage, link.cause, link.from_second, link.to_second)
+      gain = gain_of(trip, first, finding.shortage, link.cause, link.from_second, link.to_second)
       expect (link.cause, link.gain) == (link.cause, gain)
     }
   }
@@ -296,11 +297,11 @@ test "a crew that puts right just what a link names gets its gain" (seed: u64) {
 
 test "a link asks for more feed just when that crew had to give it" (seed: u64) {
   trip = each(draw_trip(seed), draw_odd_trip(seed))
-  (first, levels) = first_crew(trip, :downhill)
+  first = first_crew(trip, :downhill)
   for finding in first.run.debrief() {
     for link in finding.links {
       remedy = Remedy { cause: link.cause, from: link.from_second, to: link.to_second }
-      crew = second_crew(trip, levels, finding.shortage, remedy, finding.shortage.worst.second)
+      crew = second_crew(trip, first, finding.shortage, remedy, finding.shortage.worst.second)
       expect (link.cause, link.needs_more_feed) == (link.cause, crew.has_fed_more)
     }
   }
@@ -308,11 +309,11 @@ test "a link asks for more feed just when that crew had to give it" (seed: u64) 
 
 test "a link warns of the plug just when that crew melts it before the first did" (seed: u64) {
   trip = each(draw_trip(seed), draw_odd_trip(seed), draw_hill_trip(seed))
-  (first, levels) = first_crew(trip, :downhill)
+  first = first_crew(trip, :downhill)
   for finding in first.run.debrief() {
     for link in finding.links {
       remedy = Remedy { cause: link.cause, from: link.from_second, to: link.to_second }
-      crew = second_crew(trip, levels, finding.shortage, remedy, finding.shortage.last.second + 300)
+      crew = second_crew(trip, first, finding.shortage, remedy, finding.shortage.last.second + 300)
       is_sooner = crew.plug_melted_at is some(at) and at < (first.plug_melted_at else at + 1)
       expect link.plug_melts_at == if is_sooner { crew.plug_melted_at } else { none }
     }
@@ -321,11 +322,11 @@ test "a link warns of the plug just when that crew melts it before the first did
 
 test "a crew that fills the boiler earlier, as a link has it, doesn't make it prime" (seed: u64) {
   trip = each(draw_trip(seed), draw_odd_trip(seed), draw_hill_trip(seed))
-  (first, levels) = first_crew(trip, :downhill)
+  first = first_crew(trip, :downhill)
   for finding in first.run.debrief() {
     for link in finding.links.filter(link => link.cause == :water_under_load) {
       remedy = Remedy { cause: link.cause, from: link.from_second, to: link.to_second }
-      crew = second_crew(trip, levels, finding.shortage, remedy, finding.shortage.worst.second)
+      crew = second_crew(trip, first, finding.shortage, remedy, finding.shortage.worst.second)
       expect first.primed_seconds.has_all(crew.primed_seconds)
     }
   }
@@ -348,18 +349,18 @@ fn stretches_before(shortage: Shortage, lapses: [Int]) -> List<(Int, Int)> {
 test "a link goes back as far as the harm does, and no further" (seed: u64) {
   set_time_limit(120s)
   trip = each(draw_trip(seed), draw_odd_trip(seed))
-  findings = first_crew(trip, :downhill).0.run.debrief()
+  findings = first_crew(trip, :downhill).run.debrief()
   for cause in Cause.all {
-    (crew, levels) = first_crew(trip, cause)
+    first = first_crew(trip, cause)
     (least, least_extra) = if cause.supply == :steam { (25, 10) } else { (10, 4) }
     for finding in findings.filter(finding => finding.shortage.supply == cause.supply) {
       shortage = finding.shortage
-      stretches = stretches_before(shortage, crew.lapses)
+      stretches = stretches_before(shortage, first.lapses)
       links = finding.links.filter(link => link.cause == cause)
       until = links.first()?.to_second else shortage.worst.second
       gains = stretches
         .filter(stretch => stretch.0 <= until)
-        .map(stretch => gain_of(trip, levels, shortage, cause, stretch.0, until))
+        .map(stretch => gain_of(trip, first, shortage, cause, stretch.0, until))
 
       [link] = links else {
         // The injector is let off if its water was needed, which the next test tries.
@@ -368,12 +369,12 @@ test "a link goes back as far as the harm does, and no further" (seed: u64) {
         continue
       }
 
-      first = stretches.find_where(stretch => stretch.0 == link.from_second) else panic("no start")
-      expect stretches[first + link.stretch_count - 1].1 == link.to_second
+      start = stretches.find_where(stretch => stretch.0 == link.from_second) else panic("no start")
+      expect stretches[start + link.stretch_count - 1].1 == link.to_second
       expect link.gain >= least and gains.all(gain => gain < link.gain + least_extra)
 
       // Beginning any later would lose the link, or lose too much of what could be gained.
-      for later in gains[first + 1..] {
+      for later in gains[start + 1..] {
         expect later < least or gains.any(gain => gain >= later + least_extra)
       }
     }
@@ -382,11 +383,11 @@ test "a link goes back as far as the harm does, and no further" (seed: u64) {
 
 test "the injector is let off only for water that was needed, and then always" (seed: u64) {
   trip = each(draw_trip(seed), draw_odd_trip(seed), draw_hill_trip(seed))
-  (first, levels) = first_crew(trip, :water_under_load)
+  first = first_crew(trip, :water_under_load)
   for finding in first.run.debrief().filter(finding => finding.shortage.supply == :steam) {
     shortage = finding.shortage
     if finding.links.first_where(link => link.cause == :water_under_load) is some(link) {
-      expect not brings_low_water(trip, first, levels, shortage, link.from_second, link.to_second)
+      expect not brings_low_water(trip, first, shortage, link.from_second, link.to_second)
       continue
     }
 
@@ -394,26 +395,19 @@ test "the injector is let off only for water that was needed, and then always" (
     stretches = stretches_before(shortage, first.lapses)
     spans = stretches.flat_map(a => stretches.filter(b => a.0 <= b.0).map(b => (a.0, b.1)))
     helpful = spans.filter(
-      ((from, to)) => gain_of(trip, levels, shortage, :water_under_load, from, to) >= 25
+      ((from, to)) => gain_of(trip, first, shortage, :water_under_load, from, to) >= 25
     )
     if helpful.any(((from, to)) => from == stretches[0].0 or to == stretches.last()?.1) {
-      expect helpful.any(((from, to)) => brings_low_water(trip, first, levels, shortage, from, to))
+      expect helpful.any(((from, to)) => brings_low_water(trip, first, shortage, from, to))
     }
   }
 }
 
 // Whether feeding differently ever leaves the water low, and lower than the first crew had it, up
 // to five minutes after the shortage.
-fn brings_low_water(
-  trip: Trip,
-  first: Crew,
-  levels: [Int],
-  shortage: Shortage,
-  from: Int,
-  to: Int,
-) -> Bool {
+fn brings_low_water(trip: Trip, first: Crew, shortage: Shortage, from: Int, to: Int) -> Bool {
   remedy = Remedy { cause: :water_under_load, from, to }
-  crew = second_crew(trip, levels, shortage, remedy, until: shortage.last.second + 300)
+  crew = second_crew(trip, first, shortage, remedy, until: shortage.last.second + 300)
   for second, level in crew.levels_left {
     if level < 50 and level < first.levels_left[second] { return true }
   }
@@ -423,19 +417,19 @@ fn brings_low_water(
 
 test "a link begins and ends with stretches that made things worse" (seed: u64) {
   trip = each(draw_trip(seed), draw_odd_trip(seed))
-  for finding in first_crew(trip, :downhill).0.run.debrief() {
+  for finding in first_crew(trip, :downhill).run.debrief() {
     for link in finding.links.filter(link => link.stretch_count > 1) {
-      (crew, levels) = first_crew(trip, link.cause)
+      first = first_crew(trip, link.cause)
       (shortage, from, to) = (finding.shortage, link.from_second, link.to_second)
-      named = stretches_before(shortage, crew.lapses).filter(stretch => from <= stretch.0 <= to)
-      expect gain_of(trip, levels, shortage, link.cause, named[1].0, to) < link.gain
-      expect gain_of(trip, levels, shortage, link.cause, from, named[named.size - 2].1) < link.gain
+      named = stretches_before(shortage, first.lapses).filter(stretch => from <= stretch.0 <= to)
+      expect gain_of(trip, first, shortage, link.cause, named[1].0, to) < link.gain
+      expect gain_of(trip, first, shortage, link.cause, from, named[named.size - 2].1) < link.gain
     }
   }
 }
 
 fn expect_gains_with_the_same_feed(trip: Trip) {
-  for finding in first_crew(trip, :downhill).0.run.debrief() {
+  for finding in first_crew(trip, :downhill).run.debrief() {
     shortage = finding.shortage
     for link in finding.links {
       if link.cause == :water_under_load or link.needs_more_feed { continue }
