@@ -135,12 +135,7 @@ pub fn Engine.step(edit self) {
 
   pressure = @boiler.pressure()
   work = @train.work(pressure, @controls.regulator, @controls.cutoff)
-  pull = if level.is_priming(@boiler.water.boiler) {
-    work.pull_newtons / 2
-  } else {
-    work.pull_newtons
-  }
-
+  pull = if @is_priming() { work.pull_newtons / 2 } else { work.pull_newtons }
   blower = @controls.blower * pressure / 2500
 
   if @boiler.is_plug_melted() {
@@ -184,6 +179,8 @@ pub fn Engine.true_level_mm(self) -> TrueLevel {
 
 pub fn Engine.is_water_low(self) -> Bool { level.is_low(@boiler.water.boiler, @gradient) }
 
+pub fn Engine.is_priming(self) -> Bool { level.is_priming(@boiler.water.boiler) }
+
 pub fn Engine.readings(self) -> Readings {
   var patches = [PatchReading { fresh_g: 0, burning_g: 0 }; patch_count]
   for at, patch in @fire.patches {
@@ -200,7 +197,7 @@ pub fn Engine.readings(self) -> Readings {
     gauge_percent: @gauge(),
     true_level_mm: @true_level_mm(),
     is_water_low: @is_water_low(),
-    is_priming: level.is_priming(@boiler.water.boiler),
+    is_priming: @is_priming(),
     is_plug_melted: @boiler.is_plug_melted(),
     heat_kw: @fire.heat / 1000,
     patches,

@@ -89,8 +89,11 @@ pub fn Cause.correction(self, replay: Replay) -> Action? {
 // What a good crew would do beforehand, so as to have no need of this mistake later.
 pub fn Cause.preparation(self, now: Engine) -> Action? {
   match self {
-    :water_under_load if pressure_percent(now) >= 95 and now.true_level_mm() < well_filled_mm =>
-      setting(:injector, 100)
+    :water_under_load
+      if now.controls.injector < 100
+        and now.boiler.water.tank > 0
+        and pressure_percent(now) >= 95
+        and now.true_level_mm() < well_filled_mm => setting(:injector, 100)
     else => none
   }
 }

@@ -33,6 +33,10 @@ pub data Link {
   // injector full on, whenever the level is over 20 mm below what it really was.
   needs_more_feed: Bool,
 
+  // Whether the injector's remedy includes filling the boiler to 200 mm whenever there's steam to
+  // spare, from a quarter of an hour before the shortage until the link ends.
+  needs_earlier_feed: Bool,
+
   // When the remedy would have melted the fusible plug for want of water, if it was really whole
   // then. The mistake is still a mistake, but putting it right alone isn't safe.
   plug_melts_at: Size?,
@@ -94,14 +98,12 @@ fn link(cause: Cause, shortage: Shortage, history: History, before: Replay, now:
   stretches = find_stretches(cause, history, before, shortage.worst.second)
 
   blamed = try blame.choose(supply, stretches, (first, last) => {
-    var trial = begin_trial(cause, first, last, before)
-    trial.run_until(shortage.worst.second, history)
+    trial = try_remedy(cause, first, last, history, before, shortage.worst.second)
     supply.amount(trial.corrected.engine.readings()) - supply.amount(shortage.worst)
   })
 
   (first, last) = (stretches[blamed.first], stretches[blamed.last])
-  var trial = begin_trial(cause, first, last, before)
-  trial.run_until(shortage.worst.second, history)
+  var trial = try_remedy(cause, first, last, history, before, shortage.worst.second)
   needs_more_feed = trial.is_topped_up
 
   // Nobody may be taught to buy steam with water that they need, then or over the summit.
@@ -118,16 +120,30 @@ fn link(cause: Cause, shortage: Shortage, history: History, before: Replay, now:
     gain: blamed.gain,
     stretch_count: blamed.last - blamed.first + 1,
     needs_more_feed,
+    needs_earlier_feed: trial.has_prepared,
     plug_melts_at: trial.plug_melted_at,
   }
 }
 
-// A trial that puts right these two stretches and those between them.
-fn begin_trial(cause: Cause, first: Stretch, last: Stretch, before: Replay) -> Trial {
-  remedy = Remedy { cause, from: first.start.engine.second, to: last.to }
+// A trial that has put right these two stretches and those between them, and run up to a second.
+fn try_remedy(
+  cause: Cause,
+  first: Stretch,
+  last: Stretch,
+  history: History,
+  before: Replay,
+  until: Size,
+) -> Trial {
+  remedy = Remedy { cause, from: first.start.engine.second, to: last.to, may_prepare: false }
 
-  // Only the injector's remedy does anything before the first stretch.
-  Trial.new(remedy, if cause == :water_under_load { before } else { first.start })
+  // Only the injector's remedy does anything before the first stretch. If that and the crew's own
+  // feed overfill the boiler, it would only save steam by slowing the train, so it's left out.
+  if cause == :water_under_load {
+    prepared = Trial.run(Remedy { ..remedy, may_prepare: true }, before, until, history)
+    if not prepared.has_primed { return prepared }
+  }
+
+  Trial.run(remedy, first.start, until, history)
 }
 
 // A time in which a cause was at work.

@@ -203,7 +203,18 @@ test "the injector's gain doesn't come from filling the boiler until it primes" 
   }
 
   gain = careful.readings().pressure_kpa - run.readings().pressure_kpa
-  expect only_link(run, :water_under_load).gain == gain
+  link = only_link(run, :water_under_load)
+  expect link.gain == gain and not link.needs_earlier_feed
+}
+
+test "a link says so if its gain allows for filling the boiler beforehand" {
+  var run = climbing(Setup { each_patch_g: 22_000, pressure_kpa: 1550 })
+  run.advance(120)
+  run.move(:injector, 100)
+  run.advance(240)
+  text = describe_finding(run.debrief()[0])
+  line = text.lines().first_where(line => line.contains("injector")) else panic("no link")
+  expect line.ends_with(" kPa more. That allows for filling the boiler beforehand.")
 }
 
 test "a long cutoff at speed is put down to the driver" {

@@ -9,8 +9,9 @@ import ./history { History, Replay }
 // How far the water may fall below the real run's before the crew would have noticed.
 const noticed_mm = 20
 
-// A cause, and the first and last seconds in which it's put right.
-pub data Remedy { cause: Cause, from: Size, to: Size }
+// A cause, the first and last seconds in which it's put right, and whether the crew may also
+// prepare for it, at any time up to the last.
+pub data Remedy { cause: Cause, from: Size, to: Size, may_prepare: Bool }
 
 pub type Trial {
   remedy: Remedy,
@@ -20,6 +21,10 @@ pub type Trial {
   // Whether the corrected run has been fed more than the real one, to keep its level up.
   pub readonly is_topped_up: Bool = false,
 
+  // Whether it has done anything to prepare, and whether it has primed when the real run didn't.
+  pub readonly has_prepared: Bool = false,
+  pub readonly has_primed: Bool = false,
+
   // Whether its water has ever been low, and lower than the real run's.
   pub readonly has_cost_water: Bool = false,
 
@@ -27,15 +32,17 @@ pub type Trial {
   pub readonly plug_melted_at: Size? = none,
 }
 
-pub fn Trial.new(remedy: Remedy, start: Replay) -> Trial {
-  Trial { remedy, real: start, corrected: start }
+pub fn Trial.run(remedy: Remedy, start: Replay, until: Size, history: History) -> Trial {
+  var trial = Trial { remedy, real: start, corrected: start }
+  trial.run_until(until, history)
+  trial
 }
 
 pub fn Trial.run_until(edit self, second: Size, history: History) {
   while @real.engine.second < second { @step(history) }
 }
 
-pub fn Trial.step(edit self, history: History) {
+fn Trial.step(edit self, history: History) {
   (cause, now) = (@remedy.cause, @real.engine.second)
   is_careful = @remedy.from <= now <= @remedy.to
 
@@ -51,8 +58,10 @@ pub fn Trial.step(edit self, history: History) {
     @corrected.apply(if is_careful { cause.instead_of(action, @corrected.engine) } else { action })
   }
 
-  if now <= @remedy.to and cause.preparation(@corrected.engine) is some(action) {
+  is_preparing = @remedy.may_prepare and now <= @remedy.to
+  if is_preparing and cause.preparation(@corrected.engine) is some(action) {
     @corrected.apply(action)
+    @has_prepared = true
   }
 
   if is_careful and cause.correction(@corrected) is some(action) { @corrected.apply(action) }
@@ -68,6 +77,8 @@ fn Trial.note_harm(edit self) {
   if corrected.is_water_low() and corrected.true_level_mm() < real.true_level_mm() {
     @has_cost_water = true
   }
+
+  if corrected.is_priming() and not real.is_priming() { @has_primed = true }
 
   has_melted_first = corrected.boiler.is_plug_melted() and not real.boiler.is_plug_melted()
   if has_melted_first and @plug_melted_at is none { @plug_melted_at = corrected.second }

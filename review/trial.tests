@@ -6,6 +6,7 @@ import random
 import ../firing { Run, Setup }
 import ../model/engine { Controls, Readings, Shovelful }
 import ../model/units { Gradient }
+import ./links { Link }
 import ./shortages { Shortage }
 
 // What the first crew did in one second.
@@ -144,6 +145,7 @@ data Crew {
   levels_found: List<Int> = [],
   levels_left: List<Int> = [],
   has_fed_more: Bool = false,
+  has_fed_earlier: Bool = false,
 
   plug_melted_at: Size? = none,
   primed_seconds: Set<Int> = Set(),
@@ -254,17 +256,18 @@ fn first_crew(trip: Trip, cause: Cause) -> Crew {
 
 // A second crew, who are careful from one second to another, and stop at a third.
 fn second_crew(trip: Trip, first: Crew, shortage: Shortage, remedy: Remedy, until: Int) -> Crew {
-  Remedy { cause, from, to } = remedy
+  Remedy { cause, from, to, may_prepare } = remedy
   var crew = Crew.new(trip, cause)
   for second, turn in trip.turns.first_items(until) {
     crew.take_turn(turn, is_careful: from <= second <= to)
 
     now = crew.run.readings()
     if cause == :water_under_load {
-      // The injector's remedy includes filling the boiler beforehand, while there's steam to spare.
-      is_beforehand = shortage.first.second - 900 <= second <= to
+      // The injector's remedy may include filling the boiler beforehand, with steam to spare.
+      is_beforehand = may_prepare and shortage.first.second - 900 <= second <= to
       if is_beforehand and crew.has_pressure(95) and now.true_level_mm < 200 {
         crew.run.move(:injector, 100)
+        if now.controls.injector < 100 and now.water_g.tank > 0 { crew.has_fed_earlier = true }
       }
     } else if cause.supply == :steam and now.true_level_mm < first.levels_found[second] - 20 {
       // They make up the extra water that a better fire boils away.
@@ -279,30 +282,61 @@ fn second_crew(trip: Trip, first: Crew, shortage: Shortage, remedy: Remedy, unti
 }
 
 // How much more such a crew has at the worst moment.
-fn gain_of(trip: Trip, first: Crew, shortage: Shortage, cause: Cause, from: Int, to: Int) -> Int {
-  crew = second_crew(trip, first, shortage, Remedy { cause, from, to }, shortage.worst.second)
+fn gain_from(trip: Trip, first: Crew, shortage: Shortage, remedy: Remedy) -> Int {
+  crew = second_crew(trip, first, shortage, remedy, shortage.worst.second)
   shortage.supply.amount(crew.run.readings()) - shortage.supply.amount(shortage.worst)
 }
 
+fn named_by(link: Link) -> Remedy {
+  Remedy {
+    cause: link.cause,
+    from: link.from_second,
+    to: link.to_second,
+    may_prepare: link.needs_earlier_feed,
+  }
+}
+
+// What a link for these times would have to name. It feeds earlier, unless that makes it prime.
+fn remedy_for(
+  trip: Trip,
+  first: Crew,
+  shortage: Shortage,
+  cause: Cause,
+  from: Int,
+  to: Int,
+) -> Remedy {
+  remedy = Remedy { cause, from, to, may_prepare: cause == :water_under_load }
+  if not remedy.may_prepare { return remedy }
+
+  crew = second_crew(trip, first, shortage, remedy, shortage.worst.second)
+  Remedy { ..remedy, may_prepare: first.primed_seconds.has_all(crew.primed_seconds) }
+}
+
+fn gain_of(trip: Trip, first: Crew, shortage: Shortage, cause: Cause, from: Int, to: Int) -> Int {
+  gain_from(trip, first, shortage, remedy_for(trip, first, shortage, cause, from, to))
+}
+
 test "a crew that puts right just what a link names gets its gain" (seed: u64) {
-  trip = each(draw_trip(seed), draw_odd_trip(seed))
+  trip = each(draw_trip(seed), draw_odd_trip(seed), draw_hill_trip(seed))
   first = first_crew(trip, :downhill)
   for finding in first.run.debrief() {
     for link in finding.links {
-      gain = gain_of(trip, first, finding.shortage, link.cause, link.from_second, link.to_second)
+      gain = gain_from(trip, first, finding.shortage, named_by(link))
       expect (link.cause, link.gain) == (link.cause, gain)
     }
   }
 }
 
-test "a link asks for more feed just when that crew had to give it" (seed: u64) {
-  trip = each(draw_trip(seed), draw_odd_trip(seed))
+test "a link asks for more or earlier feed just when that crew had to give it" (seed: u64) {
+  trip = each(draw_trip(seed), draw_odd_trip(seed), draw_hill_trip(seed))
   first = first_crew(trip, :downhill)
   for finding in first.run.debrief() {
     for link in finding.links {
-      remedy = Remedy { cause: link.cause, from: link.from_second, to: link.to_second }
-      crew = second_crew(trip, first, finding.shortage, remedy, finding.shortage.worst.second)
+      shortage = finding.shortage
+      remedy = remedy_for(trip, first, shortage, link.cause, link.from_second, link.to_second)
+      crew = second_crew(trip, first, shortage, remedy, shortage.worst.second)
       expect (link.cause, link.needs_more_feed) == (link.cause, crew.has_fed_more)
+      expect link.needs_earlier_feed == crew.has_fed_earlier
     }
   }
 }
@@ -312,7 +346,7 @@ test "a link warns of the plug just when that crew melts it before the first did
   first = first_crew(trip, :downhill)
   for finding in first.run.debrief() {
     for link in finding.links {
-      remedy = Remedy { cause: link.cause, from: link.from_second, to: link.to_second }
+      remedy = named_by(link)
       crew = second_crew(trip, first, finding.shortage, remedy, finding.shortage.last.second + 300)
       is_sooner = crew.plug_melted_at is some(at) and at < (first.plug_melted_at else at + 1)
       expect link.plug_melts_at == if is_sooner { crew.plug_melted_at } else { none }
@@ -324,8 +358,8 @@ test "a crew that fills the boiler earlier, as a link has it, doesn't make it pr
   trip = each(draw_trip(seed), draw_odd_trip(seed), draw_hill_trip(seed))
   first = first_crew(trip, :downhill)
   for finding in first.run.debrief() {
-    for link in finding.links.filter(link => link.cause == :water_under_load) {
-      remedy = Remedy { cause: link.cause, from: link.from_second, to: link.to_second }
+    for link in finding.links.filter(link => link.needs_earlier_feed) {
+      remedy = named_by(link)
       crew = second_crew(trip, first, finding.shortage, remedy, finding.shortage.worst.second)
       expect first.primed_seconds.has_all(crew.primed_seconds)
     }
@@ -406,7 +440,7 @@ test "the injector is let off only for water that was needed, and then always" (
 // Whether feeding differently ever leaves the water low, and lower than the first crew had it, up
 // to five minutes after the shortage.
 fn brings_low_water(trip: Trip, first: Crew, shortage: Shortage, from: Int, to: Int) -> Bool {
-  remedy = Remedy { cause: :water_under_load, from, to }
+  remedy = remedy_for(trip, first, shortage, :water_under_load, from, to)
   crew = second_crew(trip, first, shortage, remedy, until: shortage.last.second + 300)
   for second, level in crew.levels_left {
     if level < 50 and level < first.levels_left[second] { return true }
@@ -432,7 +466,7 @@ fn expect_gains_with_the_same_feed(trip: Trip) {
   for finding in first_crew(trip, :downhill).run.debrief() {
     shortage = finding.shortage
     for link in finding.links {
-      if link.cause == :water_under_load or link.needs_more_feed { continue }
+      if link.needs_earlier_feed or link.needs_more_feed { continue }
 
       var crew = Crew.new(trip, link.cause)
       for second, turn in trip.turns[..shortage.worst.second] {

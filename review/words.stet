@@ -75,7 +75,14 @@ fn lesson(link: Link) -> Text {
   }
 
   gain = quantity(link.cause.supply, link.gain)
-  feed = if link.needs_more_feed { " That allows for more feed, to keep the level up." } else { "" }
+  feed = if link.needs_more_feed {
+    " That allows for more feed, to keep the level up."
+  } else if link.needs_earlier_feed {
+    " That allows for filling the boiler beforehand."
+  } else {
+    ""
+  }
+
   plug = if link.plug_melts_at is some(second) {
     " But the water would have run short, and the fusible plug would have melted at {clock(second)}."
   } else {
