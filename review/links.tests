@@ -217,6 +217,29 @@ test "a link says so if its gain allows for filling the boiler beforehand" {
   expect line.ends_with(" kPa more. That allows for filling the boiler beforehand.")
 }
 
+test "a second's feed isn't blamed for all that a fuller boiler would have given" {
+  var run = Run.new(Setup { pressure_kpa: 1550, level_mm: 130 })
+  run.move(:door, 15)
+  run.move(:blower, 100)
+  run.advance(420)
+  run.move(:blower, 0)
+  run.move(:damper, 0)
+  run.move(:regulator, 100)
+  run.move(:cutoff, 40)
+  run.set_gradient(10)
+  run.advance(120)
+
+  var without = copy run
+  without.advance(181)
+  run.move(:injector, 100)
+  run.advance(1)
+  run.move(:injector, 0)
+  run.advance(180)
+  expect without.readings().pressure_kpa - run.readings().pressure_kpa <= 1
+  expect causes_of(run, :steam).has(:damper_shut)
+  expect not causes_of(run, :steam).has(:water_under_load)
+}
+
 test "a long cutoff at speed is put down to the driver" {
   var run = climbing()
   fire_for(edit run, 240)
