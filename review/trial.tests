@@ -109,7 +109,7 @@ fn draw_hill_trip(seed: u64) -> Trip {
   up = Controls {
     regulator: 100,
     cutoff: 32,
-    damper: pick(edit rng, [50, 100]),
+    damper: pick(edit rng, [10, 50, 100]),
     injector: pick(edit rng, [40, 70, 100]),
     door: pick(edit rng, [15, 100]),
   }
@@ -121,7 +121,11 @@ fn draw_hill_trip(seed: u64) -> Trip {
     turns.grow_by(pick(edit rng, [0, 150, 300]), Turn { ..climb, controls: standing, gradient: 0 })
   }
 
-  turns.grow_by(rng.between(120, 400), climb)
+  // Some crews feed all the way up, and some only for a moment.
+  unfed = Turn { ..climb, controls: Controls { ..up, injector: 0 } }
+  (seconds, is_brief) = (rng.between(120, 400), rng.below(3) == 0)
+  turns.grow_by(seconds, if is_brief { unfed } else { climb })
+  if is_brief { turns[turns.size - 1 - rng.below(seconds)] = climb }
 
   down = Controls { injector: pick(edit rng, [0, 100]) }
   descent = Turn { ..climb, controls: down, gradient: -rng.between(15, 50) }
@@ -415,26 +419,45 @@ test "a link goes back as far as the harm does, and no further" (seed: u64) {
   }
 }
 
-test "the injector is let off only for water that was needed, and then always" (seed: u64) {
+test "the injector is let off just for water that was needed, or that cost next to nothing" (
+  seed: u64,
+) {
   trip = each(draw_trip(seed), draw_odd_trip(seed), draw_hill_trip(seed))
   first = first_crew(trip, :water_under_load)
   for finding in first.run.debrief().filter(finding => finding.shortage.supply == :steam) {
     shortage = finding.shortage
     if finding.links.first_where(link => link.cause == :water_under_load) is some(link) {
       expect not brings_low_water(trip, first, shortage, link.from_second, link.to_second)
+      expect cost_of_feed(trip, first, shortage, link.from_second, link.to_second) >= 10
       continue
     }
 
-    // If feeding differently would clearly have helped, one such way has to have brought low water.
+    // If feeding differently would clearly have helped, one such way has to have such an excuse.
     stretches = stretches_before(shortage, first.lapses)
     spans = stretches.flat_map(a => stretches.filter(b => a.0 <= b.0).map(b => (a.0, b.1)))
     helpful = spans.filter(
       ((from, to)) => gain_of(trip, first, shortage, :water_under_load, from, to) >= 25
     )
     if helpful.any(((from, to)) => from == stretches[0].0 or to == stretches.last()?.1) {
-      expect helpful.any(((from, to)) => brings_low_water(trip, first, shortage, from, to))
+      expect helpful.any(((from, to)) => {
+        brings_low_water(trip, first, shortage, from, to)
+          or cost_of_feed(trip, first, shortage, from, to) < 10
+      })
     }
   }
+}
+
+// What a crew loses by feeding under load between these times as the first crew did. It may or may
+// not have filled the boiler earlier, so this is the greater of the two.
+fn cost_of_feed(trip: Trip, first: Crew, shortage: Shortage, from: Int, to: Int) -> Int {
+  remedy = remedy_for(trip, first, shortage, :water_under_load, from, to)
+  [remedy, Remedy { ..remedy, may_prepare: false }]
+      .map(careful => {
+        careless = Remedy { ..careful, from: to + 1 }
+        gain_from(trip, first, shortage, careful) - gain_from(trip, first, shortage, careless)
+      })
+      .max()
+    else never
 }
 
 // Whether feeding differently ever leaves the water low, and lower than the first crew had it, up
