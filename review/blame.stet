@@ -11,7 +11,7 @@ table least_gain(supply: Supply) -> Int {
 }
 
 // Earlier stretches that together add less than this aren't worth going back for.
-table least_extra(supply: Supply) -> Int {
+pub table least_extra(supply: Supply) -> Int {
   :steam => 10
   :water => 4
 }

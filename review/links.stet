@@ -98,12 +98,12 @@ fn link(cause: Cause, shortage: Shortage, history: History, before: Replay, now:
   stretches = find_stretches(cause, history, before, shortage.worst.second)
 
   blamed = try blame.choose(supply, stretches, (first, last) => {
-    trial = try_remedy(cause, first, last, history, before, shortage.worst.second)
-    supply.amount(trial.corrected.engine.readings()) - supply.amount(shortage.worst)
+    gain_at_worst(try_remedy(cause, first, last, history, before, shortage.worst.second), shortage)
   })
 
   (first, last) = (stretches[blamed.first], stretches[blamed.last])
   var trial = try_remedy(cause, first, last, history, before, shortage.worst.second)
+  if trial.has_prepared and not did_harm_itself(trial, shortage, history, before) { return none }
   needs_more_feed = trial.is_topped_up
 
   // Nobody may be taught to buy steam with water that they need, then or over the summit.
@@ -144,6 +144,21 @@ fn try_remedy(
   }
 
   Trial.run(remedy, first.start, until, history)
+}
+
+// The trial has to have run up to the worst moment.
+fn gain_at_worst(trial: Trial, shortage: Shortage) -> Int {
+  shortage.supply.amount(trial.corrected.engine.readings()) - shortage.supply.amount(shortage.worst)
+}
+
+// Preparing can give a clear gain even where the stretches were harmless. So putting them right has
+// to be worth something too, either by itself or on top of that.
+fn did_harm_itself(trial: Trial, shortage: Shortage, history: History, before: Replay) -> Bool {
+  (remedy, until) = (trial.remedy, shortage.worst.second)
+  unprepared = Trial.run(Remedy { ..remedy, may_prepare: false }, before, until, history)
+  only_prepared = Trial.run(Remedy { ..remedy, may_correct: false }, before, until, history)
+  on_top = gain_at_worst(trial, shortage) - gain_at_worst(only_prepared, shortage)
+  max(gain_at_worst(unprepared, shortage), on_top) >= blame.least_extra(shortage.supply)
 }
 
 // A time in which a cause was at work.

@@ -9,12 +9,12 @@ import ./history { History, Replay }
 // How far the water may fall below the real run's before the crew would have noticed.
 const noticed_mm = 20
 
-// A cause, the first and last seconds in which it's put right, and whether the crew may also
-// prepare for it, at any time up to the last.
-pub data Remedy { cause: Cause, from: Size, to: Size, may_prepare: Bool }
+// A cause, and the first and last seconds in which the crew may put it right. They may prepare for
+// it at any time up to the last.
+pub data Remedy { cause: Cause, from: Size, to: Size, may_prepare: Bool, may_correct: Bool = true }
 
 pub type Trial {
-  remedy: Remedy,
+  pub readonly remedy: Remedy,
   pub readonly real: Replay,
   pub readonly corrected: Replay,
 
@@ -44,7 +44,7 @@ pub fn Trial.run_until(edit self, second: Size, history: History) {
 
 fn Trial.step(edit self, history: History) {
   (cause, now) = (@remedy.cause, @real.engine.second)
-  is_careful = @remedy.from <= now <= @remedy.to
+  is_careful = @remedy.may_correct and @remedy.from <= now <= @remedy.to
 
   // A correction lasts a second, so the crew's own setting holds as soon as it isn't at fault.
   for control in Control.all {

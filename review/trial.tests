@@ -260,10 +260,10 @@ fn first_crew(trip: Trip, cause: Cause) -> Crew {
 
 // A second crew, who are careful from one second to another, and stop at a third.
 fn second_crew(trip: Trip, first: Crew, shortage: Shortage, remedy: Remedy, until: Int) -> Crew {
-  Remedy { cause, from, to, may_prepare } = remedy
+  Remedy { cause, from, to, may_prepare, may_correct } = remedy
   var crew = Crew.new(trip, cause)
   for second, turn in trip.turns.first_items(until) {
-    crew.take_turn(turn, is_careful: from <= second <= to)
+    crew.take_turn(turn, is_careful: may_correct and from <= second <= to)
 
     now = crew.run.readings()
     if cause == :water_under_load {
@@ -401,7 +401,7 @@ test "a link goes back as far as the harm does, and no further" (seed: u64) {
         .map(stretch => gain_of(trip, first, shortage, cause, stretch.0, until))
 
       [link] = links else {
-        // The injector is let off if its water was needed, which the next test tries.
+        // The injector is let off in two more cases, which the next test tries.
         expect links.is_empty()
         expect cause == :water_under_load or gains.all(gain => gain < least)
         continue
@@ -453,7 +453,7 @@ fn cost_of_feed(trip: Trip, first: Crew, shortage: Shortage, from: Int, to: Int)
   remedy = remedy_for(trip, first, shortage, :water_under_load, from, to)
   [remedy, Remedy { ..remedy, may_prepare: false }]
       .map(careful => {
-        careless = Remedy { ..careful, from: to + 1 }
+        careless = Remedy { ..careful, may_correct: false }
         gain_from(trip, first, shortage, careful) - gain_from(trip, first, shortage, careless)
       })
       .max()
