@@ -267,6 +267,18 @@ test "water that went through the safety valve is traced to the blower" {
   expect link.cause == :blowing_off and link.deed == moved(30, :blower, 100)
 }
 
+test "shutting the blower off isn't blamed for drawing the fire" {
+  has_moved_damper = each(false, true)
+  var run = Run.new(Setup { pressure_kpa: 1500, level_mm: 70, each_patch_g: 22_000 })
+  if has_moved_damper { run.move(:damper, 90) }
+  run.move(:blower, 30)
+  run.advance(10)
+  run.move(:blower, 0)
+  run.advance(1500)
+  deed = only_link(run, :blowing_off).deed
+  expect deed == if has_moved_damper { moved(0, :damper, 90) } else { none }
+}
+
 test "a summit is blamed for just what the gradient took" {
   var run = Run.new(Setup { level_mm: 105, each_patch_g: 0 })
   run.advance(30)
