@@ -133,6 +133,23 @@ fn draw_hill_trip(seed: u64) -> Trip {
   Trip { setup, turns }
 }
 
+// An engine that stands with little water, while the crew plays with the draught.
+fn draw_idle_trip(seed: u64) -> Trip {
+  var rng = random.new(seed), turns = List<Turn>()
+  setup = Setup { pressure_kpa: 1400, level_mm: rng.between(55, 70), each_patch_g: 22_000 }
+  for seconds in [20, 20, 20, 900] {
+    controls = Controls { damper: pick(edit rng, [0, 60, 100]), blower: pick(edit rng, [0, 40]) }
+    turns.grow_by(seconds, Turn {
+      controls,
+      gradient: 0,
+      train_kg: setup.train_kg,
+      shovelful: none,
+    })
+  }
+
+  Trip { setup, turns }
+}
+
 // A crew that knows how to avoid one mistake.
 data Crew {
   run: Run,
@@ -367,6 +384,55 @@ test "a crew that fills the boiler earlier, as a link has it, doesn't make it pr
       crew = second_crew(trip, first, finding.shortage, remedy, finding.shortage.worst.second)
       expect first.primed_seconds.has_all(crew.primed_seconds)
     }
+  }
+}
+
+// Whether a control that's set like this has a part in a mistake.
+table is_at_fault(cause: Cause, control: Control, percent: Int) -> Bool {
+  :door_left_open   | :door              | 26..=100 => true
+  :damper_shut      | :damper            | 0..=69   => true
+  :water_under_load | :injector          | 1..=100  => true
+  :long_cutoff      | :cutoff            | 41..=100 => true
+  :late_water       | :injector          | 0..=99   => true
+  :blowing_off      | :damper or :blower | 1..=100  => true
+  _                 | _                  | _        => false
+}
+
+test "the action that a link names has a part in the mistake, and still stands" (seed: u64) {
+  trip = each(draw_trip(seed), draw_odd_trip(seed), draw_idle_trip(seed))
+  for link in first_crew(trip, :downhill).run.debrief().flat_map(finding => finding.links) {
+    some(deed) = link.deed else {
+      // Then the engine was handed over that way, or nobody had fired yet.
+      expect trip.turns[..link.from_second + 1].all(turn => is_as_handed_over(link.cause, turn))
+      continue
+    }
+
+    since = trip.turns[deed.second..link.from_second + 1]
+    match deed.action {
+      :move(movement) => {
+        expect is_at_fault(link.cause, movement.control, movement.percent)
+        expect since.all(turn => turn.controls.at(movement.control) == movement.percent)
+      }
+      :gradient(gradient) => {
+        expect link.cause == :downhill and gradient < 0
+        expect since.all(turn => turn.gradient == gradient)
+      }
+      :shovel(shovelful) => {
+        expect link.cause is :late_coal | :uneven_coal | :too_much_coal
+        expect since[0].shovelful == shovelful and since[1..].all(turn => turn.shovelful is none)
+      }
+      :train_kg(_) => panic("a train's weight is no mistake")
+    }
+  }
+}
+
+fn is_as_handed_over(cause: Cause, turn: Turn) -> Bool {
+  match cause {
+    :late_coal => turn.shovelful is none
+    :long_cutoff => turn.controls.cutoff == 75
+    :late_water => turn.controls.injector == 0
+    :blowing_off => turn.controls.damper == 100
+    else => false
   }
 }
 
