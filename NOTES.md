@@ -27,6 +27,7 @@
 - A supply that runs short again within a minute is the same shortage.
 - A cause is named only if putting it right gives 25 kPa or 10 mm more at the shortage's worst moment. Each gain is for that cause alone, so gains don't add up.
 - A finding has one link at most for each cause. A link covers one or more stretches of that mistake, runs from the first to the last, names the action that began the first, and says how many there were.
+- The action that's named is the one that left the control where it was as the first stretch began. A blower that's off is never named.
 - A link's gain comes from putting the mistake right within the link's own times, and at no other. The injector's remedy also feeds earlier, while there's steam to spare, and the link says so. That's left out if it would make the boiler prime before the worst moment.
 - A link leaves out earlier stretches that together add less than 10 kPa or 4 mm, unless it needs them to be named at all. So small lapses that only matter together are reported.
 - A link leaves out later stretches that add nothing to its gain.

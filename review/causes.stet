@@ -5,7 +5,7 @@ must only panic explicitly
 import ../model/engine { Action, Control, Engine, Movement, Shovelful }
 import ../model/fire { PatchNumber, patch_count }
 import ../model/units { Percent }
-import ./history { Replay, ajar }
+import ./history { Deed, Replay, ajar }
 import ./shortages { Supply }
 
 pub table Cause    | supply: Supply {
@@ -111,8 +111,22 @@ pub fn Cause.instead_of(self, action: Action, now: Engine) -> Action {
   }
 }
 
+// The deed that left things as they were at a lapse, of all those that were done by then.
+pub fn Cause.deed_behind(self, deeds: [Deed]) -> Deed? {
+  claim if result is some(deed) { deeds.has(deed) }
+
+  latest = try deeds.last_where(deed => @begins_with(deed.action))
+
+  // With the blower off, it's the damper that draws the fire.
+  if latest.action == setting(:blower, 0) {
+    return deeds.last_where(deed => moves(deed.action, :damper))
+  }
+
+  latest
+}
+
 // Whether an action is of the kind that begins this cause.
-pub fn Cause.begins_with(self, action: Action) -> Bool {
+fn Cause.begins_with(self, action: Action) -> Bool {
   match self {
     :late_coal | :uneven_coal | :too_much_coal => action is :shovel(_)
     :door_left_open => moves(action, :door)

@@ -110,13 +110,11 @@ fn link(cause: Cause, shortage: Shortage, history: History, before: Replay, now:
   trial.run_until(min(shortage.last.second + look_ahead_seconds, now), history)
   if cause == :water_under_load and trial.has_cost_water { return none }
 
-  deed =
-    history.deeds.first_items(first.deeds_done).last_where(deed => cause.begins_with(deed.action))
   Link {
     cause,
     from_second: first.start.engine.second,
     to_second: last.to,
-    deed,
+    deed: cause.deed_behind(history.deeds.first_items(first.deeds_done)),
     gain: blamed.gain,
     stretch_count: blamed.last - blamed.first + 1,
     needs_more_feed,
