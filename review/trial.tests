@@ -452,7 +452,14 @@ fn stretches_before(shortage: Shortage, lapses: [Int]) -> List<(Int, Int)> {
 
 test "a link goes back as far as the harm does, and no further" (seed: u64) {
   set_time_limit(120s)
-  trip = each(draw_trip(seed), draw_odd_trip(seed))
+  expect_links_to_match_the_harm(each(draw_trip(seed), draw_odd_trip(seed)))
+}
+
+test "that holds on trips where only being careful after the last lapse would gain enough" {
+  expect_links_to_match_the_harm(draw_trip(each(1325, 3347, 5431)))
+}
+
+fn expect_links_to_match_the_harm(trip: Trip) {
   findings = first_crew(trip, :downhill).run.debrief()
   for cause in Cause.all {
     first = first_crew(trip, cause)
@@ -461,7 +468,7 @@ test "a link goes back as far as the harm does, and no further" (seed: u64) {
       shortage = finding.shortage
       stretches = stretches_before(shortage, first.lapses)
       links = finding.links.filter(link => link.cause == cause)
-      until = links.first()?.to_second else shortage.worst.second
+      until = links.first()?.to_second else stretches.last()?.1 else 0
       gains = stretches
         .filter(stretch => stretch.0 <= until)
         .map(stretch => gain_of(trip, first, shortage, cause, stretch.0, until))
