@@ -448,3 +448,19 @@ test "the gain from a shorter cutoff doesn't count on shutting the injector off 
   expect (link.from_second, link.to_second) == (240, 539)
   expect link.gain == careful.readings().pressure_kpa - careless.readings().pressure_kpa
 }
+
+test "a link says so if the water that a shorter cutoff saves would have made the boiler prime" {
+  var careless = climbing(Setup { each_patch_g: 22_000, level_mm: 233, train_kg: 100_000 })
+  careless.move(:injector, 100)
+  careless.advance(60)
+  var careful = copy careless
+  careless.move(:cutoff, 75)
+  careful.move(:cutoff, 40)
+  careless.advance(300)
+  careful.advance(300)
+
+  expect careful.readings().is_priming and not careless.readings().is_priming
+  text = describe_finding(careless.debrief()[0])
+  line = text.lines().first_where(line => line.contains("long cutoff")) else panic("no link")
+  expect line.ends_with(" But the boiler would have been so full that it primed, and lost pull.")
+}
