@@ -3,10 +3,10 @@
 // the replays.
 
 import random
-import ../firing { Run, Setup }
+import ../firing { Run, Setup, describe_finding }
 import ../model/engine { Controls, Readings, Shovelful }
 import ../model/units { Gradient }
-import ./links { Link }
+import ./links { Finding, Link }
 import ./shortages { Shortage }
 
 // What the first crew did in one second.
@@ -375,14 +375,17 @@ test "a link warns of the plug just when that crew melts it before the first did
   }
 }
 
-test "a crew that fills the boiler earlier, as a link has it, doesn't make it prime" (seed: u64) {
+test "a link warns of priming just when that crew primes, and earlier feed never does" (seed: u64) {
   trip = each(draw_trip(seed), draw_odd_trip(seed), draw_hill_trip(seed))
   first = first_crew(trip, :downhill)
   for finding in first.run.debrief() {
-    for link in finding.links.filter(link => link.needs_earlier_feed) {
+    for link in finding.links {
       remedy = named_by(link)
       crew = second_crew(trip, first, finding.shortage, remedy, finding.shortage.worst.second)
-      expect first.primed_seconds.has_all(crew.primed_seconds)
+      has_primed = not first.primed_seconds.has_all(crew.primed_seconds)
+      words = describe_finding(Finding { shortage: finding.shortage, links: [link] })
+      expect (link.cause, words.contains("primed")) == (link.cause, has_primed)
+      expect not (has_primed and link.needs_earlier_feed)
     }
   }
 }
