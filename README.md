@@ -59,7 +59,8 @@ int main(void) {
 - Time moves in whole seconds, and the same calls always give the same results. Sending an unchanged control in every frame is harmless.
 - The grate is four rows of three patches. Patches 0 to 2 are by the door, from left to right.
 - Fresh coal takes two or three minutes to catch. A thin patch draws cold air and robs the others. A door on a crack clears smoke, and one that's wide open costs heat.
-- The debrief runs the quarter of an hour before each shortage again, with one thing put right at a time, and names what would have helped. A link's gain comes from just the stretches within its own times, and `stretch_count` says how many those are. If that remedy would need more water too, `needs_more_feed` or `needs_earlier_feed` is set, and if it would melt the plug, `plug_melts_at` says when. The findings are plain structs, for a trainer that has its own words.
+- The debrief runs the quarter of an hour before each shortage again, with one thing put right at a time, and names what would have helped. A link's gain comes from just the stretches within its own times, and `stretch_count` says how many those are.
+- The findings are plain structs. A trainer that has its own words should also tell what a remedy needs (`needs_more_feed`, `needs_earlier_feed`) and what it would cost (`would_prime`, `plug_melts_at`).
 - A debrief's time grows with the square of the stretches before one shortage. One that lasts an hour, with a lapse in every minute, takes about 50 ms, and one that lasts a day about 25 seconds.
 - A number that's out of range is refused. A `firing_Control` or another enum that isn't one of its constants stops the process. Use a run from one thread at a time.
 
@@ -90,7 +91,7 @@ These are about calls that return. That `shortages` and `debrief` finish, and ho
 - How fast coal burns, how much steam and water flow, the pressure that heat gives, smoke, speed, the gauge, and when a bare plug melts. The tests show that the model behaves sensibly, and not that it matches a real engine.
 - Which reason a refusal gives, and the words of a finding.
 - That the record and its replays are true to the run, and that the shortages are the right ones. On drawn runs, they have to match the readings of each second.
-- The rest of a link: finding the stretches, which action it names, what a replay gains, what it says of the feed and the plug, and letting the injector off. On drawn trips and engines, a second crew puts right just what a link names, and has to get exactly its gain.
+- The rest of a link: finding the stretches, which action it names, what a replay gains, what it says of the feed, priming and the plug, and letting the injector off. On drawn trips and engines, a second crew puts right just what a link names, and has to get exactly its gain.
 - The lesson itself. lesson.tests draws hills from 1 in 100 to 1 in 30, trains from 18 to 712 tonnes, and thin and thick fires. A fireman who begins three to six minutes ahead, with no more coal or water, has to reach the summit sooner than one who waits, wherever that one runs short of steam and takes over four minutes. NOTES.md says where the lesson doesn't hold.
 
 firing.stet has the calls, model/ the engine, and review/ the debrief. hosts/c/ has the demo and the C tests, which test/hosts.sh builds and runs.

@@ -37,6 +37,10 @@ pub data Link {
   // spare, from a quarter of an hour before the shortage until the link ends.
   needs_earlier_feed: Bool,
 
+  // Whether the remedy would have made the boiler prime by the worst moment, when it really didn't.
+  // A train that has lost pull takes less steam, so some of the gain may come of that.
+  would_prime: Bool,
+
   // When the remedy would have melted the fusible plug for want of water, if it was really whole
   // then. The mistake is still a mistake, but putting it right alone isn't safe.
   plug_melts_at: Size?,
@@ -104,7 +108,7 @@ fn link(cause: Cause, shortage: Shortage, history: History, before: Replay, now:
   (first, last) = (stretches[blamed.first], stretches[blamed.last])
   var trial = try_remedy(cause, first, last, history, before, shortage.worst.second)
   if trial.has_prepared and not did_harm_itself(trial, shortage, history, before) { return none }
-  needs_more_feed = trial.is_topped_up
+  (needs_more_feed, would_prime) = (trial.is_topped_up, trial.has_primed)
 
   // Nobody may be taught to buy steam with water that they need, then or over the summit.
   trial.run_until(min(shortage.last.second + look_ahead_seconds, now), history)
@@ -119,6 +123,7 @@ fn link(cause: Cause, shortage: Shortage, history: History, before: Replay, now:
     stretch_count: blamed.last - blamed.first + 1,
     needs_more_feed,
     needs_earlier_feed: trial.has_prepared,
+    would_prime,
     plug_melts_at: trial.plug_melted_at,
   }
 }

@@ -462,5 +462,7 @@ test "a link says so if the water that a shorter cutoff saves would have made th
   expect careful.readings().is_priming and not careless.readings().is_priming
   text = describe_finding(careless.debrief()[0])
   line = text.lines().first_where(line => line.contains("long cutoff")) else panic("no link")
-  expect line.ends_with(" But the boiler would have been so full that it primed, and lost pull.")
+  expect line.ends_with(
+    " But the boiler would have been so full that it primed, and the engine would have lost pull."
+  )
 }

@@ -3,10 +3,10 @@
 // the replays.
 
 import random
-import ../firing { Run, Setup, describe_finding }
+import ../firing { Run, Setup }
 import ../model/engine { Controls, Readings, Shovelful }
 import ../model/units { Gradient }
-import ./links { Finding, Link }
+import ./links { Link }
 import ./shortages { Shortage }
 
 // What the first crew did in one second.
@@ -383,8 +383,7 @@ test "a link warns of priming just when that crew primes, and earlier feed never
       remedy = named_by(link)
       crew = second_crew(trip, first, finding.shortage, remedy, finding.shortage.worst.second)
       has_primed = not first.primed_seconds.has_all(crew.primed_seconds)
-      words = describe_finding(Finding { shortage: finding.shortage, links: [link] })
-      expect (link.cause, words.contains("primed")) == (link.cause, has_primed)
+      expect (link.cause, link.would_prime) == (link.cause, has_primed)
       expect not (has_primed and link.needs_earlier_feed)
     }
   }

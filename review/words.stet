@@ -75,21 +75,31 @@ fn lesson(link: Link) -> Text {
   }
 
   gain = quantity(link.cause.supply, link.gain)
-  feed = if link.needs_more_feed {
-    " That allows for more feed, to keep the level up."
-  } else if link.needs_earlier_feed {
-    " That allows for filling the boiler beforehand."
-  } else {
-    ""
+  promise = "{remedy(link.cause)} would have left {gain} more."
+  "{when}, {what_happened(link.cause)}{after}. {promise}{provisos(link)}"
+}
+
+// What else the gain counts on, and what it would have cost.
+fn provisos(link: Link) -> Text {
+  var text = ""
+  if link.needs_more_feed {
+    text.add(" That allows for more feed, to keep the level up.")
   }
 
-  plug = if link.plug_melts_at is some(second) {
-    " But the water would have run short, and the fusible plug would have melted at {clock(second)}."
-  } else {
-    ""
+  if link.needs_earlier_feed { text.add(" That allows for filling the boiler beforehand.") }
+  if link.would_prime {
+    text.add(
+      " But the boiler would have been so full that it primed, and the engine would have lost pull."
+    )
   }
 
-  "{when}, {what_happened(link.cause)}{after}. {remedy(link.cause)} would have left {gain} more.{feed}{plug}"
+  if link.plug_melts_at is some(second) {
+    text.add(
+      " But the water would have run short, and the fusible plug would have melted at {clock(second)}."
+    )
+  }
+
+  text
 }
 
 table what_happened(cause: Cause) -> Str {
