@@ -1,8 +1,13 @@
 # Notes
 
 ## Open questions
+- Should low water over a summit be put down to the fireman? If he kept 100 mm or more all the way up, the only link is the gradient: "Level track would have left 75 mm more". He's never told to fill the boiler before the top. That would take a new cause.
+- Should a replay feed more carefully when the water is low? It lets the level fall 20 mm below the real run's, so near a bare firebox, a better fire can melt the plug. The link then warns of that, but its gain shrinks, and it may not be named at all. Feeding sooner would mend this unless the tank is empty, but would change many gains.
 - How widely is rule 6 meant? It holds for a sensible fireman on a hard hill, but not for any coal or water that goes in early. Feeding early without steam to spare, filling the boiler until it primes, or heaping coal on a thick fire can be slower than waiting. A hill that the train can rush, or that leaves steam to spare, can go a few seconds either way. And unless the fire is well built, early water may add nothing to early coal, or cost some seconds. That seems true to an engine, so the model and the rule stand as they were.
-- The ticket doesn't say how long a break makes two stretches of a mistake separate. Here it's more than a minute, as before. So a door that's shut for less than that between the station and the hill counts as one stretch, and the link names the opening in the station.
+- Which action should a link name, if a mistake began harmlessly or was half put right? It names the setting that stood as the first stretch began, and a stretch only ends at a break of over a minute. So a door that's shut for 45 seconds between the station and the hill is put down to the opening in the station. A fall of 1 in 1,000 is named for the 1 in 33 that follows it. And "injector to 20%" is named as too little feed, even if that turned it up from 0. It could name the movement that did most harm instead.
+- Should a warning count as a shortage before a second has passed with it on? Today it doesn't, so a trainer that sets a gradient, sees the warning and debriefs at once is told of nothing.
+- Does rule 7 cover enums? A control that isn't one of the header's constants stops the trainer's process. To refuse it, `move` would have to take a plain number.
+- Is the debrief's search good enough? It missed harm between stretches that did more good on 2 of 40,000 drawn trips, by 25 and 39 kPa. Trying every span would find those, but a shortage that lasts hours already takes seconds.
 
 ## Rules that must always hold
 1. Every gram of coal is in the bunker, on the grate, burnt or gone as smoke.
@@ -23,7 +28,7 @@
 - Above 250 mm on level track, the boiler primes and the cylinders lose half their pull.
 - The fusible plug melts after 20 seconds with part of the firebox bare. The fire then stops for good, the steam leaks away, and no later shortage is reported.
 - A train that stalls is held, and never rolls back. Its wheels never slip.
-- A shortage is low water, or less than 85% of the set pressure with the regulator open.
+- A shortage is low water, or less than 85% of the set pressure with the regulator open. That's judged as each second ends.
 - A supply that runs short again within a minute is the same shortage.
 - A cause is named only if putting it right gives 25 kPa or 10 mm more at the shortage's worst moment. Each gain is for that cause alone, so gains don't add up.
 - A finding has one link at most for each cause. A link covers one or more stretches of that mistake, runs from the first to the last, names the action that began the first, and says how many there were.

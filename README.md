@@ -61,7 +61,8 @@ int main(void) {
 - Fresh coal takes two or three minutes to catch. A thin patch draws cold air and robs the others. A door on a crack clears smoke, and one that's wide open costs heat.
 - The debrief runs the quarter of an hour before each shortage again, with one thing put right at a time, and names what would have helped. A link's gain comes from just the stretches within its own times, and `stretch_count` says how many those are.
 - The findings are plain structs. A trainer that has its own words should also tell what a remedy needs (`needs_more_feed`, `needs_earlier_feed`) and what it would cost (`would_prime`, `plug_melts_at`).
-- A debrief's time grows with the square of the stretches before one shortage. One that lasts an hour, with a lapse in every minute, takes about 50 ms, and one that lasts a day about 25 seconds.
+- Shortages are judged as each second ends. If a new gradient brings the warning, advance a second before the debrief.
+- A debrief's time grows with the square of the stretches before one shortage. With several mistakes that each come back every minute or two, one that lasts an hour takes about 0.3 seconds, and one that lasts eight hours about 12.
 - A number that's out of range is refused. A `firing_Control` or another enum that isn't one of its constants stops the process. Use a run from one thread at a time.
 
 ## What's proved
@@ -75,7 +76,7 @@ A release's out/firing.h lists the claims on each call as proved. A plain `stet 
 - **The plug** only melts in `advance`, in a second that begins and ends with the warning on. It outlasts any wait of up to 20 seconds that begins with the warning off. A longer wait can melt it and end with the warning off, so read `is_plug_melted` too.
 - **The calls.** A run begins with its setup's numbers. A movement, a gradient or a weight sets just what it names. A wait moves the clock by its seconds, leaves those settings alone, and gives the same engine as that many waits of one second.
 - **Refusals.** A setup, a shovelful, a movement, a gradient, a weight or a wait is refused exactly when it's out of range, or for a shovelful when the door is shut or the coal isn't there. A refusal changes nothing.
-- **Links.** Each shortage has a finding, whose links come greatest gain first. A link's cause is one for that supply, its times are before the worst moment, and any action that it names is in the run's record, no later than the link begins. It promises at least 25 kPa or 10 mm.
+- **Links.** Each shortage has a finding, whose links come greatest gain first. A link's cause is one for that supply, its times are before the worst moment, and any action that it names is in the run's record, no later than the link begins. It promises at least 25 kPa or 10 mm. That the right links are found, or any at all, is only tested.
 - **The choice of stretches,** given what the replays say that each choice would gain. The gain is that of just the stretches chosen. Beginning later or ending earlier would gain less, and beginning earlier would add under 10 kPa or 4 mm. A choice is always made if putting things right from the very first stretch, or up to the very last, gains enough to be named. Harm that lies between stretches that did more good can be missed.
 - No sum overflows and no index is out of range.
 
@@ -88,7 +89,7 @@ These are about calls that return. That `shortages` and `debrief` finish, and ho
 
 ## What's only tested
 
-- How fast coal burns, how much steam and water flow, the pressure that heat gives, smoke, speed, the gauge, and when a bare plug melts. The tests show that the model behaves sensibly, and not that it matches a real engine.
+- How fast coal burns, how much steam and water flow, the pressure that heat gives, smoke, speed, the gauge, when the safety valve shuts again, and when a bare plug melts. The tests show that the model behaves sensibly, and not that it matches a real engine.
 - Which reason a refusal gives, and the words of a finding.
 - That the record and its replays are true to the run, and that the shortages are the right ones. On drawn runs, they have to match the readings of each second.
 - The rest of a link: finding the stretches, which action it names, what a replay gains, what it says of the feed, priming and the plug, and letting the injector off. On drawn trips and engines, a second crew puts right just what a link names, and has to get exactly its gain.
