@@ -328,6 +328,37 @@ test "a link says so if a better fire would have boiled the firebox bare and mel
   )
 }
 
+// A climb on which a beginner neither shovels nor feeds.
+fn neglected(seconds: Int) -> Run {
+  var run = Run.new(Setup {})
+  run.move(:door, 15)
+  run.move(:regulator, 100)
+  run.move(:cutoff, 36)
+  run.set_gradient(10)
+  run.advance(seconds)
+  run
+}
+
+test "a neglected fire is named, though the water is low too" {
+  run = neglected(780)
+  steam = run.shortages()[0]
+  expect (steam.first.second, steam.worst.second, steam.worst.pressure_kpa) == (143, 779, 442)
+
+  link = only_link(run, :late_coal)
+  expect (link.from_second, link.to_second, link.gain) == (0, 778, 518)
+  expect link.needs_more_feed and link.plug_melts_at is none
+  expect main_link(run, :water).gain == 99
+}
+
+test "building that fire doesn't melt the plug while the tank is full" {
+  run = neglected(600)
+  expect run.shortages()[0].worst.pressure_kpa == 555
+
+  link = only_link(run, :late_coal)
+  expect (link.from_second, link.to_second, link.gain) == (0, 599, 457)
+  expect link.needs_more_feed and link.plug_melts_at is none
+}
+
 test "a link asks for more feed unless the injector was already full on" {
   for (injector, needs_more_feed) in [(99, true), (100, false)] {
     var run = climbing(Setup { each_patch_g: 9000, level_mm: 60, train_kg: 170_000 })
