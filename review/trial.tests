@@ -150,6 +150,25 @@ fn draw_idle_trip(seed: u64) -> Trip {
   Trip { setup, turns }
 }
 
+// A steady climb with a full tank, on which nobody shovels or feeds. It ends before the firebox is
+// bare, but often not long before.
+fn draw_neglected_trip(seed: u64) -> Trip {
+  var rng = random.new(seed), turns = List<Turn>()
+  setup = Setup { level_mm: rng.between(60, 170), each_patch_g: rng.between(8000, 14_000) }
+  controls = Controls { regulator: 100, cutoff: rng.between(30, 40), door: 15 }
+  turn = Turn { controls, gradient: rng.between(5, 15), train_kg: setup.train_kg, shovelful: none }
+
+  var crew = Crew.new(Trip { setup, turns }, :late_coal)
+  last_mm = rng.between(2, 40)
+  while turns.size < 900 and crew.run.readings().true_level_mm > last_mm {
+    crew.take_turn(turn, is_careful: false)
+    crew.wait()
+    turns.push(turn)
+  }
+
+  Trip { setup, turns }
+}
+
 // A crew that knows how to avoid one mistake.
 data Crew {
   run: Run,
@@ -290,10 +309,13 @@ fn second_crew(trip: Trip, first: Crew, shortage: Shortage, remedy: Remedy, unti
         crew.run.move(:injector, 100)
         if now.controls.injector < 100 and now.water_g.tank > 0 { crew.has_fed_earlier = true }
       }
-    } else if cause.supply == :steam and now.true_level_mm < first.levels_found[second] - 20 {
-      // They make up the extra water that a better fire boils away.
-      crew.run.move(:injector, 100)
-      if now.controls.injector < 100 and now.water_g.tank > 0 { crew.has_fed_more = true }
+    } else if cause.supply == :steam {
+      // They make up the extra water that a better fire boils away, at once if they're warned.
+      shortfall = first.levels_found[second] - now.true_level_mm
+      if shortfall > 20 or (now.is_water_low and shortfall > 0) {
+        crew.run.move(:injector, 100)
+        if now.controls.injector < 100 and now.water_g.tank > 0 { crew.has_fed_more = true }
+      }
     }
 
     crew.wait()
@@ -338,7 +360,7 @@ fn gain_of(trip: Trip, first: Crew, shortage: Shortage, cause: Cause, from: Int,
 }
 
 test "a crew that puts right just what a link names gets its gain" (seed: u64) {
-  trip = each(draw_trip(seed), draw_odd_trip(seed), draw_hill_trip(seed))
+  trip = each(draw_trip(seed), draw_odd_trip(seed), draw_hill_trip(seed), draw_neglected_trip(seed))
   first = first_crew(trip, :downhill)
   for finding in first.run.debrief() {
     for link in finding.links {
@@ -349,7 +371,7 @@ test "a crew that puts right just what a link names gets its gain" (seed: u64) {
 }
 
 test "a link asks for more or earlier feed just when that crew had to give it" (seed: u64) {
-  trip = each(draw_trip(seed), draw_odd_trip(seed), draw_hill_trip(seed))
+  trip = each(draw_trip(seed), draw_odd_trip(seed), draw_hill_trip(seed), draw_neglected_trip(seed))
   first = first_crew(trip, :downhill)
   for finding in first.run.debrief() {
     for link in finding.links {
@@ -363,7 +385,7 @@ test "a link asks for more or earlier feed just when that crew had to give it" (
 }
 
 test "a link warns of the plug just when that crew melts it before the first did" (seed: u64) {
-  trip = each(draw_trip(seed), draw_odd_trip(seed), draw_hill_trip(seed))
+  trip = each(draw_trip(seed), draw_odd_trip(seed), draw_hill_trip(seed), draw_neglected_trip(seed))
   first = first_crew(trip, :downhill)
   for finding in first.run.debrief() {
     for link in finding.links {
@@ -372,6 +394,14 @@ test "a link warns of the plug just when that crew melts it before the first did
       is_sooner = crew.plug_melted_at is some(at) and at < (first.plug_melted_at else at + 1)
       expect link.plug_melts_at == if is_sooner { crew.plug_melted_at } else { none }
     }
+  }
+}
+
+test "a neglected fire is always named, and no remedy boils dry beside a full tank" (seed: u64) {
+  run = first_crew(draw_neglected_trip(seed), :late_coal).run
+  for finding in run.debrief().filter(finding => finding.shortage.supply == :steam) {
+    expect finding.links.all(link => link.plug_melts_at is none)
+    expect finding.links.any(link => link.cause == :late_coal)
   }
 }
 
