@@ -2,7 +2,6 @@
 
 ## Open questions
 - Should low water over a summit be put down to the fireman? If he kept 100 mm or more all the way up, the only link is the gradient: "Level track would have left 75 mm more". He's never told to fill the boiler before the top. That would take a new cause.
-- Should a replay feed more carefully when the water is low? It lets the level fall 20 mm below the real run's, so near a bare firebox, a better fire can melt the plug. The link then warns of that, but its gain shrinks, and it may not be named at all. Feeding sooner would mend this unless the tank is empty, but would change many gains.
 - How widely is rule 6 meant? It holds for a sensible fireman on a hard hill, but not for any coal or water that goes in early. Feeding early without steam to spare, filling the boiler until it primes, or heaping coal on a thick fire can be slower than waiting. A hill that the train can rush, or that leaves steam to spare, can go a few seconds either way. And unless the fire is well built, early water may add nothing to early coal, or cost some seconds. That seems true to an engine, so the model and the rule stand as they were.
 - Which action should a link name, if a mistake began harmlessly or was half put right? It names the setting that stood as the first stretch began, and a stretch only ends at a break of over a minute. So a door that's shut for 45 seconds between the station and the hill is put down to the opening in the station. A fall of 1 in 1,000 is named for the 1 in 33 that follows it. And "injector to 20%" is named as too little feed, even if that turned it up from 0. It could name the movement that did most harm instead.
 - Should a warning count as a shortage before a second has passed with it on? Today it doesn't, so a trainer that sets a gradient, sees the warning and debriefs at once is told of nothing.
@@ -37,7 +36,7 @@
 - A link leaves out earlier stretches that together add less than 10 kPa or 4 mm, unless it needs them to be named at all. So small lapses that only matter together are reported.
 - A link leaves out later stretches that add nothing to its gain.
 - In the debrief's replays, the driver and the gradients keep their real times, even if the train would have been further on.
-- The feed is the real run's too, unless a remedy for steam leaves the level over 20 mm below the real run's. The injector then makes that up, and the link says so. Only a link about the injector ever counts on feeding less.
+- The feed is the real run's too, unless a remedy for steam begins a second with its level over 20 mm below the real run's, or below it at all with its own warning on. The injector is then full on for that second, and the link says so if that was before the worst moment. Only a link about the injector ever counts on feeding less.
 - The injector isn't blamed for a steam shortage if feeding differently would have left the water low, and lower than it really was, up to five minutes after the shortage.
 - Nor is it blamed unless shutting it off within the link's times is itself worth 10 kPa, with or without the earlier feed.
 - Any other remedy is named even if it would have melted the plug by five minutes after the shortage. If the real plug was whole at that moment, the link says so, and when. It says so too if the remedy would have made the boiler prime before the worst moment.

@@ -30,7 +30,8 @@ pub data Link {
   stretch_count: Size,
 
   // Whether the remedy boils away so much more water that the gain allows for more feed. That's the
-  // injector full on, whenever the level is over 20 mm below what it really was.
+  // injector full on, whenever the level is over 20 mm below what it really was, or below it at all
+  // with the low-water warning on.
   needs_more_feed: Bool,
 
   // Whether the injector's remedy includes filling the boiler to 200 mm whenever there's steam to

@@ -74,10 +74,7 @@ fn Trial.step(edit self, history: History) {
 
 fn Trial.note_harm(edit self) {
   (real, corrected) = (@real.engine, @corrected.engine)
-  if corrected.is_water_low() and corrected.true_level_mm() < real.true_level_mm() {
-    @has_cost_water = true
-  }
-
+  if @is_low_and_lower() { @has_cost_water = true }
   if corrected.is_priming() and not real.is_priming() { @has_primed = true }
 
   has_melted_first = corrected.boiler.is_plug_melted() and not real.boiler.is_plug_melted()
@@ -90,10 +87,17 @@ fn Trial.note_harm(edit self) {
 fn Trial.top_up_water(edit self) {
   now = @corrected.engine
   can_feed_more = now.controls.injector < 100 and now.boiler.water.tank > 0
-  if can_feed_more and @real.engine.true_level_mm() - now.true_level_mm() > noticed_mm {
+  is_far_lower = @real.engine.true_level_mm() - now.true_level_mm() > noticed_mm
+  if can_feed_more and (is_far_lower or @is_low_and_lower()) {
     @set(:move(Movement { control: :injector, percent: 100 }))
     @is_topped_up = true
   }
+}
+
+// Whether the corrected run has its warning on, and less water than the real run.
+fn Trial.is_low_and_lower(self) -> Bool {
+  corrected = @corrected.engine
+  corrected.is_water_low() and corrected.true_level_mm() < @real.engine.true_level_mm()
 }
 
 fn Trial.set(edit self, action: Action) {
