@@ -35,6 +35,20 @@ test "a link says how many stretches it covers, if there are several" {
   ]
 }
 
+test "turning the feed up doesn't read as the mistake" {
+  var run = Run.new(Setup { level_mm: 130, each_patch_g: 22_000 })
+  run.move(:door, 15)
+  run.move(:regulator, 60)
+  run.move(:cutoff, 30)
+  run.set_gradient(5)
+  run.advance(60)
+  run.move(:injector, 20)
+  run.advance(420)
+  expect in_words(run).lines().filter(line => line.contains("too little feed")) == [
+    "  From 3:55 to 7:58, the water was getting low and had too little feed (injector left at 20% from 1:00). Feeding sooner would have left 64 mm more.",
+  ]
+}
+
 test "a shortage with no link says so" {
   var run = Run.new(Setup { pressure_kpa: 0, each_patch_g: 0, bunker_g: 0 })
   run.move(:regulator, 50)
