@@ -1,4 +1,7 @@
 import ../firing { Run, Setup }
+import ../model/engine { Movement }
+import ../model/units { Percent }
+import ./history { Deed }
 
 fn in_words(run: Run) -> Text { run.debrief().map(finding => describe(finding)).join("") }
 
@@ -47,6 +50,28 @@ test "turning the feed up doesn't read as the mistake" {
   expect in_words(run).lines().filter(line => line.contains("too little feed")) == [
     "  From 3:55 to 7:58, the water was getting low and had too little feed (injector left at 20% from 1:00). Feeding sooner would have left 64 mm more.",
   ]
+}
+
+test "too little feed is told as a setting that was left, and any other cause as a movement" (
+  percent: Percent,
+  second: u16,
+) {
+  cause = each(Cause.all)
+  link = Link {
+    cause,
+    from_second: second,
+    to_second: second,
+    deed: Deed { second, action: :move(Movement { control: :injector, percent }) },
+    gain: 30,
+    stretch_count: 1,
+    needs_more_feed: false,
+    needs_earlier_feed: false,
+    would_prime: false,
+    plug_melts_at: none,
+  }
+
+  how = if cause == :late_water { "left at {percent}% from" } else { "to {percent}% at" }
+  expect lesson(link).contains(" (injector {how} {clock(second)}). ")
 }
 
 test "a shortage with no link says so" {
