@@ -5,6 +5,7 @@ must only panic explicitly
 import ../model/boiler { injector_kpa }
 import ../model/engine { Action }
 import ./causes { Cause }
+import ./history { Deed }
 import ./links { Finding, Link }
 import ./shortages { Shortage, Supply }
 
@@ -68,12 +69,7 @@ fn lesson(link: Link) -> Text {
     "From {from} to {to}"
   }
 
-  after = if link.deed is some(deed) {
-    " ({action_text(deed.action)} at {clock(deed.second)})"
-  } else {
-    ""
-  }
-
+  after = if link.deed is some(deed) { " ({deed_text(link.cause, deed)})" } else { "" }
   gain = quantity(link.cause.supply, link.gain)
   promise = "{remedy(link.cause)} would have left {gain} more."
   "{when}, {what_happened(link.cause)}{after}. {promise}{provisos(link)}"
@@ -126,6 +122,15 @@ table remedy(cause: Cause) -> Str {
   :late_water       => "Feeding sooner"
   :blowing_off      => "Shutting the damper"
   :downhill         => "Level track"
+}
+
+fn deed_text(cause: Cause, deed: Deed) -> Text {
+  // The movement may have turned the feed up. The mistake was to leave it there.
+  if cause == :late_water and deed.action is :move(movement) {
+    return "{movement.control.name} left at {movement.percent}% from {clock(deed.second)}"
+  }
+
+  "{action_text(deed.action)} at {clock(deed.second)}"
 }
 
 fn action_text(action: Action) -> Text {
