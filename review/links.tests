@@ -457,6 +457,48 @@ test "a damper that was rightly shut isn't blamed for the one on the hill" {
   expect link.deed == moved(540, :damper, 30) and link.stretch_count == 1
 }
 
+test "a door that's shut for 40 seconds before the hill isn't blamed for the station" {
+  run = with_door_open([(0, 390), (430, 780)], until: 780)
+  expect run.shortages().map(s => s.worst.pressure_kpa) == [1184]
+
+  link = only_link(run, :door_left_open)
+  expect (link.from_second, link.to_second, link.gain) == (440, 779, 239)
+  expect link.deed == moved(430, :door, 100) and link.stretch_count == 1
+  expect link.needs_more_feed
+}
+
+test "but an opening before such a break is blamed if it did harm too" {
+  link = only_link(with_door_open([(480, 590), (630, 780)], until: 780), :door_left_open)
+  expect (link.from_second, link.to_second, link.gain) == (490, 779, 202)
+  expect link.deed == moved(480, :door, 100) and link.stretch_count == 1
+}
+
+test "a damper that was a little shut isn't blamed for shutting it further" {
+  gently = [moved(0, :regulator, 15), moved(0, :cutoff, 25), moved(0, :damper, 65)]
+  run = unattended(onto_the_hill(10) + gently + [moved(450, :damper, 20)], until: 660)
+  expect run.shortages().map(s => s.worst.pressure_kpa) == [903]
+
+  link = only_link(run, :damper_shut)
+  expect (link.from_second, link.to_second, link.gain) == (450, 659, 299)
+  expect link.deed == moved(450, :damper, 20) and link.stretch_count == 1
+}
+
+test "a gentle fall isn't blamed for the steep one that follows it" {
+  var run = Run.new(Setup { level_mm: 120, each_patch_g: 0 })
+  run.advance(60)
+  for fall in 1..=30 {
+    run.set_gradient(-fall)
+    run.advance(1)
+  }
+
+  run.advance(30)
+  expect run.shortages().map(s => (s.worst.second, s.worst.true_level_mm)) == [(90, 30)]
+
+  link = only_link(run, :downhill)
+  expect (link.from_second, link.to_second, link.gain) == (89, 89, 90)
+  expect link.deed == Deed { second: 89, action: :gradient(-30) } and link.stretch_count == 1
+}
+
 test "a last opening that came too late to matter isn't blamed with the one that did" {
   run = with_door_open([(720, 840), (943, 955)], until: 955)
   expect run.shortages().map(s => s.worst.second) == [955]
