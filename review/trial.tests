@@ -482,9 +482,38 @@ fn stretches_before(shortage: Shortage, lapses: [Int]) -> List<(Int, Int)> {
   stretches
 }
 
+// Where the crew had whatever is at fault in a mistake. No control is at fault in one about coal.
+fn settings(cause: Cause, turn: Turn) -> List<Int> {
+  match cause {
+    :late_coal | :uneven_coal | :too_much_coal => []
+    :door_left_open => [turn.controls.door]
+    :damper_shut => [turn.controls.damper]
+    :water_under_load | :late_water => [turn.controls.injector]
+    :long_cutoff => [turn.controls.cutoff]
+    :blowing_off => [turn.controls.damper, turn.controls.blower]
+    :downhill => [turn.gradient]
+  }
+}
+
+// The seconds at which a link may begin: the first of each stretch, and within one the first lapse
+// from each movement on.
+fn starts_before(shortage: Shortage, trip: Trip, first: Crew) -> List<Int> {
+  var starts = List<Int>()
+  for (from, to) in stretches_before(shortage, first.lapses) {
+    starts.push(from)
+    for at in from + 1..=to {
+      if settings(first.cause, trip.turns[at]) != settings(first.cause, trip.turns[at - 1]) {
+        starts.push_unique(first.lapses.first_where(lapse => lapse >= at) else panic("no lapse"))
+      }
+    }
+  }
+
+  starts
+}
+
 test "a link goes back as far as the harm does, and no further" (seed: u64) {
   set_time_limit(120s)
-  expect_links_to_match_the_harm(each(draw_trip(seed), draw_odd_trip(seed)))
+  expect_links_to_match_the_harm(each(draw_trip(seed), draw_odd_trip(seed), draw_idle_trip(seed)))
 }
 
 test "that holds on trips where only being careful after the last lapse would gain enough" {
@@ -501,9 +530,8 @@ fn expect_links_to_match_the_harm(trip: Trip) {
       stretches = stretches_before(shortage, first.lapses)
       links = finding.links.filter(link => link.cause == cause)
       until = links.first()?.to_second else stretches.last()?.1 else 0
-      gains = stretches
-        .filter(stretch => stretch.0 <= until)
-        .map(stretch => gain_of(trip, first, shortage, cause, stretch.0, until))
+      starts = starts_before(shortage, trip, first).filter(from => from <= until)
+      gains = starts.map(from => gain_of(trip, first, shortage, cause, from, until))
 
       [link] = links else {
         // The injector is let off in two more cases, which the next test tries.
@@ -512,8 +540,9 @@ fn expect_links_to_match_the_harm(trip: Trip) {
         continue
       }
 
-      start = stretches.find_where(stretch => stretch.0 == link.from_second) else panic("no start")
-      expect stretches[start + link.stretch_count - 1].1 == link.to_second
+      start = starts.find(link.from_second) else panic("no start")
+      named = stretches.filter(stretch => stretch.1 >= link.from_second)
+      expect named[link.stretch_count - 1].1 == link.to_second
       expect link.gain >= least and gains.all(gain => gain < link.gain + least_extra)
 
       // Beginning any later would lose the link, or lose too much of what could be gained.
@@ -539,7 +568,9 @@ test "the injector is let off just for water that was needed, or that cost next 
 
     // If feeding differently would clearly have helped, one such way has to have such an excuse.
     stretches = stretches_before(shortage, first.lapses)
-    spans = stretches.flat_map(a => stretches.filter(b => a.0 <= b.0).map(b => (a.0, b.1)))
+    spans = starts_before(shortage, trip, first).flat_map(
+      from => stretches.filter(stretch => from <= stretch.1).map(stretch => (from, stretch.1))
+    )
     helpful = spans.filter(
       ((from, to)) => gain_of(trip, first, shortage, :water_under_load, from, to) >= 25
     )
@@ -583,7 +614,7 @@ test "a link begins and ends with stretches that made things worse" (seed: u64) 
     for link in finding.links.filter(link => link.stretch_count > 1) {
       first = first_crew(trip, link.cause)
       (shortage, from, to) = (finding.shortage, link.from_second, link.to_second)
-      named = stretches_before(shortage, first.lapses).filter(stretch => from <= stretch.0 <= to)
+      named = stretches_before(shortage, first.lapses).filter(stretch => from <= stretch.1 <= to)
       expect gain_of(trip, first, shortage, link.cause, named[1].0, to) < link.gain
       expect gain_of(trip, first, shortage, link.cause, from, named[named.size - 2].1) < link.gain
     }
