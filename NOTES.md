@@ -3,7 +3,6 @@
 ## Open questions
 - Should low water over a summit be put down to the fireman? If he kept 100 mm or more all the way up, the only link is the gradient: "Level track would have left 75 mm more". He's never told to fill the boiler before the top. That would take a new cause.
 - How widely is rule 6 meant? It holds for a sensible fireman on a hard hill, but not for any coal or water that goes in early. Feeding early without steam to spare, filling the boiler until it primes, or heaping coal on a thick fire can be slower than waiting. A hill that the train can rush, or that leaves steam to spare, can go a few seconds either way. And unless the fire is well built, early water may add nothing to early coal, or cost some seconds. That seems true to an engine, so the model and the rule stand as they were.
-- Which action should a link name, if a mistake began harmlessly or was half put right? It names the setting that stood as the first stretch began, and a stretch only ends at a break of over a minute. So a door that's shut for 45 seconds between the station and the hill is put down to the opening in the station. A fall of 1 in 1,000 is named for the 1 in 33 that follows it. It could name the movement that did most harm instead.
 - Should a warning count as a shortage before a second has passed with it on? Today it doesn't, so a trainer that sets a gradient, sees the warning and debriefs at once is told of nothing.
 - Does rule 7 cover enums? A control that isn't one of the header's constants stops the trainer's process. To refuse it, `move` would have to take a plain number.
 - Is the debrief's search good enough? It missed harm between stretches that did more good on 2 of 40,000 drawn trips, by 25 and 39 kPa. Trying every span would find those, but a shortage that lasts hours already takes seconds.
@@ -30,11 +29,12 @@
 - A shortage is low water, or less than 85% of the set pressure with the regulator open. That's judged as each second ends.
 - A supply that runs short again within a minute is the same shortage.
 - A cause is named only if putting it right gives 25 kPa or 10 mm more at the shortage's worst moment. Each gain is for that cause alone, so gains don't add up.
-- A finding has one link at most for each cause. A link covers one or more stretches of that mistake, runs from the first to the last, names the action that began the first, and says how many there were.
-- The action that's named is the one that left the control where it was as the first stretch began. A blower that's off is never named.
+- A finding has one link at most for each cause. A link covers one or more stretches of that mistake, and says how many. Only a break of over a minute ends a stretch.
+- A link begins with a stretch, or within one at the first lapse from a movement on. That's a movement of the control at fault: the damper or the blower for a fire that's drawn hard, and the gradient for a fall. A link about coal only begins with a stretch, and every link ends with one.
+- The action that's named is the one that left the control where it was as the link begins. A blower that's off is never named.
 - A link about too little feed tells its action as "injector left at 20% from 1:00", whatever the setting, since that movement may have turned the feed up.
 - A link's gain comes from putting the mistake right within the link's own times, and at no other. The injector's remedy also feeds earlier, while there's steam to spare, and the link says so. That's left out if it would make the boiler prime before the worst moment.
-- A link leaves out earlier stretches that together add less than 10 kPa or 4 mm, unless it needs them to be named at all. So small lapses that only matter together are reported.
+- A link begins as late as it can. All that it leaves out, of earlier stretches and of its own first, has to add less than 10 kPa or 4 mm, and not be needed for the cause to be named. So small lapses that only matter together are reported.
 - A link leaves out later stretches that add nothing to its gain.
 - In the debrief's replays, the driver and the gradients keep their real times, even if the train would have been further on.
 - The feed is the real run's too, unless a remedy for steam begins a second with its level over 20 mm below the real run's, or below it at all with its own warning on. The injector is then full on for that second, and the link says so if that was before the worst moment. Only a link about the injector ever counts on feeding less.

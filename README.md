@@ -59,7 +59,7 @@ int main(void) {
 - Time moves in whole seconds, and the same calls always give the same results. Sending an unchanged control in every frame is harmless.
 - The grate is four rows of three patches. Patches 0 to 2 are by the door, from left to right.
 - Fresh coal takes two or three minutes to catch. A thin patch draws cold air and robs the others. A door on a crack clears smoke, and one that's wide open costs heat.
-- The debrief runs the quarter of an hour before each shortage again, with one thing put right at a time, and names what would have helped. A link's gain comes from just the stretches within its own times, and `stretch_count` says how many those are.
+- The debrief runs the quarter of an hour before each shortage again, with one thing put right at a time, and names what would have helped. A link's gain comes from just its own times, and `stretch_count` says how many stretches those touch. It may begin partway through one, where the control at fault or the gradient moved again, and then names that setting.
 - The findings are plain structs. A trainer that has its own words should also tell what a remedy needs (`needs_more_feed`, `needs_earlier_feed`) and what it would cost (`would_prime`, `plug_melts_at`).
 - Shortages are judged as each second ends. If a new gradient brings the warning, advance a second before the debrief.
 - A debrief's time grows with the square of the stretches before one shortage. With several mistakes that each come back every minute or two, one that lasts an hour takes about 0.3 seconds, and one that lasts eight hours about 12.
@@ -77,7 +77,7 @@ A release's out/firing.h lists the claims on each call as proved. A plain `stet 
 - **The calls.** A run begins with its setup's numbers. A movement, a gradient or a weight sets just what it names. A wait moves the clock by its seconds, leaves those settings alone, and gives the same engine as that many waits of one second.
 - **Refusals.** A setup, a shovelful, a movement, a gradient, a weight or a wait is refused exactly when it's out of range, or for a shovelful when the door is shut or the coal isn't there. A refusal changes nothing.
 - **Links.** Each shortage has a finding, whose links come greatest gain first. A link's cause is one for that supply, its times are before the worst moment, and any action that it names is in the run's record, no later than the link begins. It promises at least 25 kPa or 10 mm. That the right links are found, or any at all, is only tested.
-- **The choice of stretches,** given what the replays say that each choice would gain. The gain is that of just the stretches chosen. Beginning later or ending earlier would gain less, and beginning earlier would add under 10 kPa or 4 mm. A choice is always made if putting things right from the very first stretch, or up to the very last, gains enough to be named. Harm that lies between stretches that did more good can be missed.
+- **The choice of a link's times,** given the places where it may begin and end, and what the replays say that each choice would gain. The gain is that of just the times chosen. Beginning later or ending earlier would gain less, and beginning earlier would add under 10 kPa or 4 mm. A choice is always made if putting things right from the very first stretch, or up to the very last, gains enough to be named. Harm that lies between stretches that did more good can be missed.
 - No sum overflows and no index is out of range.
 
 These are about calls that return. That `shortages` and `debrief` finish, and how soon, is only tested.
@@ -92,7 +92,7 @@ These are about calls that return. That `shortages` and `debrief` finish, and ho
 - How fast coal burns, how much steam and water flow, the pressure that heat gives, smoke, speed, the gauge, when the safety valve shuts again, and when a bare plug melts. The tests show that the model behaves sensibly, and not that it matches a real engine.
 - Which reason a refusal gives, and the words of a finding.
 - That the record and its replays are true to the run, and that the shortages are the right ones. On drawn runs, they have to match the readings of each second.
-- The rest of a link: finding the stretches, which action it names, what a replay gains, what it says of the feed, priming and the plug, and letting the injector off. On drawn trips and engines, a second crew puts right just what a link names, and has to get exactly its gain.
+- The rest of a link: finding the stretches and the movements in them, which action it names, what a replay gains, what it says of the feed, priming and the plug, and letting the injector off. On drawn trips and engines, a second crew puts right just what a link names, and has to get exactly its gain.
 - The lesson itself. lesson.tests draws hills from 1 in 100 to 1 in 30, trains from 18 to 712 tonnes, and thin and thick fires. A fireman who begins three to six minutes ahead, with no more coal or water, has to reach the summit sooner than one who waits, wherever that one runs short of steam and takes over four minutes. NOTES.md says where the lesson doesn't hold.
 
 firing.stet has the calls, model/ the engine, and review/ the debrief. hosts/c/ has the demo and the C tests, which test/hosts.sh builds and runs.

@@ -1,4 +1,4 @@
-// Chooses which stretches of one mistake a link blames.
+// Chooses which parts of one mistake a link blames. They're known here by their positions in time.
 
 must only panic explicitly
 
@@ -10,7 +10,7 @@ table least_gain(supply: Supply) -> Int {
   :water => 10
 }
 
-// Earlier stretches that together add less than this aren't worth going back for.
+// Earlier parts that together add less than this aren't worth going back for.
 pub table least_extra(supply: Supply) -> Int {
   :steam => 10
   :water => 4
@@ -25,77 +25,105 @@ spec fn clear_extra(supply: Supply) -> Int {
   if supply == :steam { 10 } else { 4 }
 }
 
-// The stretches from the first to the last, by their positions, and the gain from just those.
+// The parts from the first to the last, and the gain from just those.
 pub data Blame { first: Size, last: Size, gain: Int }
 
-// `gain_of` says what's gained by putting right the stretches from one to another. Gains
-// don't add up, and one stretch may undo another, so each choice has to be tried as a whole.
-pub fn choose<T>(supply: Supply, stretches: [T], gain_of: fn(T, T) -> Int) -> Blame? {
-  claim if result is some(blame) { blame.first <= blame.last < stretches.size }
+spec fn is_rising(positions: [Size]) -> Bool {
+  every at, position in positions {
+    every earlier in 0..at { positions[earlier] < position }
+  }
+}
 
-  // The gain is that of just the stretches that are blamed, and it's a clear one.
+// A link may begin with any of `starts`, and end with any of `ends`. `gain_of` says what's gained
+// by putting right the parts from one to another. Gains don't add up, and one part may undo
+// another, so each choice has to be tried as a whole.
+pub fn choose(
+  supply: Supply,
+  starts: [Size],
+  ends: [Size],
+  gain_of: fn(Size, Size) -> Int,
+) -> Blame? {
+  proved require is_rising(starts) and is_rising(ends)
+  proved require ends.is_empty() or (not starts.is_empty() and starts[0] <= ends[0])
+
   claim if result is some(blame) {
-    blame.gain == gain_of(stretches[blame.first], stretches[blame.last])
-      and blame.gain >= clear_gain(supply)
+    starts.has(blame.first) and ends.has(blame.last) and blame.first <= blame.last
+  }
+
+  // The gain is that of just the parts that are blamed, and it's a clear one.
+  claim if result is some(blame) {
+    blame.gain == gain_of(blame.first, blame.last) and blame.gain >= clear_gain(supply)
   }
 
   // Both ends did harm, since beginning later or ending earlier would gain less.
   claim if result is some(blame) {
-    every at in blame.first..blame.last {
-      gain_of(stretches[at + 1], stretches[blame.last]) < blame.gain
-        and gain_of(stretches[blame.first], stretches[at]) < blame.gain
+    every start in starts {
+      if blame.first < start <= blame.last { gain_of(start, blame.last) < blame.gain }
+    }
+  }
+
+  claim if result is some(blame) {
+    every end in ends {
+      if blame.first <= end < blame.last { gain_of(blame.first, end) < blame.gain }
     }
   }
 
   // Beginning earlier wouldn't gain clearly more.
   claim if result is some(blame) {
-    every at in 0..blame.first {
-      gain_of(stretches[at], stretches[blame.last]) < blame.gain + clear_extra(supply)
+    every start in starts {
+      if start < blame.first {
+        gain_of(start, blame.last) < blame.gain + clear_extra(supply)
+      }
     }
   }
 
-  claim if result is none { is_harmless(supply, stretches, gain_of) }
+  claim if result is none { is_harmless(supply, starts, ends, gain_of) }
 
-  if stretches.is_empty() { return none }
-  var last = stretches.size - 1
+  var last = try ends.last()
   loop {
     decreases last
 
-    invariant 0 <= last < stretches.size
+    invariant ends.has(last)
 
     // The end only moves back to where a clear gain ends, unless there's none to be found.
-    invariant last == stretches.size - 1
-      or (any at in 0..=last {
-        gain_of(stretches[at], stretches[last]) >= clear_gain(supply)
-      })
-      or is_harmless(supply, stretches, gain_of)
+    invariant last == ends[ends.size - 1]
+      or (any start in starts { start <= last and gain_of(start, last) >= clear_gain(supply) })
+      or is_harmless(supply, starts, ends, gain_of)
 
-    gains = stretches[..last + 1].map(stretch => gain_of(stretch, stretches[last]))
+    gains =
+      starts[..starts.partition_point(start => start <= last)].map(start => gain_of(start, last))
     first = first_to_blame(supply, gains)
 
     // Later stretches that add nothing aren't blamed, and mustn't hide the harm of earlier ones.
     // So a tie goes to the earlier end. The best place to begin may then be different.
-    from = first else 0
-    by_end = stretches[from..last + 1].map(stretch => gain_of(stretches[from], stretch))
-    end = from + (by_end.find_max_by(gain => gain) else never)
-    if end == last {
-      return first.map(at => Blame { first: at, last, gain: gains[at] })
+    from = starts[first else 0]
+    best_end = ends.filter(end => from <= end <= last).max_by(end => gain_of(from, end)) else never
+    if best_end == last {
+      return first.map(at => Blame { first: from, last, gain: gains[at] })
     }
 
-    last = end
+    last = best_end
   }
 }
 
-// Whether there's no clear gain from the very first stretch on, or up to the very last.
-spec fn is_harmless<T: Exact>(supply: Supply, stretches: [T], gain_of: fn(T, T) -> Int) -> Bool {
-  every stretch in stretches {
-    gain_of(stretches[0], stretch) < clear_gain(supply)
-      and gain_of(stretch, stretches[stretches.size - 1]) < clear_gain(supply)
+// Whether there's no clear gain from the very first start on, or up to the very last end.
+spec fn is_harmless(
+  supply: Supply,
+  starts: [Size],
+  ends: [Size],
+  gain_of: fn(Size, Size) -> Int,
+) -> Bool {
+  every end in ends {
+    every start in starts {
+      if start <= end and (start == starts[0] or end == ends[ends.size - 1]) {
+        gain_of(start, end) < clear_gain(supply)
+      }
+    }
   }
 }
 
-// Each gain is from putting right one stretch and all that follow it. The greatest needn't be the
-// first, since an earlier stretch may have done good.
+// Each gain is from putting right one part and all that follow it. The greatest needn't be the
+// first, since an earlier part may have done good.
 fn first_to_blame(supply: Supply, gains: [Int]) -> Size? {
   spec least = clear_gain(supply)
 

@@ -15,8 +15,8 @@ test first_to_blame {
 
 // The first and last that are blamed, and the gain, if each stretch costs so many kPa by itself.
 fn blamed(costs: [Int]) -> (Int, Int, Int)? {
-  positions = List.filled_by(costs.size, at => at)
-  blame = try choose(:steam, positions, (first, last) => costs[first..last + 1].sum())
+  positions = List<Size>.filled_by(costs.size, at => at)
+  blame = try choose(:steam, positions, positions, (first, last) => costs[first..last + 1].sum())
   (blame.first, blame.last, blame.gain)
 }
 
@@ -30,4 +30,21 @@ test blamed {
   [50, -60, 5]  => (0, 0, 50)
   [50, 0, 50]   => (0, 2, 100)
   [5, 100, -90] => (1, 1, 100)
+}
+
+// The same, if they're the parts of just one stretch.
+fn blamed_within(costs: [Int]) -> (Int, Int, Int)? {
+  starts = List<Size>.filled_by(costs.size, at => at)
+  blame =
+    try choose(:steam, starts, starts.last_items(1), (first, last) => costs[first..last + 1].sum())
+  (blame.first, blame.last, blame.gain)
+}
+
+test blamed_within {
+  [9, 100]     => (1, 1, 100)
+  [10, 100]    => (0, 1, 110)
+  [6, 6, 100]  => (1, 2, 106)
+  [5, 20]      => (0, 1, 25)
+  [-60, 70]    => (1, 1, 70)
+  [100, 0, -5] => (0, 2, 95)
 }

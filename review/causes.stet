@@ -125,6 +125,11 @@ pub fn Cause.deed_behind(self, deeds: [Deed]) -> Deed? {
   latest
 }
 
+// Whether an action moves the control that's at fault in this cause, or the gradient if that is.
+pub fn Cause.is_moved_by(self, action: Action) -> Bool {
+  @begins_with(action) and action is not :shovel(_)
+}
+
 // Whether an action is of the kind that begins this cause.
 fn Cause.begins_with(self, action: Action) -> Bool {
   match self {

@@ -14,11 +14,12 @@ import ./trial { Remedy, Trial }
 pub data Link {
   cause: Cause,
 
-  // From the first second of the first stretch that's blamed to the last second of the last.
+  // From the first lapse that's blamed to the last second of the last stretch. The first may be
+  // partway through a stretch, if the control that's at fault, or the gradient, moved again there.
   from_second: Size,
   to_second: Size,
 
-  // The action that began the first stretch, or the last shovelful before a fire was left thin.
+  // The action that stood at the first lapse, or the last shovelful before a fire was left thin.
   // It's absent if things had been that way since the run began.
   deed: Deed?,
 
@@ -100,14 +101,18 @@ fn link(cause: Cause, shortage: Shortage, history: History, before: Replay, now:
 
   supply = shortage.supply
   if cause.supply != supply { return none }
-  stretches = find_stretches(cause, history, before, shortage.worst.second)
+  until = shortage.worst.second
+  parts = find_parts(cause, history, before, until)
 
-  blamed = try blame.choose(supply, stretches, (first, last) => {
-    gain_at_worst(try_remedy(cause, first, last, history, before, shortage.worst.second), shortage)
+  // A link may begin with any part, but it ends with a whole stretch.
+  starts = List<Size>.filled_by(parts.size, at => at)
+  ends = starts.filter(at => at + 1 == parts.size or parts[at + 1].begins_stretch)
+  blamed = try blame.choose(supply, starts, ends, (first, last) => {
+    gain_at_worst(try_remedy(cause, parts[first], parts[last], history, before, until), shortage)
   })
 
-  (first, last) = (stretches[blamed.first], stretches[blamed.last])
-  var trial = try_remedy(cause, first, last, history, before, shortage.worst.second)
+  (first, last) = (parts[blamed.first], parts[blamed.last])
+  var trial = try_remedy(cause, first, last, history, before, until)
   if trial.has_prepared and not did_harm_itself(trial, shortage, history, before) { return none }
   (needs_more_feed, would_prime) = (trial.is_topped_up, trial.has_primed)
 
@@ -121,7 +126,7 @@ fn link(cause: Cause, shortage: Shortage, history: History, before: Replay, now:
     to_second: last.to,
     deed: cause.deed_behind(history.deeds.first_items(first.deeds_done)),
     gain: blamed.gain,
-    stretch_count: blamed.last - blamed.first + 1,
+    stretch_count: ends.count(end => blamed.first <= end <= blamed.last),
     needs_more_feed,
     needs_earlier_feed: trial.has_prepared,
     would_prime,
@@ -129,18 +134,18 @@ fn link(cause: Cause, shortage: Shortage, history: History, before: Replay, now:
   }
 }
 
-// A trial that has put right these two stretches and those between them, and run up to a second.
+// A trial that has put right these two parts and those between them, and run up to a second.
 fn try_remedy(
   cause: Cause,
-  first: Stretch,
-  last: Stretch,
+  first: Part,
+  last: Part,
   history: History,
   before: Replay,
   until: Size,
 ) -> Trial {
   remedy = Remedy { cause, from: first.start.engine.second, to: last.to, may_prepare: false }
 
-  // Only the injector's remedy does anything before the first stretch. If that and the crew's own
+  // Only the injector's remedy does anything before the first part. If that and the crew's own
   // feed overfill the boiler, it would only save steam by slowing the train, so it's left out.
   if cause == :water_under_load {
     prepared = Trial.run(Remedy { ..remedy, may_prepare: true }, before, until, history)
@@ -165,61 +170,67 @@ fn did_harm_itself(trial: Trial, shortage: Shortage, history: History, before: R
   max(gain_at_worst(unprepared, shortage), on_top) >= blame.least_extra(shortage.supply)
 }
 
-// A time in which a cause was at work.
-data Stretch {
+// A stretch is a time in which a cause was at work. It has a new part from the first lapse after
+// each movement of what's at fault.
+data Part {
   // The run as its first second began, and its last second.
   start: Replay,
   to: Size,
 
   // How many deeds had been done at its first lapse, which may be some way into that first second.
   deeds_done: Size,
+  begins_stretch: Bool,
 }
 
-// Whether stretches follow each other, end before a second, and begin after the deeds they count.
-spec fn are_in_order(stretches: [Stretch], history: History, until: Int) -> Bool {
-  every at, stretch in stretches {
-    stretch.start.engine.second <= stretch.to < until
-      and history.is_done_by(stretch.deeds_done, stretch.start.engine.second)
-      and every earlier in 0..at { stretches[earlier].to < stretch.start.engine.second }
+// Whether parts follow each other, end before a second, and begin after the deeds they count.
+spec fn are_in_order(parts: [Part], history: History, until: Int) -> Bool {
+  every at, part in parts {
+    part.start.engine.second <= part.to < until
+      and history.is_done_by(part.deeds_done, part.start.engine.second)
+      and every earlier in 0..at { parts[earlier].to < part.start.engine.second }
   }
 }
 
-// Watches the history as it really went, and gives the stretches in order.
-fn find_stretches(cause: Cause, history: History, before: Replay, until: Size) -> List<Stretch> {
+// Watches the history as it really went, and gives the parts in order.
+fn find_parts(cause: Cause, history: History, before: Replay, until: Size) -> List<Part> {
   claim if before.has_kept_time(history) { are_in_order(result, history, until) }
 
-  var replay = before, stretches = List<Stretch>()
+  var replay = before, parts = List<Part>(), moved_at = 0
   while replay.engine.second < until {
+    invariant moved_at <= replay.engine.second
     invariant if before.has_kept_time(history) {
       replay.has_kept_time(history)
-        and are_in_order(stretches, history, min(replay.engine.second, until))
+        and are_in_order(parts, history, min(replay.engine.second, until))
     }
 
     start = replay
     while replay.next_action(history) is some(action) {
+      invariant moved_at <= replay.engine.second
       invariant if before.has_kept_time(history) {
-        replay.has_kept_time(history) and are_in_order(stretches, history, replay.engine.second + 1)
+        replay.has_kept_time(history) and are_in_order(parts, history, replay.engine.second + 1)
       }
 
       if cause.instead_of(action, replay.engine) != action {
-        note_lapse(edit stretches, start, replay.done)
+        note_lapse(edit parts, start, replay.done, moved_at)
       }
 
+      if cause.is_moved_by(action) { moved_at = replay.engine.second }
       replay.apply(action)
     }
 
-    if cause.is_at_work(replay) { note_lapse(edit stretches, start, replay.done) }
+    if cause.is_at_work(replay) { note_lapse(edit parts, start, replay.done, moved_at) }
     replay.engine.step()
   }
 
-  stretches
+  parts
 }
 
-fn note_lapse(edit stretches: List<Stretch>, start: Replay, deeds_done: Size) {
+fn note_lapse(edit parts: List<Part>, start: Replay, deeds_done: Size, moved_at: Int) {
   now = start.engine.second
-  if edit stretches.last() is some(stretch) and now - stretch.to <= break_seconds {
-    stretch.to = now
+  begins_stretch = not (parts.last() is some(latest) and now - latest.to <= break_seconds)
+  if edit parts.last() is some(part) and not begins_stretch and moved_at <= part.to {
+    part.to = now
   } else {
-    stretches.push(Stretch { start, to: now, deeds_done })
+    parts.push(Part { start, to: now, deeds_done, begins_stretch })
   }
 }

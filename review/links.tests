@@ -125,7 +125,7 @@ test "an injector that's left on under load is blamed for the steam" {
   run.move(:injector, 100)
   run.advance(240)
   link = main_link(run, :steam)
-  expect link.cause == :water_under_load and link.deed == moved(0, :injector, 60)
+  expect link.cause == :water_under_load and link.deed == moved(30, :injector, 100)
 }
 
 test "but not if that water was needed over the summit" {
