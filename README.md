@@ -62,6 +62,7 @@ int main(void) {
 - The debrief runs the quarter of an hour before each shortage again, with one thing put right at a time, and names what would have helped. A link's gain comes from just its own times, and `stretch_count` says how many stretches those touch. It may begin partway through one, where the control at fault or the gradient moved again, and then names that setting.
 - The findings are plain structs. A trainer that has its own words should also tell what a remedy needs (`needs_more_feed`, `needs_earlier_feed`) and what it would cost (`would_prime`, `plug_melts_at`).
 - Shortages are judged as each second ends. If a new gradient brings the warning, advance a second before the debrief.
+- Each stretch or movement that a link might begin at costs a replay, from a quarter of an hour before the shortage (or the start of the run) to its worst moment. All are tried if that comes to 400,000 seconds at most for one cause: 400 of them if the replay is 1,000 seconds long, and 89 for a shortage of an hour. Beyond that limit, about that many are tried, evenly spread, with the first of every stretch. The link's end is then settled, and its start is moved by smaller and smaller steps. Its gain is still exact, but it may begin a little early or late, and a cause that's barely worth naming may be missed. With a control that moves every second, a shortage of an hour takes 0.2 to 0.5 seconds.
 - A debrief's time grows with the square of the stretches before one shortage. With several mistakes that each come back every minute or two, one that lasts an hour takes about 0.3 seconds, and one that lasts eight hours about 12.
 - A number that's out of range is refused. A `firing_Control` or another enum that isn't one of its constants stops the process. Use a run from one thread at a time.
 

@@ -25,8 +25,9 @@ spec fn clear_extra(supply: Supply) -> Int {
   if supply == :steam { 10 } else { 4 }
 }
 
-// The parts from the first to the last, and the gain from just those.
-pub data Blame { first: Size, last: Size, gain: Int }
+// The parts from the first to the last, and the gain from just those. `best` is the start that
+// would have gained most, which may be a little more.
+pub data Blame { first: Size, last: Size, gain: Int, best: Size }
 
 spec fn is_rising(positions: [Size]) -> Bool {
   every at, position in positions {
@@ -34,15 +35,55 @@ spec fn is_rising(positions: [Size]) -> Bool {
   }
 }
 
-// A link may begin with any of `starts`, and end with any of `ends`. `gain_of` says what's gained
-// by putting right the parts from one to another. Gains don't add up, and one part may undo
-// another, so each choice has to be tried as a whole.
-pub fn choose(
+// A link may begin with any of `count` parts, and end with any of `ends`, which end the stretches.
+// `gain_of` says what's gained by putting right the parts from one to another.
+//
+// With more than `most_tried` parts, only about that many are tried, evenly spread, and the first
+// of each stretch. The start that's chosen is then moved by smaller and smaller steps.
+pub fn search(
   supply: Supply,
-  starts: [Size],
+  count: Size,
   ends: [Size],
+  most_tried: Size,
   gain_of: fn(Size, Size) -> Int,
 ) -> Blame? {
+  proved require most_tried > 0 and is_rising(ends) and ends.all(end => end < count)
+
+  claim if result is some(blame) {
+    blame.first <= blame.last < count
+      and blame.gain == gain_of(blame.first, blame.last)
+      and blame.gain >= clear_gain(supply)
+  }
+
+  // Within the limit, no start is passed over.
+  claim if count <= most_tried {
+    result == choose(supply, List<Size>.filled_by(count, at => at), ends, gain_of)
+  }
+
+  all = List<Size>.filled_by(count, at => at)
+  if count <= most_tried { return choose(supply, all, ends, gain_of) }
+
+  var step = count.ceil_div(most_tried)
+  spread = all.filter(at => at % step == 0 or ends.has(at - 1))
+  var blamed = try choose(supply, spread, ends, gain_of)
+  while step > 1 {
+    invariant blamed.first <= blamed.last < count
+
+    step = step.ceil_div(2)
+
+    // The best start stays in, since what's left out is measured against it.
+    Blame { first, last, best, .. } = blamed
+    near = all.filter(at => at == best or at == first - step or at == first or at == first + step)
+    prove all[first] == first
+    prove near.has(first)
+    blamed = try choose(supply, near, [last], gain_of)
+  }
+
+  blamed
+}
+
+// Gains don't add up, and one part may undo another, so each choice has to be tried as a whole.
+fn choose(supply: Supply, starts: [Size], ends: [Size], gain_of: fn(Size, Size) -> Int) -> Blame? {
   proved require is_rising(starts) and is_rising(ends)
   proved require ends.is_empty() or (not starts.is_empty() and starts[0] <= ends[0])
 
@@ -99,7 +140,8 @@ pub fn choose(
     from = starts[first else 0]
     best_end = ends.filter(end => from <= end <= last).max_by(end => gain_of(from, end)) else never
     if best_end == last {
-      return first.map(at => Blame { first: from, last, gain: gains[at] })
+      best = starts[gains.find_max_by(gain => gain) else never]
+      return first.map(at => Blame { first: from, last, gain: gains[at], best })
     }
 
     last = best_end

@@ -48,3 +48,27 @@ test blamed_within {
   [-60, 70]    => (1, 1, 70)
   [100, 0, -5] => (0, 2, 95)
 }
+
+type Count = Int where 1 <= it <= 5000
+type Cost = Int where 1 <= it <= 40
+
+test "a search with little time finds where harm that follows harmless parts begins" (
+  harmless: Count,
+  harmful: Count,
+  cost: Cost,
+  most_tried: Cost,
+) {
+  count = harmless + harmful
+  blame = search(:steam, count, [count - 1], most_tried, (first, _) => {
+    25 + cost * (count - max(first, harmless))
+  })
+
+  expect blame?.first == min(harmless + 9 / cost, count - 1)
+}
+
+test "and it still tries the first part of every stretch" (count: Count, most_tried: Cost) {
+  ends: [Size] = [count - 1, count + 50]
+  blame =
+    search(:steam, count + 51, ends, most_tried, (first, _) => if first == count { 30 } else { 0 })
+  expect blame?.first == count
+}

@@ -72,6 +72,11 @@ const look_ahead_seconds = 5 * 60
 // A break of up to this long doesn't end a stretch.
 const break_seconds = 60
 
+// Each start that's tried costs a replay up to the worst moment. Every one is tried if those come
+// to no more than this for one cause, which keeps the debrief of an hour's shortage within a
+// second.
+const replay_budget_seconds = 400_000
+
 // The shortages have to be in the order that they began, so that one replay can serve them all.
 pub fn explain(history: History, shortages: [Shortage], now: Size) -> List<Finding> {
   claim result.map(finding => finding.shortage) == shortages
@@ -105,9 +110,11 @@ fn link(cause: Cause, shortage: Shortage, history: History, before: Replay, now:
   parts = find_parts(cause, history, before, until)
 
   // A link may begin with any part, but it ends with a whole stretch.
-  starts = List<Size>.filled_by(parts.size, at => at)
-  ends = starts.filter(at => at + 1 == parts.size or parts[at + 1].begins_stretch)
-  blamed = try blame.choose(supply, starts, ends, (first, last) => {
+  ends = List<Size>
+    .filled_by(parts.size, at => at)
+    .filter(at => at + 1 == parts.size or parts[at + 1].begins_stretch)
+  most_tried = replay_budget_seconds.ceil_div(max(until - before.engine.second, 1))
+  blamed = try blame.search(supply, parts.size, ends, most_tried, (first, last) => {
     gain_at_worst(try_remedy(cause, parts[first], parts[last], history, before, until), shortage)
   })
 

@@ -2,6 +2,7 @@
 #include <stdio.h>
 #include <stdlib.h>
 #include <string.h>
+#include <time.h>
 #include "firing.h"
 
 #define EXPECT(condition) expect(condition, #condition, __LINE__)
@@ -166,6 +167,70 @@ static void six_hours_of_lapses_are_sifted(void) {
   firing_drop_Run(&run);
 }
 
+// This counts the processor's time, so other work on the machine matters little.
+static firing_FindingList debrief_within_a_second(const firing_Run *run) {
+  clock_t start = clock();
+  firing_FindingList findings = firing_Run_debrief(run);
+  EXPECT(clock() - start < CLOCKS_PER_SEC);
+  return findings;
+}
+
+// The fall wavers in every second for an hour and a quarter, and is steep in the last second.
+static void an_hour_of_gradients_is_sifted(void) {
+  firing_Setup setup = {.set_pressure_kpa = 1550, .level_mm = 60};
+  firing_Run run = begin(setup);
+  for (int second = 0; second < 4500; second++) {
+    int fall = second == 4499 ? 15 : (second < 900 ? 1 : 5) + second % 2;
+    ACCEPTED(firing_Run_set_gradient(&run, -fall));
+    ACCEPTED(firing_Run_advance(&run, 1));
+  }
+
+  firing_FindingList findings = debrief_within_a_second(&run);
+  EXPECT(findings.size == 1 && findings.data[0].links.size == 1);
+  EXPECT(findings.data[0].shortage.first.second == 901);
+  const firing_Link *link = &findings.data[0].links.data[0];
+  EXPECT(link->from_second == 4499 && link->stretch_count == 1 && link->gain == 45);
+  firing_drop_FindingList(&findings);
+  firing_drop_Run(&run);
+}
+
+// Steam is short for an hour, in which one control moves in every second. It's worst at the end.
+static void an_hour_of_fidgeting_is_sifted(firing_Control control, firing_Cause cause, int from_second) {
+  firing_Setup setup = firing_usual_setup();
+  setup.each_patch_g = 22000;
+  setup.tank_g = 50000000;
+  setup.train_kg = 50000;
+  firing_Run run = begin(setup);
+  for (int second = 0; second < 4600; second++) {
+    bool is_late = second >= 4400;
+    int64_t settings[firing_Control_gauge_cocks] = {
+        [firing_Control_regulator] = second < 900 ? 20 : 60,
+        [firing_Control_cutoff] = is_late ? 90 : 45,
+        [firing_Control_damper] = is_late ? 10 : 65,
+        [firing_Control_injector] = is_late ? 100 : firing_Run_readings(&run).true_level_mm < 150 ? 70 : 2,
+        [firing_Control_door] = is_late ? 100 : 30};
+    settings[control] -= second % 2;
+    for (int each = 0; each < firing_Control_gauge_cocks; each++) {
+      ACCEPTED(firing_Run_move(&run, each, settings[each]));
+    }
+    ACCEPTED(firing_Run_set_gradient(&run, second < 900 ? 0 : 8));
+    if (second % 20 == 0) ACCEPTED(firing_Run_shovel(&run, second / 20 % firing_patch_count, 5000));
+    ACCEPTED(firing_Run_advance(&run, 1));
+  }
+
+  firing_FindingList findings = debrief_within_a_second(&run);
+  EXPECT(findings.size == 1 && findings.data[0].links.size == 4);
+  const firing_Finding *finding = &findings.data[0];
+  EXPECT(finding->shortage.worst.second - finding->shortage.first.second >= 3600);
+  int64_t found = -1;
+  for (size_t i = 0; i < finding->links.size; i++) {
+    if (finding->links.data[i].cause == cause) found = finding->links.data[i].from_second;
+  }
+  EXPECT(found == from_second);
+  firing_drop_FindingList(&findings);
+  firing_drop_Run(&run);
+}
+
 static int64_t below(int64_t limit) {
   static uint64_t state = 1;
   state = state * 6364136223846793005u + 1442695040888963407u;
@@ -207,6 +272,13 @@ int main(void) {
   a_remedy_that_would_melt_the_plug_says_when();
   a_day_of_shortages_is_explained();
   six_hours_of_lapses_are_sifted();
+  an_hour_of_gradients_is_sifted();
+
+  // Trying every movement gives the same starts, except that the injector's is 21 seconds earlier.
+  an_hour_of_fidgeting_is_sifted(firing_Control_door, firing_Cause_door_left_open, 4430);
+  an_hour_of_fidgeting_is_sifted(firing_Control_damper, firing_Cause_damper_shut, 4045);
+  an_hour_of_fidgeting_is_sifted(firing_Control_cutoff, firing_Cause_long_cutoff, 4412);
+  an_hour_of_fidgeting_is_sifted(firing_Control_injector, firing_Cause_water_under_load, 4324);
 
   firing_Setup largest = {
       .set_pressure_kpa = 1800, .pressure_kpa = 1800, .level_mm = 350, .tank_g = 50000000,
