@@ -217,7 +217,8 @@ test "a link says so if its gain allows for filling the boiler beforehand" {
   expect line.ends_with(" kPa more. That allows for filling the boiler beforehand.")
 }
 
-test "a second's feed isn't blamed for all that a fuller boiler would have given" {
+// Two minutes up a hill with the damper shut, after a wait in which the boiler wasn't filled.
+fn climbing_unfilled() -> Run {
   var run = Run.new(Setup { pressure_kpa: 1550, level_mm: 130 })
   run.move(:door, 15)
   run.move(:blower, 100)
@@ -228,7 +229,11 @@ test "a second's feed isn't blamed for all that a fuller boiler would have given
   run.move(:cutoff, 40)
   run.set_gradient(10)
   run.advance(120)
+  run
+}
 
+test "a second's feed isn't blamed for all that a fuller boiler would have given" {
+  var run = climbing_unfilled()
   var without = copy run
   without.advance(181)
   run.move(:injector, 100)
@@ -238,6 +243,21 @@ test "a second's feed isn't blamed for all that a fuller boiler would have given
   expect without.readings().pressure_kpa - run.readings().pressure_kpa <= 1
   expect causes_of(run, :steam).has(:damper_shut)
   expect not causes_of(run, :steam).has(:water_under_load)
+}
+
+test "two short feeds are blamed together, if the second alone costs too little to be named" {
+  (pause, stretch_count, gain) = each((30, 1, 60), (90, 2, 52))
+  var run = climbing_unfilled()
+  for seconds in [pause, 60] {
+    run.move(:injector, 100)
+    run.advance(8)
+    run.move(:injector, 0)
+    run.advance(seconds)
+  }
+
+  link = only_link(run, :water_under_load)
+  expect (link.from_second, link.to_second, link.gain) == (540, 555 + pause, gain)
+  expect link.stretch_count == stretch_count and link.needs_earlier_feed
 }
 
 test "a long cutoff at speed is put down to the driver" {
