@@ -133,6 +133,25 @@ fn draw_hill_trip(seed: u64) -> Trip {
   Trip { setup, turns }
 }
 
+// A wait with steam to spare and no feed, and then a hard climb with just a few short bursts of it.
+fn draw_sipping_trip(seed: u64) -> Trip {
+  var rng = random.new(seed)
+  setup = Setup { pressure_kpa: 1550, level_mm: rng.between(120, 180) }
+  controls = Controls { blower: 100, door: 15 }
+  standing = Turn { controls, gradient: 0, train_kg: setup.train_kg, shovelful: none }
+
+  var turns = List.filled(rng.between(200, 420), standing)
+  up = Controls { regulator: 100, cutoff: 40, damper: pick(edit rng, [0, 30]), door: 15 }
+  for _ in 0..rng.between(2, 5) {
+    for (injector, most_seconds) in [(0, 120), (100, 12)] {
+      climb = Turn { ..standing, controls: Controls { ..up, injector }, gradient: 10 }
+      turns.grow_by(rng.between(1, most_seconds), climb)
+    }
+  }
+
+  Trip { setup, turns }
+}
+
 // An engine that stands with little water, while the crew plays with the draught.
 fn draw_idle_trip(seed: u64) -> Trip {
   var rng = random.new(seed), turns = List<Turn>()
@@ -513,7 +532,9 @@ fn starts_before(shortage: Shortage, trip: Trip, first: Crew) -> List<Int> {
 
 test "a link goes back as far as the harm does, and no further" (seed: u64) {
   set_time_limit(120s)
-  expect_links_to_match_the_harm(each(draw_trip(seed), draw_odd_trip(seed), draw_idle_trip(seed)))
+  expect_links_to_match_the_harm(
+    each(draw_trip(seed), draw_odd_trip(seed), draw_idle_trip(seed), draw_sipping_trip(seed))
+  )
 }
 
 test "that holds on trips where only being careful after the last lapse would gain enough" {
@@ -546,8 +567,10 @@ fn expect_links_to_match_the_harm(trip: Trip) {
       expect link.gain >= least and gains.all(gain => gain < link.gain + least_extra)
 
       // Beginning any later would lose the link, or lose too much of what could be gained.
-      for later in gains[start + 1..] {
-        expect later < least or gains.any(gain => gain >= later + least_extra)
+      for at in start + 1..starts.size {
+        expect gains[at] < least
+          or gains.any(gain => gain >= gains[at] + least_extra)
+          or is_let_off(trip, first, shortage, starts[at], until)
       }
     }
   }
@@ -556,7 +579,7 @@ fn expect_links_to_match_the_harm(trip: Trip) {
 test "the injector is let off just for water that was needed, or that cost next to nothing" (
   seed: u64,
 ) {
-  trip = each(draw_trip(seed), draw_odd_trip(seed), draw_hill_trip(seed))
+  trip = each(draw_trip(seed), draw_odd_trip(seed), draw_hill_trip(seed), draw_sipping_trip(seed))
   first = first_crew(trip, :water_under_load)
   for finding in first.run.debrief().filter(finding => finding.shortage.supply == :steam) {
     shortage = finding.shortage
@@ -581,6 +604,40 @@ test "the injector is let off just for water that was needed, or that cost next 
       })
     }
   }
+}
+
+test "an excuse for the later feed doesn't let off what came just before it" (seed: u64) {
+  trip = each(draw_trip(seed), draw_sipping_trip(seed))
+  first = first_crew(trip, :water_under_load)
+  for finding in first.run.debrief().filter(finding => finding.shortage.supply == :steam) {
+    shortage = finding.shortage
+    ends = stretches_before(shortage, first.lapses).map(stretch => stretch.1)
+    to = ends.last() else continue
+    starts = starts_before(shortage, trip, first)
+    gains = starts.map(from => gain_of(trip, first, shortage, first.cause, from, to))
+
+    // The latest start that does about as well as the best, and has no excuse.
+    for at, from in reverse starts {
+      is_close = gains[at] >= 25 and gains.all(gain => gain < gains[at] + 10)
+      if not is_close or is_let_off(trip, first, shortage, from, to) { continue }
+
+      // It's the link, unless the last stretch adds nothing.
+      earlier = ends.filter(end => from <= end < to)
+      if earlier.all(end => gain_of(trip, first, shortage, first.cause, from, end) < gains[at]) {
+        link = finding.links.first_where(link => link.cause == :water_under_load)
+        expect link?.from_second == from and link?.to_second == to
+      }
+
+      break
+    }
+  }
+}
+
+// Whether there's an excuse for the first crew's mistake between these times.
+fn is_let_off(trip: Trip, first: Crew, shortage: Shortage, from: Int, to: Int) -> Bool {
+  first.cause == :water_under_load
+    and (brings_low_water(trip, first, shortage, from, to)
+      or cost_of_feed(trip, first, shortage, from, to) < 10)
 }
 
 // What a crew loses by feeding under load between these times as the first crew did. It may or may
@@ -616,6 +673,7 @@ test "a link begins and ends with stretches that made things worse" (seed: u64) 
       (shortage, from, to) = (finding.shortage, link.from_second, link.to_second)
       named = stretches_before(shortage, first.lapses).filter(stretch => from <= stretch.1 <= to)
       expect gain_of(trip, first, shortage, link.cause, named[1].0, to) < link.gain
+        or is_let_off(trip, first, shortage, named[1].0, to)
       expect gain_of(trip, first, shortage, link.cause, from, named[named.size - 2].1) < link.gain
     }
   }
