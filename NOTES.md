@@ -40,4 +40,5 @@
 - The feed is the real run's too, unless a remedy for steam begins a second with its level over 20 mm below the real run's, or below it at all with its own warning on. The injector is then full on for that second, and the link says so if that was before the worst moment. Only a link about the injector ever counts on feeding less.
 - The injector isn't blamed for a steam shortage if feeding differently would have left the water low, and lower than it really was, up to five minutes after the shortage.
 - Nor is it blamed unless shutting it off within the link's times is itself worth 10 kPa, with or without the earlier feed.
+- If either of those lets off the latest start, the link begins at the latest that neither does, of those that gain less than 10 kPa below the best.
 - Any other remedy is named even if it would have melted the plug by five minutes after the shortage. If the real plug was whole at that moment, the link says so, and when. It says so too if the remedy would have made the boiler prime before the worst moment.

@@ -62,7 +62,7 @@ int main(void) {
 - The debrief runs the quarter of an hour before each shortage again, with one thing put right at a time, and names what would have helped. A link's gain comes from just its own times, and `stretch_count` says how many stretches those touch. It may begin partway through one, where the control at fault or the gradient moved again, and then names that setting.
 - The findings are plain structs. A trainer that has its own words should also tell what a remedy needs (`needs_more_feed`, `needs_earlier_feed`) and what it would cost (`would_prime`, `plug_melts_at`).
 - Shortages are judged as each second ends. If a new gradient brings the warning, advance a second before the debrief.
-- Each stretch or movement that a link might begin at costs a replay, from a quarter of an hour before the shortage (or the start of the run) to its worst moment. All are tried if that comes to 400,000 seconds at most for one cause: 400 of them if the replay is 1,000 seconds long, and 89 for a shortage of an hour. Beyond that limit, about that many are tried, evenly spread, with the first of every stretch. The link's end is then settled, and its start is moved by smaller and smaller steps. Its gain is still exact, but it may begin a little early or late, and a cause that's barely worth naming may be missed. With a control that moves every second, a shortage of an hour takes 0.2 to 0.5 seconds.
+- Each stretch or movement that a link might begin at costs a replay, from a quarter of an hour before the shortage (or the start of the run) to its worst moment. All are tried if that comes to 400,000 seconds at most for one cause: 400 of them if the replay is 1,000 seconds long, and 89 for a shortage of an hour. Beyond that limit, about that many are tried, evenly spread, with the first of every stretch. The link's end is then settled, and its start is moved by smaller and smaller steps. Its gain is still exact, but it may begin a little early or late, and a cause that's barely worth naming may be missed. With a control that moves every second, a shortage of an hour takes up to about 0.6 seconds.
 - A debrief's time grows with the square of the stretches before one shortage. With several mistakes that each come back every minute or two, one that lasts an hour takes about 0.3 seconds, and one that lasts eight hours about 12.
 - A number that's out of range is refused. A `firing_Control` or another enum that isn't one of its constants stops the process. Use a run from one thread at a time.
 
@@ -78,7 +78,7 @@ A release's out/firing.h lists the claims on each call as proved. A plain `stet 
 - **The calls.** A run begins with its setup's numbers. A movement, a gradient or a weight sets just what it names. A wait moves the clock by its seconds, leaves those settings alone, and gives the same engine as that many waits of one second.
 - **Refusals.** A setup, a shovelful, a movement, a gradient, a weight or a wait is refused exactly when it's out of range, or for a shovelful when the door is shut or the coal isn't there. A refusal changes nothing.
 - **Links.** Each shortage has a finding, whose links come greatest gain first. A link's cause is one for that supply, its times are before the worst moment, and any action that it names is in the run's record, no later than the link begins. It promises at least 25 kPa or 10 mm. That the right links are found, or any at all, is only tested.
-- **The choice of a link's times,** given the places where it may begin and end, and what the replays say that each choice would gain. The gain is that of just the times chosen. Beginning later or ending earlier would gain less, and beginning earlier would add under 10 kPa or 4 mm. A choice is always made if putting things right from the very first stretch, or up to the very last, gains enough to be named. Harm that lies between stretches that did more good can be missed.
+- **The choice of a link's times,** given the places where it may begin and end, and what the replays say of each choice. The gain is that of just the times chosen, and the injector isn't let off for those. The rest holds within the limit on movements above. Ending earlier would gain less, and so would beginning later, unless the injector would then be let off. Beginning earlier would add under 10 kPa or 4 mm. A choice is always made if putting things right from the very first stretch, or up to the very last, gains enough to be named, unless the injector is let off for some choice that gains enough. Harm that lies between stretches that did more good can be missed.
 - No sum overflows and no index is out of range.
 
 These are about calls that return. That `shortages` and `debrief` finish, and how soon, is only tested.

@@ -36,7 +36,8 @@ spec fn is_rising(positions: [Size]) -> Bool {
 }
 
 // A link may begin with any of `count` parts, and end with any of `ends`, which end the stretches.
-// `gain_of` says what's gained by putting right the parts from one to another.
+// `gain_of` says what's gained by putting right the parts from one to another, and `is_let_off`
+// whether they have an excuse all the same.
 //
 // With more than `most_tried` parts, only about that many are tried, evenly spread, and the first
 // of each stretch. The start that's chosen is then moved by smaller and smaller steps.
@@ -46,6 +47,7 @@ pub fn search(
   ends: [Size],
   most_tried: Size,
   gain_of: fn(Size, Size) -> Int,
+  is_let_off: fn(Size, Size) -> Bool,
 ) -> Blame? {
   proved require most_tried > 0 and is_rising(ends) and ends.all(end => end < count)
 
@@ -53,19 +55,20 @@ pub fn search(
     blame.first <= blame.last < count
       and blame.gain == gain_of(blame.first, blame.last)
       and blame.gain >= clear_gain(supply)
+      and not is_let_off(blame.first, blame.last)
   }
 
   // Within the limit, no start is passed over.
   claim if count <= most_tried {
-    result == choose(supply, List<Size>.filled_by(count, at => at), ends, gain_of)
+    result == choose(supply, List<Size>.filled_by(count, at => at), ends, gain_of, is_let_off)
   }
 
   all = List<Size>.filled_by(count, at => at)
-  if count <= most_tried { return choose(supply, all, ends, gain_of) }
+  if count <= most_tried { return choose(supply, all, ends, gain_of, is_let_off) }
 
   var step = count.ceil_div(most_tried)
   spread = all.filter(at => at % step == 0 or ends.has(at - 1))
-  var blamed = try choose(supply, spread, ends, gain_of)
+  var blamed = try choose(supply, spread, ends, gain_of, is_let_off)
   while step > 1 {
     invariant blamed.first <= blamed.last < count
 
@@ -76,14 +79,20 @@ pub fn search(
     near = all.filter(at => at == best or at == first - step or at == first or at == first + step)
     prove all[first] == first
     prove near.has(first)
-    blamed = try choose(supply, near, [last], gain_of)
+    blamed = try choose(supply, near, [last], gain_of, is_let_off)
   }
 
   blamed
 }
 
 // Gains don't add up, and one part may undo another, so each choice has to be tried as a whole.
-fn choose(supply: Supply, starts: [Size], ends: [Size], gain_of: fn(Size, Size) -> Int) -> Blame? {
+fn choose(
+  supply: Supply,
+  starts: [Size],
+  ends: [Size],
+  gain_of: fn(Size, Size) -> Int,
+  is_let_off: fn(Size, Size) -> Bool,
+) -> Blame? {
   proved require is_rising(starts) and is_rising(ends)
   proved require ends.is_empty() or (not starts.is_empty() and starts[0] <= ends[0])
 
@@ -96,10 +105,15 @@ fn choose(supply: Supply, starts: [Size], ends: [Size], gain_of: fn(Size, Size) 
     blame.gain == gain_of(blame.first, blame.last) and blame.gain >= clear_gain(supply)
   }
 
-  // Both ends did harm, since beginning later or ending earlier would gain less.
+  claim if result is some(blame) { not is_let_off(blame.first, blame.last) }
+
+  // Both ends did harm, since beginning later would gain less or be let off, and ending earlier
+  // would gain less.
   claim if result is some(blame) {
     every start in starts {
-      if blame.first < start <= blame.last { gain_of(start, blame.last) < blame.gain }
+      if blame.first < start <= blame.last {
+        gain_of(start, blame.last) < blame.gain or is_let_off(start, blame.last)
+      }
     }
   }
 
@@ -118,7 +132,13 @@ fn choose(supply: Supply, starts: [Size], ends: [Size], gain_of: fn(Size, Size) 
     }
   }
 
-  claim if result is none { is_harmless(supply, starts, ends, gain_of) }
+  claim if result is none {
+    is_harmless(supply, starts, ends, gain_of) or any end in ends {
+      any start in starts {
+        start <= end and gain_of(start, end) >= clear_gain(supply) and is_let_off(start, end)
+      }
+    }
+  }
 
   var last = try ends.last()
   loop {
@@ -133,11 +153,12 @@ fn choose(supply: Supply, starts: [Size], ends: [Size], gain_of: fn(Size, Size) 
 
     gains =
       starts[..starts.partition_point(start => start <= last)].map(start => gain_of(start, last))
-    first = first_to_blame(supply, gains)
+    first = first_to_blame(supply, gains, at => is_let_off(starts[at], last))
 
     // Later stretches that add nothing aren't blamed, and mustn't hide the harm of earlier ones.
     // So a tie goes to the earlier end. The best place to begin may then be different.
-    from = starts[first else 0]
+    // That goes for a start that's let off too, as it may not be with an earlier end.
+    from = starts[first else first_to_blame(supply, gains, _ => false) else 0]
     best_end = ends.filter(end => from <= end <= last).max_by(end => gain_of(from, end)) else never
     if best_end == last {
       best = starts[gains.find_max_by(gain => gain) else never]
@@ -166,19 +187,34 @@ spec fn is_harmless(
 
 // Each gain is from putting right one part and all that follow it. The greatest needn't be the
 // first, since an earlier part may have done good.
-fn first_to_blame(supply: Supply, gains: [Int]) -> Size? {
-  spec least = clear_gain(supply)
-
-  // Whatever is blamed made things clearly worse, and a clear gain is never passed over.
-  claim if result is some(at) { at < gains.size and gains[at] >= least }
-  claim if result is none { gains.all(gain => gain < least) }
-
-  // It's the latest of those that are close to the best.
-  claim if result is some(at) { gains.all(gain => gain < gains[at] + clear_extra(supply)) }
+fn first_to_blame(supply: Supply, gains: [Int], is_let_off: fn(Size) -> Bool) -> Size? {
+  // It's the latest of those that are close to the best, and have no excuse.
   claim if result is some(at) {
-    every later in at + 1..gains.size { gains[later] < gains[at] }
+    at < gains.size and is_close(supply, gains, at) and not is_let_off(at)
+  }
+
+  claim every later in 0..gains.size {
+    if later > (result else -1) and is_close(supply, gains, later) { is_let_off(later) }
+  }
+
+  // A clear gain is never passed over without one.
+  claim if result is none and gains.any(gain => gain >= clear_gain(supply)) {
+    any at in 0..gains.size { gains[at] >= clear_gain(supply) and is_let_off(at) }
   }
 
   best = try gains.max()
-  gains.find_last_where(gain => gain >= least_gain(supply) and gain > best - least_extra(supply))
+  for at, gain in reverse gains {
+    if gain >= least_gain(supply) and gain > best - least_extra(supply) and not is_let_off(at) {
+      return at
+    }
+  }
+
+  none
+}
+
+// Whether a gain is a clear one, and no other is clearly greater.
+spec fn is_close(supply: Supply, gains: [Int], at: Int) -> Bool {
+  0 <= at < gains.size
+    and gains[at] >= clear_gain(supply)
+    and gains.all(gain => gain < gains[at] + clear_extra(supply))
 }

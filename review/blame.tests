@@ -1,4 +1,6 @@
-test first_to_blame {
+fn first_blamed(supply: Supply, gains: [Int]) -> Size? { first_to_blame(supply, gains, _ => false) }
+
+test first_blamed {
   :steam, [238, 238]           => 1
   :steam, [39, 30]             => 1
   :steam, [40, 30]             => 0
@@ -13,10 +15,21 @@ test first_to_blame {
   :water, [9]                  => none
 }
 
+test "an earlier start stands in for one that's let off, if it does about as well" {
+  expect first_to_blame(:steam, [60, 60, 58, 55], at => at >= 2) == 1
+  expect first_to_blame(:steam, [45, 60, 58, 55], at => at >= 1) is none
+}
+
 // The first and last that are blamed, and the gain, if each stretch costs so many kPa by itself.
 fn blamed(costs: [Int]) -> (Int, Int, Int)? {
   positions = List<Size>.filled_by(costs.size, at => at)
-  blame = try choose(:steam, positions, positions, (first, last) => costs[first..last + 1].sum())
+  blame = try choose(
+    :steam,
+    positions,
+    positions,
+    (first, last) => costs[first..last + 1].sum(),
+    (_, _) => false,
+  )
   (blame.first, blame.last, blame.gain)
 }
 
@@ -35,8 +48,13 @@ test blamed {
 // The same, if they're the parts of just one stretch.
 fn blamed_within(costs: [Int]) -> (Int, Int, Int)? {
   starts = List<Size>.filled_by(costs.size, at => at)
-  blame =
-    try choose(:steam, starts, starts.last_items(1), (first, last) => costs[first..last + 1].sum())
+  blame = try choose(
+    :steam,
+    starts,
+    starts.last_items(1),
+    (first, last) => costs[first..last + 1].sum(),
+    (_, _) => false,
+  )
   (blame.first, blame.last, blame.gain)
 }
 
@@ -59,16 +77,27 @@ test "a search with little time finds where harm that follows harmless parts beg
   most_tried: Cost,
 ) {
   count = harmless + harmful
-  blame = search(:steam, count, [count - 1], most_tried, (first, _) => {
-    25 + cost * (count - max(first, harmless))
-  })
+  blame = search(
+    :steam,
+    count,
+    [count - 1],
+    most_tried,
+    (first, _) => { 25 + cost * (count - max(first, harmless)) },
+    (_, _) => false,
+  )
 
   expect blame?.first == min(harmless + 9 / cost, count - 1)
 }
 
 test "and it still tries the first part of every stretch" (count: Count, most_tried: Cost) {
   ends: [Size] = [count - 1, count + 50]
-  blame =
-    search(:steam, count + 51, ends, most_tried, (first, _) => if first == count { 30 } else { 0 })
+  blame = search(
+    :steam,
+    count + 51,
+    ends,
+    most_tried,
+    (first, _) => if first == count { 30 } else { 0 },
+    (_, _) => false,
+  )
   expect blame?.first == count
 }

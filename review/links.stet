@@ -107,6 +107,7 @@ fn link(cause: Cause, shortage: Shortage, history: History, before: Replay, now:
   supply = shortage.supply
   if cause.supply != supply { return none }
   until = shortage.worst.second
+  checked_until = min(shortage.last.second + look_ahead_seconds, now)
   parts = find_parts(cause, history, before, until)
 
   // A link may begin with any part, but it ends with a whole stretch.
@@ -114,18 +115,24 @@ fn link(cause: Cause, shortage: Shortage, history: History, before: Replay, now:
     .filled_by(parts.size, at => at)
     .filter(at => at + 1 == parts.size or parts[at + 1].begins_stretch)
   most_tried = replay_budget_seconds.ceil_div(max(until - before.engine.second, 1))
-  blamed = try blame.search(supply, parts.size, ends, most_tried, (first, last) => {
-    gain_at_worst(try_remedy(cause, parts[first], parts[last], history, before, until), shortage)
-  })
+  blamed = try blame.search(
+    supply,
+    parts.size,
+    ends,
+    most_tried,
+    (first, last) => {
+      gain_at_worst(try_remedy(cause, parts[first], parts[last], history, before, until), shortage)
+    },
+    (first, last) => {
+      cause == :water_under_load
+        and is_feed_let_off(parts[first], parts[last], shortage, history, before, checked_until)
+    },
+  )
 
   (first, last) = (parts[blamed.first], parts[blamed.last])
   var trial = try_remedy(cause, first, last, history, before, until)
-  if trial.has_prepared and not did_harm_itself(trial, shortage, history, before) { return none }
   (needs_more_feed, would_prime) = (trial.is_topped_up, trial.has_primed)
-
-  // Nobody may be taught to buy steam with water that they need, then or over the summit.
-  trial.run_until(min(shortage.last.second + look_ahead_seconds, now), history)
-  if cause == :water_under_load and trial.has_cost_water { return none }
+  trial.run_until(checked_until, history)
 
   Link {
     cause,
@@ -165,6 +172,24 @@ fn try_remedy(
 // The trial has to have run up to the worst moment.
 fn gain_at_worst(trial: Trial, shortage: Shortage) -> Int {
   shortage.supply.amount(trial.corrected.engine.readings()) - shortage.supply.amount(shortage.worst)
+}
+
+// Whether feeding under load in these parts has an excuse, whatever would be gained without it.
+fn is_feed_let_off(
+  first: Part,
+  last: Part,
+  shortage: Shortage,
+  history: History,
+  before: Replay,
+  checked_until: Size,
+) -> Bool {
+  trial = try_remedy(:water_under_load, first, last, history, before, shortage.worst.second)
+
+  // Nobody may be taught to buy steam with water that they need, then or over the summit.
+  var later = copy trial
+  later.run_until(checked_until, history)
+  later.has_cost_water
+    or (trial.has_prepared and not did_harm_itself(trial, shortage, history, before))
 }
 
 // Preparing can give a clear gain even where the stretches were harmless. So putting them right has
