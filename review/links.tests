@@ -487,6 +487,17 @@ test "a door that's shut for 40 seconds before the hill isn't blamed for the sta
   expect link.needs_more_feed
 }
 
+test "nor is it if the door moves more often than there's time to try" {
+  doors =
+    List.filled_by(780, at => moved(at, :door, if 390 <= at < 430 { 15 } else { 100 - at % 2 }))
+  careless = unattended(onto_the_hill(18) + doors, until: 780)
+  link = only_link(careless, :door_left_open)
+  expect (link.from_second, link.to_second) == (516, 779) and link.deed == moved(516, :door, 100)
+
+  careful = unattended(onto_the_hill(18) + doors[..516] + [moved(516, :door, 25)], until: 780)
+  expect link.gain == careful.readings().pressure_kpa - careless.readings().pressure_kpa
+}
+
 test "but an opening before such a break is blamed if it did harm too" {
   link = only_link(with_door_open([(480, 590), (630, 780)], until: 780), :door_left_open)
   expect (link.from_second, link.to_second, link.gain) == (490, 779, 202)
