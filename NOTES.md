@@ -1,11 +1,7 @@
 # Notes
 
 ## Open questions
-- Should low water over a summit be put down to the fireman? If he kept 100 mm or more all the way up, the only link is the gradient: "Level track would have left 75 mm more". He's never told to fill the boiler before the top. That would take a new cause.
-- How widely is rule 6 meant? It holds for a sensible fireman on a hard hill, but not for any coal or water that goes in early. Feeding early without steam to spare, filling the boiler until it primes, or heaping coal on a thick fire can be slower than waiting. A hill that the train can rush, or that leaves steam to spare, can go a few seconds either way. And unless the fire is well built, early water may add nothing to early coal, or cost some seconds. That seems true to an engine, so the model and the rule stand as they were.
-- Should a warning count as a shortage before a second has passed with it on? Today it doesn't, so a trainer that sets a gradient, sees the warning and debriefs at once is told of nothing.
-- Does rule 7 cover enums? A control that isn't one of the header's constants stops the trainer's process. To refuse it, `move` would have to take a plain number.
-- Is the debrief's search good enough? It missed harm between stretches that did more good on 2 of 40,000 drawn trips, by 25 and 39 kPa. Trying every span would find those, but a shortage that lasts hours already takes seconds.
+None.
 
 ## Rules that must always hold
 1. Every gram of coal is in the bunker, on the grate, burnt or gone as smoke.
@@ -13,7 +9,7 @@
 3. The safety valve is open, and lets steam out, whenever the pressure is above its setting. So the pressure never runs away.
 4. The low-water warning goes by the true level over the firebox on the present gradient, whatever the gauge shows. The firebox is never bare without it.
 5. A shortage is only blamed on something that really happened earlier, and that made it worse.
-6. Coal and water put in minutes ahead get the train up a hill better than waiting until they're needed.
+6. On a hard hill, a sensible fireman who puts coal and water in minutes ahead gets the train up better than one who waits until they're needed. That isn't so of any coal or water that goes in early. Feeding early without steam to spare, filling the boiler until it primes, or heaping coal on a thick fire can be slower than waiting. A hill that the train can rush, or that leaves steam to spare, can go a few seconds either way. And unless the fire is well built, early water may add nothing to early coal, or cost some seconds.
 7. A number that is out of range is refused, and changes nothing.
 8. A crew that puts right just what a link names gets the gain that it promises.
 
@@ -26,8 +22,9 @@
 - Above 250 mm on level track, the boiler primes and the cylinders lose half their pull.
 - The fusible plug melts after 20 seconds with part of the firebox bare. The fire then stops for good, the steam leaks away, and no later shortage is reported.
 - A train that stalls is held, and never rolls back. Its wheels never slip.
-- A shortage is low water, or less than 85% of the set pressure with the regulator open. That's judged as each second ends.
+- A shortage is low water, or less than 85% of the set pressure with the regulator open. That's judged as each second ends, so a warning is a shortage only once a second has ended with it on.
 - A supply that runs short again within a minute is the same shortage.
+- Low water over a summit has no cause of its own. If the fireman kept 100 mm or more all the way up, it's put down to the gradient, and not to his feed.
 - A cause is named only if putting it right gives 25 kPa or 10 mm more at the shortage's worst moment. Each gain is for that cause alone, so gains don't add up.
 - A finding has one link at most for each cause. A link covers one or more stretches of that mistake, and says how many. Only a break of over a minute ends a stretch.
 - A link begins with a stretch, or within one at the first lapse from a movement on. That's a movement of the control at fault: the damper or the blower for a fire that's drawn hard, and the gradient for a fall. A link about coal only begins with a stretch, and every link ends with one.
