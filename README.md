@@ -62,7 +62,7 @@ int main(void) {
 - The debrief runs the quarter of an hour before each shortage again, with one thing put right at a time, and names what would have helped. A link's gain comes from just its own times, and `stretch_count` says how many stretches those touch. It may begin partway through one, where the control at fault or the gradient moved again, and then names that setting.
 - The findings are plain structs. A trainer that has its own words should also tell what a remedy needs (`needs_more_feed`, `needs_earlier_feed`) and what it would cost (`would_prime`, `plug_melts_at`).
 - Shortages are judged as each second ends. If a new gradient brings the warning, advance a second before the debrief.
-- Each stretch or movement that a link might begin at costs a replay, from a quarter of an hour before the shortage (or the start of the run) to its worst moment. All are tried if that comes to 400,000 seconds at most for one cause: 400 of them if the replay is 1,000 seconds long, and 89 for a shortage of an hour. Beyond that limit, about that many are tried, evenly spread, with the first of every stretch. The link's end is then settled, and its start is moved by smaller and smaller steps. Its gain is still exact, but it may begin a little early or late, and a cause that's barely worth naming may be missed. With a control that moves every second, a shortage of an hour takes up to about 0.6 seconds.
+- There's a limit on the movements within stretches that are tried as a link's start. For each cause and shortage, it's 400,000 divided by the seconds that are replayed, which run from a quarter of an hour before the shortage (or from 0:00) to its worst moment. That's 400 movements for 1,000 seconds, and 89 for a shortage of an hour. With more than that, about that many are tried, evenly spread, and the start of every stretch. The link's end is then settled, and its start is moved by smaller and smaller steps. Its gain is still exact, but it may begin earlier or later than it should, and a cause that's barely worth naming may be missed. With a control that moves every second, a shortage of an hour takes up to about 0.6 seconds, and a brief one about 0.05.
 - A debrief's time grows with the square of the stretches before one shortage. With several mistakes that each come back every minute or two, one that lasts an hour takes about 0.3 seconds, and one that lasts eight hours about 12.
 - A number that's out of range is refused. A `firing_Control` or another enum that isn't one of its constants stops the process. Use a run from one thread at a time.
 
@@ -94,6 +94,7 @@ These are about calls that return. That `shortages` and `debrief` finish, and ho
 - Which reason a refusal gives, and the words of a finding.
 - That the record and its replays are true to the run, and that the shortages are the right ones. On drawn runs, they have to match the readings of each second.
 - The rest of a link: finding the stretches and the movements in them, which action it names, what a replay gains, what it says of the feed, priming and the plug, and letting the injector off. On drawn trips and engines, a second crew puts right just what a link names, and has to get exactly its gain.
+- The choice of a link's start beyond the limit on movements, and that an hour's shortage is debriefed within a second.
 - The lesson itself. lesson.tests draws hills from 1 in 100 to 1 in 30, trains from 18 to 712 tonnes, and thin and thick fires. A fireman who begins three to six minutes ahead, with no more coal or water, has to reach the summit sooner than one who waits, wherever that one runs short of steam and takes over four minutes. NOTES.md says where the lesson doesn't hold.
 
 firing.stet has the calls, model/ the engine, and review/ the debrief. hosts/c/ has the demo and the C tests, which test/hosts.sh builds and runs.

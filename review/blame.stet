@@ -39,8 +39,8 @@ spec fn is_rising(positions: [Size]) -> Bool {
 // `gain_of` says what's gained by putting right the parts from one to another, and `is_let_off`
 // whether they have an excuse all the same.
 //
-// With more than `most_tried` parts, only about that many are tried, evenly spread, and the first
-// of each stretch. The start that's chosen is then moved by smaller and smaller steps.
+// The first part of every stretch is tried. If there are more than `most_tried` others, only about
+// that many are, evenly spread. The start that's chosen is then moved by smaller and smaller steps.
 pub fn search(
   supply: Supply,
   count: Size,
@@ -59,12 +59,12 @@ pub fn search(
   }
 
   // Within the limit, no start is passed over.
-  claim if count <= most_tried {
+  claim if count - ends.size <= most_tried {
     result == choose(supply, List<Size>.filled_by(count, at => at), ends, gain_of, is_let_off)
   }
 
   all = List<Size>.filled_by(count, at => at)
-  if count <= most_tried { return choose(supply, all, ends, gain_of, is_let_off) }
+  if count - ends.size <= most_tried { return choose(supply, all, ends, gain_of, is_let_off) }
 
   var step = count.ceil_div(most_tried)
   spread = all.filter(at => at % step == 0 or ends.has(at - 1))
@@ -157,7 +157,7 @@ fn choose(
 
     // Later stretches that add nothing aren't blamed, and mustn't hide the harm of earlier ones.
     // So a tie goes to the earlier end. The best place to begin may then be different.
-    // That goes for a start that's let off too, as it may not be with an earlier end.
+    // If every close start is let off, the latest is used, since an earlier end may have no excuse.
     from = starts[first else first_to_blame(supply, gains, _ => false) else 0]
     best_end = ends.filter(end => from <= end <= last).max_by(end => gain_of(from, end)) else never
     if best_end == last {
@@ -197,7 +197,7 @@ fn first_to_blame(supply: Supply, gains: [Int], is_let_off: fn(Size) -> Bool) ->
     if later > (result else -1) and is_close(supply, gains, later) { is_let_off(later) }
   }
 
-  // A clear gain is never passed over without one.
+  // A clear gain is never passed over without an excuse.
   claim if result is none and gains.any(gain => gain >= clear_gain(supply)) {
     any at in 0..gains.size { gains[at] >= clear_gain(supply) and is_let_off(at) }
   }

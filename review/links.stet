@@ -72,9 +72,8 @@ const look_ahead_seconds = 5 * 60
 // A break of up to this long doesn't end a stretch.
 const break_seconds = 60
 
-// Each start that's tried costs a replay up to the worst moment. Every one is tried if those come
-// to no more than this for one cause, which keeps the debrief of an hour's shortage within a
-// second.
+// Each movement that's tried costs a replay up to the worst moment. One cause may spend about this
+// much on those, which keeps the debrief of an hour's shortage within a second.
 const replay_budget_seconds = 400_000
 
 // The shortages have to be in the order that they began, so that one replay can serve them all.
