@@ -1,7 +1,8 @@
 # Notes
 
 ## Open questions
-None.
+- Should a link say so if its remedy only needs more feed after the worst moment? It doesn't, since the gain doesn't count on that feed. But the check on the plug does.
+- Should the injector be blamed for later feed, if earlier feed cost clearly more steam but that water was needed? It's let off altogether, as it was for an earlier stretch. Now that a link may begin at a movement, that's so on about 1 more drawn trip in 700.
 
 ## Rules that must always hold
 1. Every gram of coal is in the bunker, on the grate, burnt or gone as smoke.
@@ -37,5 +38,5 @@ None.
 - The feed is the real run's too, unless a remedy for steam begins a second with its level over 20 mm below the real run's, or below it at all with its own warning on. The injector is then full on for that second, and the link says so if that was before the worst moment. Only a link about the injector ever counts on feeding less.
 - The injector isn't blamed for a steam shortage if feeding differently would have left the water low, and lower than it really was, up to five minutes after the shortage.
 - Nor is it blamed unless shutting it off within the link's times is itself worth 10 kPa, with or without the earlier feed.
-- If either of those lets off the latest start, the link begins at the latest that neither does, of those that gain less than 10 kPa below the best.
+- If either of those lets the injector off at the latest start, the link begins at the latest where neither does. That start still has to gain 25 kPa, and fall short of the best by less than 10.
 - Any other remedy is named even if it would have melted the plug by five minutes after the shortage. If the real plug was whole at that moment, the link says so, and when. It says so too if the remedy would have made the boiler prime before the worst moment.
