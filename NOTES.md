@@ -1,8 +1,7 @@
 # Notes
 
 ## Open questions
-- Should a link say so if its remedy only needs more feed after the worst moment? It doesn't, since the gain doesn't count on that feed. But the check on the plug does.
-- Should the injector be blamed for later feed, if earlier feed cost clearly more steam but that water was needed? It's let off altogether, as it was for an earlier stretch. Now that a link may begin at a movement, that's so on about 1 more drawn trip in 700.
+None.
 
 ## Rules that must always hold
 1. Every gram of coal is in the bunker, on the grate, burnt or gone as smoke.
@@ -13,6 +12,8 @@
 6. On a hard hill, a sensible fireman who puts coal and water in minutes ahead gets the train up better than one who waits until they're needed. That isn't so of any coal or water that goes in early. Feeding early without steam to spare, filling the boiler until it primes, or heaping coal on a thick fire can be slower than waiting. A hill that the train can rush, or that leaves steam to spare, can go a few seconds either way. And unless the fire is well built, early water may add nothing to early coal, or cost some seconds.
 7. A number that is out of range is refused, and changes nothing.
 8. A crew that puts right just what a link names gets the gain that it promises.
+9. A crew that drives a line as given, and starts as the good fireman by the time that the look ahead tells it, runs short of nothing in those 15 minutes.
+10. Looking ahead changes nothing in the run or its debrief.
 
 ## Other rules
 - The engine has two cylinders, weighs 70 tonnes, and has a grate of 2.4 square metres. It runs chimney first, so a climb sends the water back over the firebox.
@@ -25,18 +26,28 @@
 - A train that stalls is held, and never rolls back. Its wheels never slip.
 - A shortage is low water, or less than 85% of the set pressure with the regulator open. That's judged as each second ends, so a warning is a shortage only once a second has ended with it on.
 - A supply that runs short again within a minute is the same shortage.
-- Low water over a summit has no cause of its own. If the fireman kept 100 mm or more all the way up, it's put down to the gradient, and not to his feed.
+- Low water whose worst moment is on a fall has a cause of its own, beside the gradient: the boiler held too little for that fall. Its lapse is a second in which the gradient is higher than that fall's, the injector isn't full on, there's at least 90% of the set pressure, and the level would be under 100 mm on that fall and under 250 mm on level track. The remedy is the injector full on in such seconds, and the injector is the control at fault.
+- That link also gives the remedy's glass as the link's last second ends. It's what the crew would have seen, so shut cocks freeze it. It's told straight after the gain, before any word of priming or the plug.
 - A cause is named only if putting it right gives 25 kPa or 10 mm more at the shortage's worst moment. Each gain is for that cause alone, so gains don't add up.
 - A finding has one link at most for each cause. A link covers one or more stretches of that mistake, and says how many. Only a break of over a minute ends a stretch.
 - A link begins with a stretch, or within one at the first lapse from a movement on. That's a movement of the control at fault: the damper or the blower for a fire that's drawn hard, and the gradient for a fall. A link about coal only begins with a stretch, and every link ends with one.
 - The action that's named is the one that left the control where it was as the link begins. A blower that's off is never named.
-- A link about too little feed tells its action as "injector left at 20% from 1:00", whatever the setting, since that movement may have turned the feed up.
+- A link about too little feed, or too little water for a fall, tells its action as "injector left at 20% from 1:00", whatever the setting, since that movement may have turned the feed up.
 - A link's gain comes from putting the mistake right within the link's own times, and at no other. The injector's remedy also feeds earlier, while there's steam to spare, and the link says so. That's left out if it would make the boiler prime before the worst moment.
 - A link begins as late as it can. All that it leaves out, of earlier stretches and of its own first, has to add less than 10 kPa or 4 mm, and not be needed for the cause to be named. So small lapses that only matter together are reported.
 - A link leaves out later stretches that add nothing to its gain.
 - In the debrief's replays, the driver and the gradients keep their real times, even if the train would have been further on.
-- The feed is the real run's too, unless a remedy for steam begins a second with its level over 20 mm below the real run's, or below it at all with its own warning on. The injector is then full on for that second, and the link says so if that was before the worst moment. Only a link about the injector ever counts on feeding less.
+- The feed is the real run's too, unless a remedy for steam begins a second with its level over 20 mm below the real run's, or below it at all with its own warning on. The injector is then full on for that second, and the link says so if that was before the worst moment. It doesn't mention feed that's only needed later, though the check on the plug counts on that. Only a link about the injector ever counts on feeding less.
 - The injector isn't blamed for a steam shortage if feeding differently would have left the water low, and lower than it really was, up to five minutes after the shortage.
 - Nor is it blamed unless shutting it off within the link's times is itself worth 10 kPa, with or without the earlier feed.
-- If either of those lets the injector off at the latest start, the link begins at the latest where neither does. That start still has to gain 25 kPa, and fall short of the best by less than 10.
+- If either of those lets the injector off at the latest start, the link begins at the latest where neither does. That start still has to gain 25 kPa, and fall short of the best by less than 10. With no such start, the injector is let off altogether.
 - Any other remedy is named even if it would have melted the plug by five minutes after the shortage. If the real plug was whole at that moment, the link says so, and when. It says so too if the remedy would have made the boiler prime before the worst moment.
+- A look ahead covers the run's next 900 seconds. While the driver follows its line, each second begins with the gradient, regulator, cutoff and brake set by the last section that the train has reached. Before then, or with none reached, they stay as they are. Left alone, nothing else is touched.
+- Once the good fireman starts, he does this every second, after the driver:
+  - The door is at 15% and the damper at 100%. The blower is full on under 95% of the set pressure, and otherwise off.
+  - The injector is full on if the true level is under 75 mm, or if there's at least 90% of the set pressure and the level would be under 225 mm on level track. Otherwise it's off.
+  - In his first second and every tenth after, if the grate has under 300 kg, he puts 5,000 g, or what's left, on the patch with least coal, the lowest-numbered on a tie.
+- The time to start by is the second before the first start that runs short, even if some later start wouldn't. If nothing runs short left alone, he isn't tried.
+- A look ahead tells a shortage by the first coming second that ends with a supply short, even one that's short already, and the distance then, rounded down. If both are short, water is named.
+- A look ahead is refused if the plug has melted, the second or a metre is negative, the metres don't strictly rise, or any section's gradient or setting is out of range, reached or not. The reason is the first of those that applies, taking the sections in order.
+- A look ahead answers within half a second, even with 10,000 sections, late in a long run.
