@@ -173,8 +173,11 @@ fn Engine.gauge(self) -> Percent {
   if @controls.gauge_cocks == 0 { @trapped } else { @boiler.gauge(@gradient) }
 }
 
-pub fn Engine.true_level_mm(self) -> TrueLevel {
-  level.over_firebox(@boiler.water.boiler, @gradient)
+pub fn Engine.true_level_mm(self) -> TrueLevel { @level_on(@gradient) }
+
+// What the true level would be on a gradient, with the water that's in the boiler now.
+pub fn Engine.level_on(self, gradient: Gradient) -> TrueLevel {
+  level.over_firebox(@boiler.water.boiler, gradient)
 }
 
 pub fn Engine.is_water_low(self) -> Bool { level.is_low(@boiler.water.boiler, @gradient) }

@@ -4,9 +4,9 @@ must only panic explicitly
 
 import ../model/engine { Action, Control, Engine, Movement, Shovelful }
 import ../model/fire { PatchNumber, patch_count }
-import ../model/units { Percent }
+import ../model/units { Gradient, Percent }
 import ./history { Deed, Replay, ajar }
-import ./shortages { Supply }
+import ./shortages { Shortage, Supply }
 
 pub table Cause    | supply: Supply {
   // The fire was thin, and got too little coal.
@@ -27,6 +27,8 @@ pub table Cause    | supply: Supply {
   blowing_off      | :water
   // A falling gradient sent the water forward, off the firebox.
   downhill         | :water
+  // There was steam to spare before a fall, and the boiler wasn't filled enough for it.
+  unready_for_fall | :water
 }
 
 // Grams on a patch.
@@ -43,6 +45,9 @@ const door_seconds = 10
 const well_filled_mm = 200
 const safe_level_mm = 100
 
+// On level track. With any more, the boiler would prime.
+const fullest_mm = 250
+
 const running_cutoff = 40
 const under_way_mm_per_s = 6000
 
@@ -52,17 +57,30 @@ fn is_feeding_under_load(now: Engine) -> Bool {
   now.controls.injector > 0 and now.controls.regulator > 0 and pressure_percent(now) < 90
 }
 
-// Whether this cause is at work in this second.
-pub fn Cause.is_at_work(self, replay: Replay) -> Bool {
+fn is_unready_for(fall: Gradient, now: Engine) -> Bool {
+  now.gradient > fall
+    and now.controls.injector < 100
+    and pressure_percent(now) >= 90
+    and now.level_on(fall) < safe_level_mm
+    and now.level_on(0) < fullest_mm
+}
+
+// Whether this is a cause of that kind of shortage.
+pub fn Cause.may_explain(self, shortage: Shortage) -> Bool {
+  @supply == shortage.supply and (self != :unready_for_fall or shortage.worst.gradient < 0)
+}
+
+// Whether this cause is at work in this second, before a shortage that's worst on that gradient.
+pub fn Cause.is_at_work(self, replay: Replay, worst_gradient: Gradient) -> Bool {
   match self {
     // By then the crew may have no choice. What it should have done was fill the boiler earlier.
     :water_under_load => is_feeding_under_load(replay.engine)
-    else => @correction(replay) is not none
+    else => @correction(replay, worst_gradient) is not none
   }
 }
 
 // What a good crew would do in this second, if that isn't what is being done.
-pub fn Cause.correction(self, replay: Replay) -> Action? {
+pub fn Cause.correction(self, replay: Replay, worst_gradient: Gradient) -> Action? {
   now = replay.engine
   match self {
     :late_coal
@@ -82,6 +100,7 @@ pub fn Cause.correction(self, replay: Replay) -> Action? {
       setting(:injector, 100)
     :blowing_off if now.controls.damper > 0 and pressure_percent(now) >= 98 => setting(:damper, 0)
     :downhill if now.gradient < 0 => :gradient(0)
+    :unready_for_fall if is_unready_for(worst_gradient, now) => setting(:injector, 100)
     else => none
   }
 }
@@ -136,7 +155,7 @@ fn Cause.begins_with(self, action: Action) -> Bool {
     :late_coal | :uneven_coal | :too_much_coal => action is :shovel(_)
     :door_left_open => moves(action, :door)
     :damper_shut => moves(action, :damper)
-    :water_under_load | :late_water => moves(action, :injector)
+    :water_under_load | :late_water | :unready_for_fall => moves(action, :injector)
     :long_cutoff => moves(action, :cutoff)
     :blowing_off => moves(action, :damper) or moves(action, :blower)
     :downhill => action is :gradient(_)

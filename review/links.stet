@@ -50,6 +50,7 @@ pub data Link {
 
 pub spec fn Link.is_fair(self, shortage: Shortage, history: History) -> Bool {
   @cause.supply == shortage.supply
+    and (@cause != :unready_for_fall or shortage.worst.gradient < 0)
     and @gain >= blame.clear_gain(shortage.supply)
     and @from_second <= @to_second < shortage.worst.second
     and match @deed {
@@ -103,11 +104,10 @@ fn link(cause: Cause, shortage: Shortage, history: History, before: Replay, now:
     found.is_fair(shortage, history)
   }
 
-  supply = shortage.supply
-  if cause.supply != supply { return none }
+  if not cause.may_explain(shortage) { return none }
   until = shortage.worst.second
   checked_until = min(shortage.last.second + look_ahead_seconds, now)
-  parts = find_parts(cause, history, before, until)
+  parts = find_parts(cause, shortage, history, before)
 
   // A link may begin with any part, but it ends with a whole stretch.
   ends = List<Size>
@@ -115,12 +115,15 @@ fn link(cause: Cause, shortage: Shortage, history: History, before: Replay, now:
     .filter(at => at + 1 == parts.size or parts[at + 1].begins_stretch)
   most_tried = replay_budget_seconds.ceil_div(max(until - before.engine.second, 1))
   blamed = try blame.search(
-    supply,
+    shortage.supply,
     parts.size,
     ends,
     most_tried,
     (first, last) => {
-      gain_at_worst(try_remedy(cause, parts[first], parts[last], history, before, until), shortage)
+      gain_at_worst(
+        try_remedy(cause, parts[first], parts[last], shortage, history, before),
+        shortage,
+      )
     },
     (first, last) => {
       cause == :water_under_load
@@ -129,7 +132,7 @@ fn link(cause: Cause, shortage: Shortage, history: History, before: Replay, now:
   )
 
   (first, last) = (parts[blamed.first], parts[blamed.last])
-  var trial = try_remedy(cause, first, last, history, before, until)
+  var trial = try_remedy(cause, first, last, shortage, history, before)
   (needs_more_feed, would_prime) = (trial.is_topped_up, trial.has_primed)
   trial.run_until(checked_until, history)
 
@@ -147,16 +150,24 @@ fn link(cause: Cause, shortage: Shortage, history: History, before: Replay, now:
   }
 }
 
-// A trial that has put right these two parts and those between them, and run up to a second.
+// A trial that has put right these two parts and those between them, and run up to the worst
+// moment.
 fn try_remedy(
   cause: Cause,
   first: Part,
   last: Part,
+  shortage: Shortage,
   history: History,
   before: Replay,
-  until: Size,
 ) -> Trial {
-  remedy = Remedy { cause, from: first.start.engine.second, to: last.to, may_prepare: false }
+  until = shortage.worst.second
+  remedy = Remedy {
+    cause,
+    from: first.start.engine.second,
+    to: last.to,
+    may_prepare: false,
+    worst_gradient: shortage.worst.gradient,
+  }
 
   // Only the injector's remedy does anything before the first part. If that and the crew's own
   // feed overfill the boiler, it would only save steam by slowing the train, so it's left out.
@@ -182,7 +193,7 @@ fn is_feed_let_off(
   before: Replay,
   checked_until: Size,
 ) -> Bool {
-  trial = try_remedy(:water_under_load, first, last, history, before, shortage.worst.second)
+  trial = try_remedy(:water_under_load, first, last, shortage, history, before)
 
   // Nobody may be taught to buy steam with water that they need, then or over the summit.
   var later = copy trial
@@ -222,10 +233,11 @@ spec fn are_in_order(parts: [Part], history: History, until: Int) -> Bool {
   }
 }
 
-// Watches the history as it really went, and gives the parts in order.
-fn find_parts(cause: Cause, history: History, before: Replay, until: Size) -> List<Part> {
-  claim if before.has_kept_time(history) { are_in_order(result, history, until) }
+// Watches the history as it really went, up to the worst moment, and gives the parts in order.
+fn find_parts(cause: Cause, shortage: Shortage, history: History, before: Replay) -> List<Part> {
+  claim if before.has_kept_time(history) { are_in_order(result, history, shortage.worst.second) }
 
+  until = shortage.worst.second
   var replay = before, parts = List<Part>(), moved_at = 0
   while replay.engine.second < until {
     invariant moved_at <= replay.engine.second
@@ -249,7 +261,10 @@ fn find_parts(cause: Cause, history: History, before: Replay, until: Size) -> Li
       replay.apply(action)
     }
 
-    if cause.is_at_work(replay) { note_lapse(edit parts, start, replay.done, moved_at) }
+    if cause.is_at_work(replay, shortage.worst.gradient) {
+      note_lapse(edit parts, start, replay.done, moved_at)
+    }
+
     replay.engine.step()
   }
 

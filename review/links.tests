@@ -570,3 +570,75 @@ test "a link says so if the water that a shorter cutoff saves would have made th
     " But the boiler would have been so full that it primed, and the engine would have lost pull."
   )
 }
+
+// Five minutes up a hill with little or no feed, and then a steep fall.
+fn over_the_summit(level_mm: Int, injector: Int, tank_g: Int = 9_000_000) -> Run {
+  var run = Run.new(Setup { pressure_kpa: 1550, level_mm, each_patch_g: 25_000, tank_g })
+  run.move(:door, 15)
+  run.move(:regulator, 45)
+  run.move(:cutoff, 35)
+  run.move(:injector, injector)
+  run.set_gradient(15)
+  run.advance(300)
+  run.set_gradient(-25)
+  run.move(:regulator, 0)
+  run.move(:brake, 18)
+  run.advance(10)
+  run.move(:injector, 100)
+  run.advance(170)
+  run
+}
+
+fn low_water(run: Run) -> Finding {
+  [finding] = run.debrief().filter(f => f.shortage.supply == :water) else panic("not just one")
+  finding
+}
+
+fn line_about_the_fall(finding: Finding) -> Text {
+  text = describe_finding(finding)
+  text.lines().first_where(line => line.contains("the fall ahead")) else panic("no link")
+}
+
+test "low water over a summit is traced to the feed on the way up" {
+  finding = low_water(over_the_summit(level_mm: 150, injector: 10))
+  expect (finding.shortage.worst.true_level_mm, finding.shortage.worst.second) == (37, 302)
+  expect finding.links.map(link => link.gain) == [75, 63, 14]
+  expect line_about_the_fall(finding)
+    == "  From 0:00 to 4:59, the boiler held too little for the fall ahead (injector left at 10% from 0:00). Feeding for it would have left 63 mm more."
+}
+
+test "that names no action if the injector was never moved" {
+  finding = low_water(over_the_summit(level_mm: 130, injector: 0))
+  expect (finding.shortage.worst.true_level_mm, finding.shortage.worst.second) == (0, 309)
+  expect finding.links.map(link => link.gain) == [88, 75, 19, 13]
+  expect line_about_the_fall(finding)
+    == "  From 0:00 to 4:59, the boiler held too little for the fall ahead. Feeding for it would have left 88 mm more."
+}
+
+test "nobody is told to feed for a fall from an empty tank" {
+  causes = causes_of(over_the_summit(level_mm: 130, injector: 0, tank_g: 0), :water)
+  expect causes.has(:downhill) and not causes.has(:unready_for_fall)
+}
+
+test "the feed for a fall stops before the boiler primes" {
+  var run = Run.new(Setup { pressure_kpa: 1550, level_mm: 220, each_patch_g: 25_000 })
+  run.advance(300)
+  run.set_gradient(-70)
+  run.move(:brake, 100)
+  run.advance(20)
+  worst = low_water(run).shortage.worst
+  expect (worst.true_level_mm, worst.second) == (3, 301)
+
+  link = only_link(run, :unready_for_fall)
+  expect (link.from_second, link.to_second, link.gain) == (0, 299, 37) and not link.would_prime
+}
+
+test "low water that's worst on the level isn't put down to a fall" {
+  var run = Run.new(Setup { pressure_kpa: 1550, level_mm: 45 })
+  run.set_gradient(20)
+  run.advance(120)
+  run.set_gradient(0)
+  run.advance(5)
+  causes = causes_of(run, :water)
+  expect causes.has(:late_water) and not causes.has(:unready_for_fall)
+}

@@ -3,6 +3,7 @@
 must only panic explicitly
 
 import ../model/engine { Action, Control, Movement }
+import ../model/units { Gradient }
 import ./causes { Cause }
 import ./history { History, Replay }
 
@@ -11,7 +12,16 @@ const noticed_mm = 20
 
 // A cause, and the first and last seconds in which the crew may put it right. They may prepare for
 // it at any time up to the last.
-pub data Remedy { cause: Cause, from: Size, to: Size, may_prepare: Bool, may_correct: Bool = true }
+pub data Remedy {
+  cause: Cause,
+  from: Size,
+  to: Size,
+  may_prepare: Bool,
+  may_correct: Bool = true,
+
+  // The gradient at the shortage's worst moment.
+  worst_gradient: Gradient,
+}
 
 pub type Trial {
   pub readonly remedy: Remedy,
@@ -64,7 +74,10 @@ fn Trial.step(edit self, history: History) {
     @has_prepared = true
   }
 
-  if is_careful and cause.correction(@corrected) is some(action) { @corrected.apply(action) }
+  if is_careful and cause.correction(@corrected, @remedy.worst_gradient) is some(action) {
+    @corrected.apply(action)
+  }
+
   if cause.supply == :steam and cause != :water_under_load { @top_up_water() }
 
   @corrected.engine.step()

@@ -193,6 +193,9 @@ data Crew {
   run: Run,
   set_pressure: Int,
   cause: Cause,
+
+  // The gradient at the worst moment of the shortage that they're to avoid.
+  fall: Int,
   door: Int = 0,
   door_used_at: Int = 0,
   free_to_fire_at: Int = 0,
@@ -210,8 +213,8 @@ data Crew {
   primed_seconds: Set<Int> = Set(),
 }
 
-fn Crew.new(trip: Trip, cause: Cause) -> Crew {
-  Crew { run: Run.new(trip.setup), set_pressure: trip.setup.set_pressure_kpa, cause }
+fn Crew.new(trip: Trip, cause: Cause, fall: Int = 0) -> Crew {
+  Crew { run: Run.new(trip.setup), set_pressure: trip.setup.set_pressure_kpa, cause, fall }
 }
 
 fn Crew.has_pressure(self, percent: Int) -> Bool {
@@ -271,6 +274,14 @@ fn Crew.sees_mistake(self) -> Bool {
     :late_water => set.injector < 100 and now.true_level_mm < 100
     :blowing_off => set.damper > 0 and @has_pressure(98)
     :downhill => now.gradient < 0
+    :unready_for_fall => {
+      // On a fall, the back of the firebox loses 3 mm for each metre in a thousand.
+      level_mm = (now.water_g.boiler - 4_800_000).floor_div(8000)
+      @fall < min(now.gradient, 0)
+        and set.injector < 100
+        and @has_pressure(90)
+        and level_mm < min(100 - 3 * @fall, 250)
+    }
   }
 }
 
@@ -283,7 +294,7 @@ fn Crew.put_right(edit self) {
     :damper_shut => @run.move(:damper, 100)
     :water_under_load => if now.true_level_mm > 100 { @run.move(:injector, 0) }
     :long_cutoff => @run.move(:cutoff, 40)
-    :late_water => @run.move(:injector, 100)
+    :late_water | :unready_for_fall => @run.move(:injector, 100)
     :blowing_off => @run.move(:damper, 0)
     :downhill => @run.set_gradient(0)
   }
@@ -303,8 +314,8 @@ fn thinnest(now: Readings) -> Int {
 }
 
 // The first crew, who put nothing right.
-fn first_crew(trip: Trip, cause: Cause) -> Crew {
-  var crew = Crew.new(trip, cause)
+fn first_crew(trip: Trip, cause: Cause, fall: Int = 0) -> Crew {
+  var crew = Crew.new(trip, cause, fall)
   for turn in trip.turns {
     crew.take_turn(turn, is_careful: false)
     crew.wait()
@@ -315,8 +326,8 @@ fn first_crew(trip: Trip, cause: Cause) -> Crew {
 
 // A second crew, who are careful from one second to another, and stop at a third.
 fn second_crew(trip: Trip, first: Crew, shortage: Shortage, remedy: Remedy, until: Int) -> Crew {
-  Remedy { cause, from, to, may_prepare, may_correct } = remedy
-  var crew = Crew.new(trip, cause)
+  Remedy { cause, from, to, may_prepare, may_correct, worst_gradient } = remedy
+  var crew = Crew.new(trip, cause, worst_gradient)
   for second, turn in trip.turns.first_items(until) {
     crew.take_turn(turn, is_careful: may_correct and from <= second <= to)
 
@@ -349,12 +360,13 @@ fn gain_from(trip: Trip, first: Crew, shortage: Shortage, remedy: Remedy) -> Int
   shortage.supply.amount(crew.run.readings()) - shortage.supply.amount(shortage.worst)
 }
 
-fn named_by(link: Link) -> Remedy {
+fn named_by(link: Link, shortage: Shortage) -> Remedy {
   Remedy {
     cause: link.cause,
     from: link.from_second,
     to: link.to_second,
     may_prepare: link.needs_earlier_feed,
+    worst_gradient: shortage.worst.gradient,
   }
 }
 
@@ -367,7 +379,8 @@ fn remedy_for(
   from: Int,
   to: Int,
 ) -> Remedy {
-  remedy = Remedy { cause, from, to, may_prepare: cause == :water_under_load }
+  worst_gradient = shortage.worst.gradient
+  remedy = Remedy { cause, from, to, may_prepare: cause == :water_under_load, worst_gradient }
   if not remedy.may_prepare { return remedy }
 
   crew = second_crew(trip, first, shortage, remedy, shortage.worst.second)
@@ -383,7 +396,7 @@ test "a crew that puts right just what a link names gets its gain" (seed: u64) {
   first = first_crew(trip, :downhill)
   for finding in first.run.debrief() {
     for link in finding.links {
-      gain = gain_from(trip, first, finding.shortage, named_by(link))
+      gain = gain_from(trip, first, finding.shortage, named_by(link, finding.shortage))
       expect (link.cause, link.gain) == (link.cause, gain)
     }
   }
@@ -408,7 +421,7 @@ test "a link warns of the plug just when that crew melts it before the first did
   first = first_crew(trip, :downhill)
   for finding in first.run.debrief() {
     for link in finding.links {
-      remedy = named_by(link)
+      remedy = named_by(link, finding.shortage)
       crew = second_crew(trip, first, finding.shortage, remedy, finding.shortage.last.second + 300)
       is_sooner = crew.plug_melted_at is some(at) and at < (first.plug_melted_at else at + 1)
       expect link.plug_melts_at == if is_sooner { crew.plug_melted_at } else { none }
@@ -429,7 +442,7 @@ test "a link warns of priming just when that crew primes, and earlier feed never
   first = first_crew(trip, :downhill)
   for finding in first.run.debrief() {
     for link in finding.links {
-      remedy = named_by(link)
+      remedy = named_by(link, finding.shortage)
       crew = second_crew(trip, first, finding.shortage, remedy, finding.shortage.worst.second)
       has_primed = not first.primed_seconds.has_all(crew.primed_seconds)
       expect (link.cause, link.would_prime) == (link.cause, has_primed)
@@ -445,6 +458,7 @@ table is_at_fault(cause: Cause, control: Control, percent: Int) -> Bool {
   :water_under_load | :injector          | 1..=100  => true
   :long_cutoff      | :cutoff            | 41..=100 => true
   :late_water       | :injector          | 0..=99   => true
+  :unready_for_fall | :injector          | 0..=99   => true
   :blowing_off      | :damper or :blower | 1..=100  => true
   _                 | _                  | _        => false
 }
@@ -481,7 +495,7 @@ fn is_as_handed_over(cause: Cause, turn: Turn) -> Bool {
   match cause {
     :late_coal => turn.shovelful is none
     :long_cutoff => turn.controls.cutoff == 75
-    :late_water => turn.controls.injector == 0
+    :late_water | :unready_for_fall => turn.controls.injector == 0
     :blowing_off => turn.controls.damper == 100
     else => false
   }
@@ -507,7 +521,7 @@ fn settings(cause: Cause, turn: Turn) -> List<Int> {
     :late_coal | :uneven_coal | :too_much_coal => []
     :door_left_open => [turn.controls.door]
     :damper_shut => [turn.controls.damper]
-    :water_under_load | :late_water => [turn.controls.injector]
+    :water_under_load | :late_water | :unready_for_fall => [turn.controls.injector]
     :long_cutoff => [turn.controls.cutoff]
     :blowing_off => [turn.controls.damper, turn.controls.blower]
     :downhill => [turn.gradient]
@@ -544,10 +558,11 @@ test "that holds on trips where only being careful after the last lapse would ga
 fn expect_links_to_match_the_harm(trip: Trip) {
   findings = first_crew(trip, :downhill).run.debrief()
   for cause in Cause.all {
-    first = first_crew(trip, cause)
+    var first = first_crew(trip, cause)
     (least, least_extra) = if cause.supply == :steam { (25, 10) } else { (10, 4) }
     for finding in findings.filter(finding => finding.shortage.supply == cause.supply) {
       shortage = finding.shortage
+      if cause == :unready_for_fall { first = first_crew(trip, cause, shortage.worst.gradient) }
       stretches = stretches_before(shortage, first.lapses)
       links = finding.links.filter(link => link.cause == cause)
       until = links.first()?.to_second else stretches.last()?.1 else 0
@@ -669,7 +684,7 @@ test "a link begins and ends with stretches that made things worse" (seed: u64) 
   trip = each(draw_trip(seed), draw_odd_trip(seed))
   for finding in first_crew(trip, :downhill).run.debrief() {
     for link in finding.links.filter(link => link.stretch_count > 1) {
-      first = first_crew(trip, link.cause)
+      first = first_crew(trip, link.cause, finding.shortage.worst.gradient)
       (shortage, from, to) = (finding.shortage, link.from_second, link.to_second)
       named = stretches_before(shortage, first.lapses).filter(stretch => from <= stretch.1 <= to)
       expect gain_of(trip, first, shortage, link.cause, named[1].0, to) < link.gain
@@ -685,7 +700,7 @@ fn expect_gains_with_the_same_feed(trip: Trip) {
     for link in finding.links {
       if link.needs_earlier_feed or link.needs_more_feed { continue }
 
-      var crew = Crew.new(trip, link.cause)
+      var crew = Crew.new(trip, link.cause, shortage.worst.gradient)
       for second, turn in trip.turns[..shortage.worst.second] {
         crew.take_turn(turn, is_careful: link.from_second <= second <= link.to_second)
         crew.run.advance(1)

@@ -109,6 +109,7 @@ table what_happened(cause: Cause) -> Str {
   :late_water       => "the water was getting low and had too little feed"
   :blowing_off      => "the fire was drawn hard at full pressure"
   :downhill         => "the falling gradient sent the water off the firebox"
+  :unready_for_fall => "the boiler held too little for the fall ahead"
 }
 
 table remedy(cause: Cause) -> Str {
@@ -122,11 +123,12 @@ table remedy(cause: Cause) -> Str {
   :late_water       => "Feeding sooner"
   :blowing_off      => "Shutting the damper"
   :downhill         => "Level track"
+  :unready_for_fall => "Feeding for it"
 }
 
 fn deed_text(cause: Cause, deed: Deed) -> Text {
   // The movement may have turned the feed up. The mistake was to leave it there.
-  if cause == :late_water and deed.action is :move(movement) {
+  if cause is :late_water | :unready_for_fall and deed.action is :move(movement) {
     return "{movement.control.name} left at {movement.percent}% from {clock(deed.second)}"
   }
 

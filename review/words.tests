@@ -70,7 +70,8 @@ test "too little feed is told as a setting that was left, and any other cause as
     plug_melts_at: none,
   }
 
-  how = if cause == :late_water { "left at {percent}% from" } else { "to {percent}% at" }
+  is_too_little = cause is :late_water | :unready_for_fall
+  how = if is_too_little { "left at {percent}% from" } else { "to {percent}% at" }
   expect lesson(link).contains(" (injector {how} {clock(second)}). ")
 }
 
