@@ -5,6 +5,7 @@
 
 must only panic explicitly
 
+import ../model/units { Percent }
 import ./blame
 import ./causes { Cause }
 import ./history { Deed, History, Replay }
@@ -46,11 +47,16 @@ pub data Link {
   // When the remedy would have melted the fusible plug for want of water, if it was really whole
   // then. The mistake is still a mistake, but putting it right alone isn't safe.
   plug_melts_at: Size?,
+
+  // How full the glass would have looked as `to_second` ended, had the crew fed for a fall. Only
+  // that cause has it.
+  gauge_percent: Percent?,
 }
 
 pub spec fn Link.is_fair(self, shortage: Shortage, history: History) -> Bool {
   @cause.supply == shortage.supply
     and (@cause != :unready_for_fall or shortage.worst.gradient < 0)
+    and (@gauge_percent is not none) == (@cause == :unready_for_fall)
     and @gain >= blame.clear_gain(shortage.supply)
     and @from_second <= @to_second < shortage.worst.second
     and match @deed {
@@ -147,7 +153,17 @@ fn link(cause: Cause, shortage: Shortage, history: History, before: Replay, now:
     needs_earlier_feed: trial.has_prepared,
     would_prime,
     plug_melts_at: trial.plug_melted_at,
+    gauge_percent: if cause == :unready_for_fall {
+      gauge_after(trial.remedy, first, history)
+    } else {
+      none
+    },
   }
+}
+
+// The glass as a remedy's last second ends, before whatever is done in the next.
+fn gauge_after(remedy: Remedy, first: Part, history: History) -> Percent {
+  Trial.run(remedy, first.start, remedy.to + 1, history).corrected.engine.readings().gauge_percent
 }
 
 // A trial that has put right these two parts and those between them, and run up to the worst

@@ -604,7 +604,7 @@ test "low water over a summit is traced to the feed on the way up" {
   expect (finding.shortage.worst.true_level_mm, finding.shortage.worst.second) == (37, 302)
   expect finding.links.map(link => link.gain) == [75, 63, 14]
   expect line_about_the_fall(finding)
-    == "  From 0:00 to 4:59, the boiler held too little for the fall ahead (injector left at 10% from 0:00). Feeding for it would have left 63 mm more."
+    == "  From 0:00 to 4:59, the boiler held too little for the fall ahead (injector left at 10% from 0:00). Feeding for it would have left 63 mm more. The glass would have been 100% full at 5:00."
 }
 
 test "that names no action if the injector was never moved" {
@@ -612,7 +612,7 @@ test "that names no action if the injector was never moved" {
   expect (finding.shortage.worst.true_level_mm, finding.shortage.worst.second) == (0, 309)
   expect finding.links.map(link => link.gain) == [88, 75, 19, 13]
   expect line_about_the_fall(finding)
-    == "  From 0:00 to 4:59, the boiler held too little for the fall ahead. Feeding for it would have left 88 mm more."
+    == "  From 0:00 to 4:59, the boiler held too little for the fall ahead. Feeding for it would have left 88 mm more. The glass would have been 96% full at 5:00."
 }
 
 test "nobody is told to feed for a fall from an empty tank" {
@@ -641,4 +641,14 @@ test "low water that's worst on the level isn't put down to a fall" {
   run.advance(5)
   causes = causes_of(run, :water)
   expect causes.has(:late_water) and not causes.has(:unready_for_fall)
+}
+
+test "the glass that a link gives is frozen if its cocks were shut" {
+  var run = Run.new(Setup { pressure_kpa: 1550, level_mm: 105, each_patch_g: 25_000 })
+  run.move(:gauge_cocks, 0)
+  run.advance(120)
+  run.set_gradient(-20)
+  run.advance(5)
+  expect run.readings().gauge_percent == 40
+  expect only_link(run, :unready_for_fall).gauge_percent == 40
 }

@@ -188,6 +188,36 @@ fn draw_neglected_trip(seed: u64) -> Trip {
   Trip { setup, turns }
 }
 
+// A run up to a summit with steam to spare, on changing gradients and with a fitful feed, and then
+// a fall that may steepen. The gauge's cocks may be shut for some of it.
+fn draw_summit_trip(seed: u64) -> Trip {
+  var rng = random.new(seed), turns = List<Turn>()
+  fall = -rng.between(10, 70)
+  setup = Setup {
+    pressure_kpa: pick(edit rng, [1400, 1550]),
+    level_mm: -3 * fall + rng.between(0, 30),
+    each_patch_g: 25_000,
+    tank_g: pick(edit rng, [300_000, 9_000_000, 9_000_000]),
+  }
+
+  before = List.filled_by(rng.between(2, 6), _ => pick(edit rng, [15, 15, 0, -5]))
+  for gradient in before + [pick(edit rng, [fall / 2, fall]), fall] {
+    controls = Controls {
+      regulator: if gradient < 0 { 0 } else { pick(edit rng, [0, 30, 45]) },
+      cutoff: 35,
+      brake: if gradient < 0 { 60 } else { 0 },
+      injector: pick(edit rng, [0, 0, 0, 0, 10, 20, 99, 100]),
+      door: 15,
+      gauge_cocks: pick(edit rng, [0, 100, 100]),
+    }
+
+    turn = Turn { controls, gradient, train_kg: setup.train_kg, shovelful: none }
+    turns.grow_by(rng.between(5, 100), turn)
+  }
+
+  Trip { setup, turns }
+}
+
 // A crew that knows how to avoid one mistake.
 data Crew {
   run: Run,
@@ -438,7 +468,7 @@ test "a neglected fire is always named, and no remedy boils dry beside a full ta
 }
 
 test "a link warns of priming just when that crew primes, and earlier feed never does" (seed: u64) {
-  trip = each(draw_trip(seed), draw_odd_trip(seed), draw_hill_trip(seed))
+  trip = each(draw_trip(seed), draw_odd_trip(seed), draw_hill_trip(seed), draw_summit_trip(seed))
   first = first_crew(trip, :downhill)
   for finding in first.run.debrief() {
     for link in finding.links {
@@ -449,6 +479,30 @@ test "a link warns of priming just when that crew primes, and earlier feed never
       expect not (has_primed and link.needs_earlier_feed)
     }
   }
+}
+
+test "a crew that feeds for a fall gets the link's gain, and sees its glass" (seed: u64) {
+  trip = each(draw_summit_trip(seed), draw_hill_trip(seed))
+  first = first_crew(trip, :downhill)
+  for finding in first.run.debrief() {
+    shortage = finding.shortage
+    link = finding.links.first_where(link => link.cause == :unready_for_fall) else continue
+    remedy = named_by(link, shortage)
+    expect link.gain == gain_from(trip, first, shortage, remedy)
+
+    crew = second_crew(trip, first, shortage, remedy, until: link.to_second + 1)
+    expect link.gauge_percent == crew.run.readings().gauge_percent
+  }
+}
+
+// This keeps the tests on such trips from passing by finding no link.
+test "many of the drawn summits are blamed on the feed before them" {
+  blamed = List.filled_by(40, seed => {
+    findings = first_crew(draw_summit_trip(u64(seed)), :downhill).run.debrief()
+    findings.any(finding => finding.links.any(link => link.cause == :unready_for_fall))
+  })
+
+  expect blamed.count(is_blamed => is_blamed) >= 15
 }
 
 // Whether a control that's set like this has a part in a mistake.
@@ -464,7 +518,7 @@ table is_at_fault(cause: Cause, control: Control, percent: Int) -> Bool {
 }
 
 test "the action that a link names has a part in the mistake, and still stands" (seed: u64) {
-  trip = each(draw_trip(seed), draw_odd_trip(seed), draw_idle_trip(seed))
+  trip = each(draw_trip(seed), draw_odd_trip(seed), draw_idle_trip(seed), draw_summit_trip(seed))
   for link in first_crew(trip, :downhill).run.debrief().flat_map(finding => finding.links) {
     some(deed) = link.deed else {
       // Then the engine was handed over that way, or nobody had fired yet.
@@ -549,6 +603,11 @@ test "a link goes back as far as the harm does, and no further" (seed: u64) {
   expect_links_to_match_the_harm(
     each(draw_trip(seed), draw_odd_trip(seed), draw_idle_trip(seed), draw_sipping_trip(seed))
   )
+}
+
+test "that holds over a summit" (seed: u64) {
+  set_time_limit(120s)
+  expect_links_to_match_the_harm(draw_summit_trip(seed))
 }
 
 test "that holds on trips where only being careful after the last lapse would gain enough" {

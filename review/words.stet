@@ -72,7 +72,12 @@ fn lesson(link: Link) -> Text {
   after = if link.deed is some(deed) { " ({deed_text(link.cause, deed)})" } else { "" }
   gain = quantity(link.cause.supply, link.gain)
   promise = "{remedy(link.cause)} would have left {gain} more."
-  "{when}, {what_happened(link.cause)}{after}. {promise}{provisos(link)}"
+  "{when}, {what_happened(link.cause)}{after}. {promise}{glass(link)}{provisos(link)}"
+}
+
+fn glass(link: Link) -> Text {
+  percent = link.gauge_percent else return ""
+  " The glass would have been {percent}% full at {clock(link.to_second + 1)}."
 }
 
 // What else the gain counts on, and what it would have cost.

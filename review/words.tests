@@ -68,6 +68,7 @@ test "too little feed is told as a setting that was left, and any other cause as
     needs_earlier_feed: false,
     would_prime: false,
     plug_melts_at: none,
+    gauge_percent: none,
   }
 
   is_too_little = cause is :late_water | :unready_for_fall

@@ -84,6 +84,27 @@ static void low_water_is_linked_to_the_summit(void) {
   firing_drop_Run(&run);
 }
 
+static void a_link_about_a_fall_gives_the_glass(void) {
+  firing_Setup setup = firing_usual_setup();
+  setup.pressure_kpa = 1550;
+  setup.level_mm = 220;
+  setup.each_patch_g = 25000;
+  firing_Run run = begin(setup);
+  ACCEPTED(firing_Run_advance(&run, 300));
+  ACCEPTED(firing_Run_set_gradient(&run, -70));
+  ACCEPTED(firing_Run_move(&run, firing_Control_brake, 100));
+  ACCEPTED(firing_Run_advance(&run, 20));
+
+  firing_FindingList findings = firing_Run_debrief(&run);
+  EXPECT(findings.size == 1 && findings.data[0].links.size == 2);
+  const firing_Link *links = findings.data[0].links.data;
+  EXPECT(links[0].cause == firing_Cause_downhill && !links[0].gauge_percent.is_some);
+  EXPECT(links[1].cause == firing_Cause_unready_for_fall && links[1].gain == 37);
+  EXPECT(links[1].gauge_percent.is_some && links[1].gauge_percent.value == 100);
+  firing_drop_FindingList(&findings);
+  firing_drop_Run(&run);
+}
+
 static void small_lapses_share_a_link(void) {
   firing_Setup setup = firing_usual_setup();
   setup.pressure_kpa = 1550;
@@ -194,6 +215,31 @@ static void an_hour_of_gradients_is_sifted(void) {
   firing_drop_Run(&run);
 }
 
+// Water is low for an hour with steam to spare, while the injector and the blower move in every
+// second. It's worst on a fall at the end.
+static void an_hour_before_a_fall_is_sifted(void) {
+  firing_Setup setup = firing_usual_setup();
+  setup.pressure_kpa = 1550;
+  setup.level_mm = 60;
+  setup.each_patch_g = 25000;
+  firing_Run run = begin(setup);
+  for (int second = 0; second < 4500; second++) {
+    bool wants_water = firing_Run_readings(&run).true_level_mm < (second < 850 ? 60 : 40);
+    ACCEPTED(firing_Run_move(&run, firing_Control_injector, (wants_water ? 60 : 0) + second % 2));
+    ACCEPTED(firing_Run_move(&run, firing_Control_blower, 30 + second % 2));
+    ACCEPTED(firing_Run_set_gradient(&run, second == 4499 ? -12 : second < 900 ? 0 : -1 - second % 2));
+    ACCEPTED(firing_Run_advance(&run, 1));
+  }
+
+  firing_FindingList findings = debrief_within_a_second(&run);
+  EXPECT(findings.size == 1 && findings.data[0].links.size == 4);
+  const firing_Finding *finding = &findings.data[0];
+  EXPECT(finding->shortage.worst.second - finding->shortage.first.second >= 3500);
+  EXPECT(finding->links.data[1].cause == firing_Cause_unready_for_fall && finding->links.data[1].gain == 96);
+  firing_drop_FindingList(&findings);
+  firing_drop_Run(&run);
+}
+
 // Steam is short for an hour, in which one control moves in every second. It's worst at the end.
 static void an_hour_of_fidgeting_is_sifted(firing_Control control, firing_Cause cause, int from_second) {
   firing_Setup setup = firing_usual_setup();
@@ -268,11 +314,13 @@ int main(void) {
   bad_numbers_are_refused();
   a_standing_engine_blows_off();
   low_water_is_linked_to_the_summit();
+  a_link_about_a_fall_gives_the_glass();
   small_lapses_share_a_link();
   a_remedy_that_would_melt_the_plug_says_when();
   a_day_of_shortages_is_explained();
   six_hours_of_lapses_are_sifted();
   an_hour_of_gradients_is_sifted();
+  an_hour_before_a_fall_is_sifted();
 
   // Trying every movement gives the same starts, except that the injector's is 21 seconds earlier.
   an_hour_of_fidgeting_is_sifted(firing_Control_door, firing_Cause_door_left_open, 4430);
