@@ -87,6 +87,9 @@ pub fn Boiler.pressure(self) -> Kilopascals {
   if @water.boiler == 0 { 0 } else { steam.pressure_at(@temperature) }
 }
 
+// Of the set pressure, rounded down.
+pub fn Boiler.pressure_percent(self) -> Int { 100 * @pressure() / @set_pressure }
+
 pub fn Boiler.is_plug_melted(self) -> Bool { @seconds_bare == melting_seconds }
 
 pub fn Boiler.gauge(self, gradient: Gradient) -> Percent {

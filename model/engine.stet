@@ -19,6 +19,10 @@ pub data Shovelful { patch: PatchNumber, grams: Coal }
 pub data Movement { control: Control, percent: Percent }
 pub type Action = shovel(Shovelful) | move(Movement) | gradient(Gradient) | train_kg(Weight)
 
+pub fn setting(control: Control, percent: Percent) -> Action {
+  :move(Movement { control, percent })
+}
+
 // Where each control is. A run begins with these settings.
 pub data Controls {
   regulator: Percent = 0,

@@ -127,6 +127,11 @@ pub fn Fire.new(bunker: Coal, each_patch: Coal) -> Fire {
 
 pub fn Fire.on_grate(self) -> Coal { @patches.sum(p => p.fresh + p.burning) }
 
+// The lowest-numbered, on a tie.
+pub fn Fire.thinnest_patch(self) -> PatchNumber {
+  @patches.find_min_by(patch => patch.grams()) else never
+}
+
 pub fn Fire.shovel(edit self, patch: PatchNumber, grams: Coal) {
   proved require grams <= @bunker
 

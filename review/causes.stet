@@ -2,9 +2,9 @@
 
 must only panic explicitly
 
-import ../model/engine { Action, Control, Engine, Movement, Shovelful }
-import ../model/fire { PatchNumber, patch_count }
-import ../model/units { Gradient, Percent }
+import ../model/engine { Action, Control, Engine, Shovelful, setting }
+import ../model/fire { patch_count }
+import ../model/units { Gradient }
 import ./history { Deed, Replay, ajar }
 import ./shortages { Shortage, Supply }
 
@@ -51,16 +51,14 @@ const fullest_mm = 250
 const running_cutoff = 40
 const under_way_mm_per_s = 6000
 
-fn pressure_percent(now: Engine) -> Int { 100 * now.boiler.pressure() / now.boiler.set_pressure }
-
 fn is_feeding_under_load(now: Engine) -> Bool {
-  now.controls.injector > 0 and now.controls.regulator > 0 and pressure_percent(now) < 90
+  now.controls.injector > 0 and now.controls.regulator > 0 and now.boiler.pressure_percent() < 90
 }
 
 fn is_unready_for(fall: Gradient, now: Engine) -> Bool {
   now.gradient > fall
     and now.controls.injector < 100
-    and pressure_percent(now) >= 90
+    and now.boiler.pressure_percent() >= 90
     and now.level_on(fall) < safe_level_mm
     and now.level_on(0) < fullest_mm
 }
@@ -85,7 +83,7 @@ pub fn Cause.correction(self, replay: Replay, worst_gradient: Gradient) -> Actio
   match self {
     :late_coal
       if now.fire.on_grate() < thin_fire * patch_count and now.second >= replay.coal_due_at =>
-        :shovel(Shovelful { patch: thinnest_patch(now), grams: shovelful_g })
+        :shovel(Shovelful { patch: now.fire.thinnest_patch(), grams: shovelful_g })
     :door_left_open
       if now.controls.door > ajar and now.second - replay.door_used_at >= door_seconds =>
         setting(:door, ajar)
@@ -98,7 +96,8 @@ pub fn Cause.correction(self, replay: Replay, worst_gradient: Gradient) -> Actio
         and now.train.speed_mm_per_s() > under_way_mm_per_s => setting(:cutoff, running_cutoff)
     :late_water if now.controls.injector < 100 and now.true_level_mm() < safe_level_mm =>
       setting(:injector, 100)
-    :blowing_off if now.controls.damper > 0 and pressure_percent(now) >= 98 => setting(:damper, 0)
+    :blowing_off if now.controls.damper > 0 and now.boiler.pressure_percent() >= 98 =>
+      setting(:damper, 0)
     :downhill if now.gradient < 0 => :gradient(0)
     :unready_for_fall if is_unready_for(worst_gradient, now) => setting(:injector, 100)
     else => none
@@ -111,7 +110,7 @@ pub fn Cause.preparation(self, now: Engine) -> Action? {
     :water_under_load
       if now.controls.injector < 100
         and now.boiler.water.tank > 0
-        and pressure_percent(now) >= 95
+        and now.boiler.pressure_percent() >= 95
         and now.true_level_mm() < well_filled_mm => setting(:injector, 100)
     else => none
   }
@@ -120,7 +119,7 @@ pub fn Cause.preparation(self, now: Engine) -> Action? {
 // What a good crew would do in place of this action. For most, that's the same action.
 pub fn Cause.instead_of(self, action: Action, now: Engine) -> Action {
   :shovel(shovelful) = action else return action
-  thinnest = thinnest_patch(now)
+  thinnest = now.fire.thinnest_patch()
   thicker_by = now.fire.patches[shovelful.patch].grams() - now.fire.patches[thinnest].grams()
   match self {
     :uneven_coal if thicker_by > uneven_by => :shovel(Shovelful { ..shovelful, patch: thinnest })
@@ -162,12 +161,6 @@ fn Cause.begins_with(self, action: Action) -> Bool {
   }
 }
 
-fn setting(control: Control, percent: Percent) -> Action { :move(Movement { control, percent }) }
-
 fn moves(action: Action, control: Control) -> Bool {
   action is :move(movement) and movement.control == control
-}
-
-fn thinnest_patch(now: Engine) -> PatchNumber {
-  now.fire.patches.find_min_by(patch => patch.grams()) else never
 }
