@@ -5,6 +5,8 @@
 
 must only panic explicitly
 
+import ./ahead/line { Line, Section }
+import ./ahead/outlook { Onset }
 import ./model/boiler { Boiler, SetPressure, TankWater }
 import ./model/engine { Action, Control, Controls, Engine, Movement, Readings, Shovelful }
 import ./model/fire { Coal, Fire, PatchNumber, max_coal_g, patch_count }
@@ -42,20 +44,24 @@ pub data Setup {
 export fn usual_setup() -> Setup { Setup {} }
 
 // Why a call did nothing.
-pub table Refusal  | message: Str {
-  bad_set_pressure | "the set pressure must be from 800 to 1,800 kPa"
-  bad_pressure     | "the pressure must be from 0 to the set pressure"
-  bad_level        | "the water level must be from 0 to 350 mm"
-  bad_tank         | "the tank must hold from 0 to 50 tonnes"
-  bad_coal         | "the bunker and the grate must hold from 0 to 20 tonnes in all"
-  bad_weight       | "the train must weigh from 0 to 10,000 tonnes"
-  bad_gradient     | "the gradient must be from -100 to 100 in a thousand"
-  bad_percent      | "a control must be set from 0 to 100"
-  bad_patch        | "the patch must be from 0 to 11"
-  bad_seconds      | "time can't go backward"
-  empty_shovel     | "a shovelful must be at least a gram"
-  not_enough_coal  | "there isn't that much coal in the bunker"
-  door_shut        | "the firehole door is shut"
+pub table Refusal     | message: Str {
+  bad_set_pressure    | "the set pressure must be from 800 to 1,800 kPa"
+  bad_pressure        | "the pressure must be from 0 to the set pressure"
+  bad_level           | "the water level must be from 0 to 350 mm"
+  bad_tank            | "the tank must hold from 0 to 50 tonnes"
+  bad_coal            | "the bunker and the grate must hold from 0 to 20 tonnes in all"
+  bad_weight          | "the train must weigh from 0 to 10,000 tonnes"
+  bad_gradient        | "the gradient must be from -100 to 100 in a thousand"
+  bad_percent         | "a control must be set from 0 to 100"
+  bad_patch           | "the patch must be from 0 to 11"
+  bad_seconds         | "time can't go backward"
+  empty_shovel        | "a shovelful must be at least a gram"
+  not_enough_coal     | "there isn't that much coal in the bunker"
+  door_shut           | "the firehole door is shut"
+  plug_melted         | "the fusible plug has melted"
+  bad_second          | "a line can't be followed from before the run began"
+  bad_metre           | "a section can't begin before the run's start"
+  metres_out_of_order | "each section must begin further on than the one before"
 }
 
 export fn describe_refusal(refusal: Refusal) -> Str { refusal.message }
@@ -363,6 +369,23 @@ export fn Run.readings(self) -> Readings {
     or is_under(true_mm + 1, 300, water.boiler, result.gradient)
 
   @engine.readings()
+}
+
+// What would run short in the next 15 minutes, if the driver follows a line from a second, which
+// may be past. The run doesn't keep the line.
+export fn Run.look_ahead(self, sections: [Section], followed_from: Int) -> Onset? fails Refusal {
+  if @engine.boiler.is_plug_melted() { fail :plug_melted }
+  if followed_from < 0 { fail :bad_second }
+  for at, section in sections {
+    if section.metre < 0 { fail :bad_metre }
+    if at > 0 and section.metre <= sections[at - 1].metre { fail :metres_out_of_order }
+    if Gradient.of(section.gradient) is none { fail :bad_gradient }
+    for percent in [section.regulator, section.cutoff, section.brake] {
+      if Percent.of(percent) is none { fail :bad_percent }
+    }
+  }
+
+  outlook.look_ahead(@engine, Line.new(sections, followed_from))
 }
 
 // The times so far when steam or water ran short, in the order that they began. This replays the

@@ -23,6 +23,9 @@ pub fn Train.new(weight: Weight) -> Train { Train { weight } }
 
 pub fn Train.speed_mm_per_s(self) -> Int { @speed / 1000 }
 
+// The distance so far, rounded down.
+pub fn Train.metres(self) -> Int { @distance_mm.floor_div(1000) }
+
 // Steam passes the regulator and then the cylinders, and the pressure between them settles where
 // the two flows agree. A short cutoff lets less in at each stroke, and gets more work from it.
 pub fn Train.work(self, boiler: Kilopascals, regulator: Percent, cutoff: Percent) -> Work {

@@ -21,7 +21,7 @@ pub data Shortage {
 // A supply that runs short again within this many seconds hasn't really recovered.
 const recovery_seconds = 60
 
-fn Supply.is_short(self, engine: Engine) -> Bool {
+pub fn Supply.is_short(self, engine: Engine) -> Bool {
   match self {
     :steam => {
       engine.controls.regulator > 0
