@@ -6,7 +6,7 @@
 must only panic explicitly
 
 import ./ahead/line { Line, Section }
-import ./ahead/outlook { Onset }
+import ./ahead/outlook { Outlook }
 import ./model/boiler { Boiler, SetPressure, TankWater }
 import ./model/engine { Action, Control, Controls, Engine, Movement, Readings, Shovelful }
 import ./model/fire { Coal, Fire, PatchNumber, max_coal_g, patch_count }
@@ -371,9 +371,9 @@ export fn Run.readings(self) -> Readings {
   @engine.readings()
 }
 
-// What would run short in the next 15 minutes, if the driver follows a line from a second, which
-// may be past. The run doesn't keep the line.
-export fn Run.look_ahead(self, sections: [Section], followed_from: Int) -> Onset? fails Refusal {
+// What would run short in the next 15 minutes, and how long a good fireman can leave it, if the
+// driver follows a line from a second, which may be past. The run doesn't keep the line.
+export fn Run.look_ahead(self, sections: [Section], followed_from: Int) -> Outlook fails Refusal {
   if @engine.boiler.is_plug_melted() { fail :plug_melted }
   if followed_from < 0 { fail :bad_second }
   for at, section in sections {

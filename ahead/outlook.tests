@@ -11,16 +11,74 @@ const hill: List<Section> = [
   section(6000, -20, 0, 25, 14),
 ]
 
-test "left alone, steam runs short on the hill" {
+const on_the_hill = Onset { supply: :steam, second: 463, metre: 3725 }
+
+test "left alone, steam runs short on the hill, and there's time to start" {
   expect Run.new(Setup {}).look_ahead(hill, 120)
-    == Onset { supply: :steam, second: 463, metre: 3725 }
+    == :in_time(InTime { left_alone: on_the_hill, start_by: 273 })
+}
+
+// The driver has followed the hill from 2:00, and is still on the level.
+fn under_way(until: Int) -> Run {
+  var run = Run.new(Setup {})
+  run.advance(120)
+  run.move(:regulator, 25)
+  run.move(:cutoff, 25)
+  run.advance(until - 120)
+  run
+}
+
+test "the answer stays the same up to the last moment to start" {
+  expect under_way(each(240, 273)).look_ahead(hill, 120) == Run.new(Setup {}).look_ahead(hill, 120)
+  expect under_way(274).look_ahead(hill, 120) is :too_late(_)
+}
+
+test "after that, it says what runs short even so" {
+  starting_now = Onset { supply: :water, second: 711, metre: 6013 }
+  expect under_way(300).look_ahead(hill, 120)
+    == :too_late(TooLate { left_alone: on_the_hill, starting_now })
+}
+
+const rise: List<Section> = [
+  section(0, 0, 25, 25, 0),
+  section(3000, 9, 100, 35, 0),
+  section(7500, -5, 0, 25, 3),
+]
+
+test "the time to start by is before the first start that fails, though a later one doesn't" {
+  var run = Run.new(Setup { level_mm: 200, each_patch_g: 22_000 })
+  left_alone = Onset { supply: :water, second: 526, metre: 8788 }
+  expect run.look_ahead(rise, 0) == :in_time(InTime { left_alone, start_by: 286 })
+
+  for second in 0..=363 {
+    if second is 287 | 363 {
+      expect (run.look_ahead(rise, 0) is :too_late(_)) == (second == 287)
+    }
+
+    now = rise.last_where(part => part.metre * 1000 <= run.readings().distance_mm)
+      else panic("none")
+    run.set_gradient(now.gradient)
+    run.move(:regulator, now.regulator)
+    run.move(:cutoff, now.cutoff)
+    run.advance(1)
+  }
+}
+
+test "if both supplies are short already, water is named for the next second" {
+  var run = Run.new(Setup { pressure_kpa: 1000, level_mm: 40 })
+  run.move(:regulator, 30)
+  run.advance(10)
+  expect run.shortages().map(shortage => shortage.last.second) == [10, 10]
+
+  onset = Onset { supply: :water, second: 11, metre: 11 }
+  expect run.look_ahead([], 0) == :too_late(TooLate { left_alone: onset, starting_now: onset })
 }
 
 test "nothing runs short if the hill is too far off, or there's no line" {
   run = Run.new(Setup {})
-  expect run.look_ahead(hill, each(900, Int.max_value())) is none
-  expect run.look_ahead([], 120) is none
-  expect run.look_ahead([section(each(1, Int.max_value()), -100, 100, 75, 0)], 0) is none
+  expect run.look_ahead(hill, each(900, Int.max_value())) == :clear
+  expect run.look_ahead([], 120) == :clear
+  expect run.look_ahead([section(each(1, Int.max_value()), -100, 100, 75, 0)], 0) == :clear
 }
 
 test "a line is refused for the number that's wrong, even where the train would never come" {
