@@ -102,3 +102,17 @@ test "there's no looking ahead once the plug has melted" {
   run.advance(1)
   expect run.look_ahead([], 0) fails :plug_melted
 }
+
+test "looking ahead changes nothing in the run or its debrief" {
+  var asked = under_way(240), unasked = under_way(240)
+  asked.move(:regulator, 100)
+  unasked.move(:regulator, 100)
+  for _ in 0..4 {
+    _ = asked.look_ahead(hill, 120)
+    asked.advance(60)
+    unasked.advance(60)
+  }
+
+  expect asked.readings() == unasked.readings()
+  expect asked.debrief() == unasked.debrief() and not asked.debrief().is_empty()
+}
