@@ -5,6 +5,7 @@
 
 must only panic explicitly
 
+import ./ahead/advice
 import ./ahead/line { Line, Section }
 import ./ahead/outlook { Outlook }
 import ./model/boiler { Boiler, SetPressure, TankWater }
@@ -387,6 +388,9 @@ export fn Run.look_ahead(self, sections: [Section], followed_from: Int) -> Outlo
 
   outlook.look_ahead(@engine, Line.new(sections, followed_from))
 }
+
+// An outlook in English, as one line that ends with a newline.
+export fn describe_outlook(outlook: Outlook) -> Text { advice.describe(outlook) }
 
 // The times so far when steam or water ran short, in the order that they began. This replays the
 // run.

@@ -1,4 +1,4 @@
-import ../firing { Run, Setup }
+import ../firing { Run, Setup, describe_outlook }
 import ./line { Section }
 
 fn section(metre: Int, gradient: Int, regulator: Int, cutoff: Int, brake: Int) -> Section {
@@ -79,6 +79,15 @@ test "nothing runs short if the hill is too far off, or there's no line" {
   expect run.look_ahead(hill, each(900, Int.max_value())) == :clear
   expect run.look_ahead([], 120) == :clear
   expect run.look_ahead([section(each(1, Int.max_value()), -100, 100, 75, 0)], 0) == :clear
+}
+
+test "each kind of answer is told in a line" {
+  expect describe_outlook(under_way(240).look_ahead(hill, 120))
+    == "Left alone, steam runs short at 7:43, at 3,725 m. Start by 4:33.\n"
+  expect describe_outlook(under_way(300).look_ahead(hill, 120))
+    == "Left alone, steam runs short at 7:43, at 3,725 m. Even starting now, water runs short at 11:51, at 6,013 m.\n"
+  expect describe_outlook(Run.new(Setup {}).look_ahead(hill, 900))
+    == "Nothing runs short in the next 15 minutes.\n"
 }
 
 test "a line is refused for the number that's wrong, even where the train would never come" {

@@ -277,6 +277,60 @@ static void an_hour_of_fidgeting_is_sifted(firing_Control control, firing_Cause 
   firing_drop_Run(&run);
 }
 
+static void the_hill_is_seen_ahead(void) {
+  firing_Section hill[] = {
+      {.metre = 0, .gradient = 0, .regulator = 25, .cutoff = 25, .brake = 0},
+      {.metre = 2000, .gradient = 20, .regulator = 100, .cutoff = 35, .brake = 0},
+      {.metre = 6000, .gradient = -20, .regulator = 0, .cutoff = 25, .brake = 14}};
+  firing_Run run = begin(firing_usual_setup());
+  firing_OutlookOrRefusal answer = firing_Run_look_ahead(&run, (firing_SectionSlice){hill, 3}, 120);
+  EXPECT(answer.kind == firing_OutlookOrRefusal_ok && answer.ok.kind == firing_Outlook_in_time);
+  EXPECT(answer.ok.in_time.left_alone.supply == firing_Supply_steam && answer.ok.in_time.start_by == 273);
+
+  const char *wanted = "Left alone, steam runs short at 7:43, at 3,725 m. Start by 4:33.\n";
+  firing_Text text = firing_describe_outlook(&answer.ok);
+  EXPECT(text.size == strlen(wanted) && memcmp(text.data, wanted, text.size) == 0);
+  firing_drop_Text(&text);
+
+  answer = firing_Run_look_ahead(&run, (firing_SectionSlice){NULL, 0}, INT64_MAX);
+  EXPECT(answer.kind == firing_OutlookOrRefusal_ok && answer.ok.kind == firing_Outlook_clear);
+
+  hill[2].brake = INT64_MIN;
+  answer = firing_Run_look_ahead(&run, (firing_SectionSlice){hill, 3}, 120);
+  EXPECT(answer.kind == firing_OutlookOrRefusal_failed && answer.failed == firing_Refusal_bad_percent);
+  firing_drop_Run(&run);
+}
+
+// After a day in the station with a restless door, the line has a section for each metre. Its fall
+// comes in the last minute of the 15, so most of the starts that there are have to be tried.
+static void a_long_line_is_answered_within_half_a_second(void) {
+  firing_Setup setup = firing_usual_setup();
+  setup.tank_g = 50000000;
+  setup.bunker_g = 19000000;
+  firing_Run run = begin(setup);
+  const int day = 24 * 3600;
+  for (int second = 0, shovelfuls = 0; second < day; second++) {
+    firing_Readings now = firing_Run_readings(&run);
+    ACCEPTED(firing_Run_move(&run, firing_Control_door, 15 + second % 2));
+    ACCEPTED(firing_Run_move(&run, firing_Control_injector, now.true_level_mm < 200 && second < day - 1 ? 30 : 0));
+    if (now.coal_g.grate < 240000) ACCEPTED(firing_Run_shovel(&run, shovelfuls++ % firing_patch_count, 2000));
+    ACCEPTED(firing_Run_advance(&run, 1));
+  }
+
+  static firing_Section line[10000];
+  for (int metre = 0; metre < 10000; metre++) {
+    line[metre] = (firing_Section){
+        .metre = metre, .gradient = metre < 9999 ? 0 : -30, .regulator = 25 + metre % 2, .cutoff = 25};
+  }
+
+  clock_t start = clock();
+  firing_OutlookOrRefusal answer = firing_Run_look_ahead(&run, (firing_SectionSlice){line, 10000}, day + 270);
+  EXPECT(clock() - start < CLOCKS_PER_SEC / 2);
+  EXPECT(answer.kind == firing_OutlookOrRefusal_ok && answer.ok.kind == firing_Outlook_in_time);
+  EXPECT(answer.ok.in_time.start_by > day + 750);
+  firing_drop_Run(&run);
+}
+
 static int64_t below(int64_t limit) {
   static uint64_t state = 1;
   state = state * 6364136223846793005u + 1442695040888963407u;
@@ -317,6 +371,8 @@ int main(void) {
   a_link_about_a_fall_gives_the_glass();
   small_lapses_share_a_link();
   a_remedy_that_would_melt_the_plug_says_when();
+  the_hill_is_seen_ahead();
+  a_long_line_is_answered_within_half_a_second();
   a_day_of_shortages_is_explained();
   six_hours_of_lapses_are_sifted();
   an_hour_of_gradients_is_sifted();
