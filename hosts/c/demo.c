@@ -1,5 +1,6 @@
 // Takes the same train over the same hill twice: once with a fireman who looks ahead, and once
-// with one who waits for the gauges to fall. This file stands in for the railway's trainer.
+// with one who waits for the gauges to fall. Then it asks, on the way to another hill, how long the
+// fire can be left. This file stands in for the railway's trainer.
 #include <stdio.h>
 #include <stdlib.h>
 #include "firing.h"
@@ -16,11 +17,21 @@ typedef struct {
   int injector, blower;
 } Wants;
 
-static void check(firing_NothingOrRefusal result) {
-  if (result.kind == firing_NothingOrRefusal_ok) return;
-  firing_Str why = firing_describe_refusal(result.failed);
+static void give_up(firing_Refusal refusal) {
+  firing_Str why = firing_describe_refusal(refusal);
   fprintf(stderr, "Refused: %.*s\n", (int)why.size, why.data);
   exit(1);
+}
+
+static void check(firing_NothingOrRefusal result) {
+  if (result.kind != firing_NothingOrRefusal_ok) give_up(result.failed);
+}
+
+static firing_Run begin(void) {
+  firing_Setup setup = firing_usual_setup();
+  firing_RunOrRefusal made = firing_Run_new(&setup);
+  if (made.kind != firing_RunOrRefusal_ok) give_up(made.failed);
+  return made.ok;
 }
 
 static int64_t metres(const firing_Readings *now) { return now->distance_mm / 1000; }
@@ -87,10 +98,7 @@ static void debrief(const firing_Run *run) {
 }
 
 static void make_trip(const char *title, Wants (*fireman)(const firing_Readings *)) {
-  firing_Setup setup = firing_usual_setup();
-  firing_RunOrRefusal made = firing_Run_new(&setup);
-  if (made.kind != firing_RunOrRefusal_ok) exit(1);
-  firing_Run *run = &made.ok;
+  firing_Run made = begin(), *run = &made;
 
   printf("%s\nmin    km   kPa  km/h  smoke  glass true mm fire kg\n", title);
   firing_Readings now = firing_Run_readings(run);
@@ -110,8 +118,37 @@ static void make_trip(const char *title, Wants (*fireman)(const firing_Readings 
   firing_drop_Run(run);
 }
 
+// Nobody touches the fire, and the trainer asks each minute how long that can go on.
+static void ask_along_the_line(void) {
+  const firing_Section hill[] = {
+      {.metre = 0, .gradient = 0, .regulator = 25, .cutoff = 25, .brake = 0},
+      {.metre = 2000, .gradient = 20, .regulator = 100, .cutoff = 35, .brake = 0},
+      {.metre = 6000, .gradient = -20, .regulator = 0, .cutoff = 25, .brake = 14}};
+  firing_SectionSlice line = {hill, sizeof hill / sizeof hill[0]};
+  firing_Run run = begin();
+
+  puts("Asking how long the fire can be left");
+  for (int minute = 0; minute <= 5; minute++) {
+    firing_OutlookOrRefusal answer = firing_Run_look_ahead(&run, line, DEPARTURE);
+    if (answer.kind != firing_OutlookOrRefusal_ok) give_up(answer.failed);
+    firing_Text text = firing_describe_outlook(&answer.ok);
+    printf("%d:00  %.*s", minute, (int)text.size, text.data);
+    firing_drop_Text(&text);
+
+    // The run doesn't keep the line, so the trainer drives. It's still on the first section at 5:00.
+    if (minute * 60 == DEPARTURE) {
+      check(firing_Run_move(&run, firing_Control_regulator, hill[0].regulator));
+      check(firing_Run_move(&run, firing_Control_cutoff, hill[0].cutoff));
+    }
+    check(firing_Run_advance(&run, 60));
+  }
+  firing_drop_Run(&run);
+}
+
 int main(void) {
   make_trip("Looking ahead", look_ahead);
   puts("");
   make_trip("Waiting for the gauges", wait_and_see);
+  puts("");
+  ask_along_the_line();
 }
