@@ -6,7 +6,7 @@
 must only panic explicitly
 
 import ./ahead/advice
-import ./ahead/line { Line, Section }
+import ./ahead/line { Line, Section, is_line }
 import ./ahead/outlook { Outlook }
 import ./model/boiler { Boiler, SetPressure, TankWater }
 import ./model/engine { Action, Control, Controls, Engine, Movement, Readings, Shovelful }
@@ -375,6 +375,17 @@ export fn Run.readings(self) -> Readings {
 // What would run short in the next 15 minutes, and how long a good fireman can leave it, if the
 // driver follows a line from a second, which may be past. The run doesn't keep the line.
 export fn Run.look_ahead(self, sections: [Section], followed_from: Int) -> Outlook fails Refusal {
+  claim succeeds
+    == (not @engine.boiler.is_plug_melted() and followed_from >= 0 and is_line(sections))
+  claim if succeeds { result.is_true(@engine, Line.new(sections, followed_from)) }
+
+  // **Start by.** A crew that starts by the time it's told runs short of nothing.
+  claim if succeeds and result is :in_time(told) {
+    every start in @engine.second..=told.start_by {
+      outlook.trip(@engine, Line.new(sections, followed_from), start, 900) is none
+    }
+  }
+
   if @engine.boiler.is_plug_melted() { fail :plug_melted }
   if followed_from < 0 { fail :bad_second }
   for at, section in sections {

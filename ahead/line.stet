@@ -2,7 +2,7 @@
 
 must only panic explicitly
 
-import ../model/engine { Engine, setting }
+import ../model/engine { Controls, Engine, setting }
 import ../model/units { Gradient, Percent }
 
 // A part of the line, which lasts until the next begins.
@@ -42,8 +42,34 @@ pub fn Line.new(sections: [Section], followed_from: Int) -> Line {
   Line { sections, followed_from }
 }
 
+// Whether the driver is following the line, and the train has reached one of its sections.
+spec fn Line.has_reached(self, at: Int, engine: Engine) -> Bool {
+  engine.second >= @followed_from
+    and 0 <= at < @sections.size
+    and 1000 * @sections[at].metre <= engine.train.distance_mm
+}
+
 // Does what the driver does as a second begins.
 pub fn Line.drive(self, edit engine: Engine) {
+  spec was = old engine
+
+  // The last section that's been reached sets its four things, and nothing else is touched.
+  claim every at, section in @sections {
+    if @has_reached(at, was) and not @has_reached(at + 1, was) {
+      engine.gradient == section.gradient
+        and engine.controls == Controls {
+          ..was.controls,
+          regulator: section.regulator,
+          cutoff: section.cutoff,
+          brake: section.brake,
+        }
+    }
+  }
+
+  claim if not @has_reached(0, was) { identical(engine, was) }
+  claim identical(engine.fire, was.fire) and identical(engine.boiler, was.boiler)
+  claim identical(engine.train, was.train) and engine.second == was.second
+
   if engine.second < @followed_from { return }
 
   metre = engine.train.metres()

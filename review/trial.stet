@@ -42,13 +42,13 @@ pub type Trial {
   pub readonly plug_melted_at: Size? = none,
 }
 
-pub fn Trial.run(remedy: Remedy, start: Replay, until: Size, history: History) -> Trial {
+pub fn Trial.run(remedy: Remedy, start: Replay, until: Int, history: History) -> Trial {
   var trial = Trial { remedy, real: start, corrected: start }
   trial.run_until(until, history)
   trial
 }
 
-pub fn Trial.run_until(edit self, second: Size, history: History) {
+pub fn Trial.run_until(edit self, second: Int, history: History) {
   while @real.engine.second < second { @step(history) }
 }
 
