@@ -1,6 +1,6 @@
 # Firing for the Hill
 
-A library that simulates a steam locomotive's fire, boiler and cylinders, for a trainer written in C. The trainer reports the gradient, the train's weight and all that the crew does. The library returns pressure, smoke, speed and the water gauge, and afterward says which earlier actions led to each shortage.
+A library that simulates a steam locomotive's fire, boiler and cylinders, for a trainer written in C. The trainer reports the gradient, the train's weight and all that the crew does. The library returns pressure, smoke, speed and the water gauge. It says beforehand how long the fireman can leave things, and afterward which earlier actions led to each shortage.
 
 ## Run the demo
 
@@ -12,6 +12,11 @@ It takes one train over one hill twice. The fireman who looks ahead climbs at 37
 
     Steam was short from 9:37 to 11:48, and fell to 1,292 kPa at 10:44.
       From 0:00 to 8:55, the fire was thin and got too little coal. Building the fire sooner would have left 256 kPa more. That allows for more feed, to keep the level up.
+
+Then it asks each minute, on the way to another hill, how long the fire can be left:
+
+    4:00  Left alone, steam runs short at 7:43, at 3,725 m. Start by 4:33.
+    5:00  Left alone, steam runs short at 7:43, at 3,725 m. Even starting now, water runs short at 11:51, at 6,013 m.
 
 ## Call it
 
@@ -59,8 +64,9 @@ int main(void) {
 - Time moves in whole seconds, and the same calls always give the same results. Sending an unchanged control in every frame is harmless.
 - The grate is four rows of three patches. Patches 0 to 2 are by the door, from left to right.
 - Fresh coal takes two or three minutes to catch. A thin patch draws cold air and robs the others. A door on a crack clears smoke, and one that's wide open costs heat.
+- `firing_Run_look_ahead` takes a line of sections, and the second from which the driver follows it. It says that the next 15 minutes are `clear`, or what runs short if left alone, and then either the second to start by (`in_time`) or what runs short even so (`too_late`). `firing_describe_outlook` puts that in a line. The run doesn't keep the line, so the trainer still sets the gradient and drives. NOTES.md says what the good fireman does. It tries each start in turn, which takes up to about 0.13 seconds, so don't ask in every frame.
 - The debrief runs the quarter of an hour before each shortage again, with one thing put right at a time, and names what would have helped. A link's gain comes from just its own times, and `stretch_count` says how many stretches those touch. It may begin partway through one, where the control at fault or the gradient moved again, and then names that setting.
-- The findings are plain structs. A trainer that has its own words should also tell what a remedy needs (`needs_more_feed`, `needs_earlier_feed`) and what it would cost (`would_prime`, `plug_melts_at`).
+- The findings are plain structs. A trainer that has its own words should also tell what a remedy needs (`needs_more_feed`, `needs_earlier_feed`) and what it would cost (`would_prime`, `plug_melts_at`). A link about too little water for a fall (`unready_for_fall`) also has the remedy's glass, in `gauge_percent`.
 - Shortages are judged as each second ends. If a new gradient brings the warning, advance a second before the debrief.
 - There's a limit on the movements within stretches that are tried as a link's start. For each cause and shortage, it's 400,000 divided by the seconds that are replayed, which run from a quarter of an hour before the shortage (or from 0:00) to its worst moment. That's 400 movements for 1,000 seconds, and 89 for a shortage of an hour. With more than that, about that many are tried, evenly spread, and the start of every stretch. The link's end is then settled, and its start is moved by smaller and smaller steps. Its gain is still exact, but it may begin earlier or later than it should, and a cause that's barely worth naming may be missed. With a control that moves every second, a shortage of an hour takes up to about 0.6 seconds, and a brief one about 0.05.
 - A debrief's time grows with the square of the stretches before one shortage. With several mistakes that each come back every minute or two, one that lasts an hour takes about 0.3 seconds, and one that lasts eight hours about 12.
@@ -77,24 +83,26 @@ A release's out/firing.h lists the claims on each call as proved. A plain `stet 
 - **The plug** only melts in `advance`, in a second that begins and ends with the warning on. It outlasts any wait of up to 20 seconds that begins with the warning off. A longer wait can melt it and end with the warning off, so read `is_plug_melted` too.
 - **The calls.** A run begins with its setup's numbers. A movement, a gradient or a weight sets just what it names. A wait moves the clock by its seconds, leaves those settings alone, and gives the same engine as that many waits of one second.
 - **Refusals.** A setup, a shovelful, a movement, a gradient, a weight or a wait is refused exactly when it's out of range, or for a shovelful when the door is shut or the coal isn't there. A refusal changes nothing.
-- **Links.** Each shortage has a finding, whose links come greatest gain first. A link's cause is one for that supply, its times are before the worst moment, and any action that it names is in the run's record, no later than the link begins. It promises at least 25 kPa or 10 mm. That the right links are found, or any at all, is only tested.
+- **Looking ahead** is refused exactly when the plug has melted, or the line or its second is out of range or order. Otherwise each thing in its answer is what comes of running the engine on for 900 seconds, with the driver and the good fireman doing just what NOTES.md says. So he runs short of nothing by starting at any second from now to the one that's told, and does run short by starting in the next. That a crew gets the same by the library's calls is only tested. Looking ahead can't change the run, since the compiler only lets it read.
+- **Links.** Each shortage has a finding, whose links come greatest gain first. A link's cause is one for that supply, its times are before the worst moment, and any action that it names is in the run's record, no later than the link begins. It promises at least 25 kPa or 10 mm. Feeding for a fall is only named if the worst moment is on one, and just that link has a glass. That the right links are found, or any at all, is only tested.
 - **The choice of a link's times,** given the places where it may begin and end, and what the replays say of each choice. The gain is that of just the times chosen, and the injector isn't let off for those. The rest holds within the limit on movements above. Ending earlier would gain less, and so would beginning later, unless the injector would then be let off. Beginning earlier would add under 10 kPa or 4 mm. A choice is always made if putting things right from the very first stretch, or up to the very last, gains enough to be named, unless the injector is let off for some choice that gains enough. Harm that lies between stretches that did more good can be missed.
 - No sum overflows and no index is out of range.
 
-These are about calls that return. That `shortages` and `debrief` finish, and how soon, is only tested.
+These are about calls that return. That `look_ahead`, `shortages` and `debrief` finish, and how soon, is only tested.
 
 ## What's checked as it runs
 
 - The clock and the distance, which last 900,000 years.
-- That an enum from C is one of its constants, and that a finding given to `describe_finding` has its numbers in range.
+- That an enum from C is one of its constants, and that a finding or an outlook that's given to be described has its numbers in range.
 
 ## What's only tested
 
 - How fast coal burns, how much steam and water flow, the pressure that heat gives, smoke, speed, the gauge, when the safety valve shuts again, and when a bare plug melts. The tests show that the model behaves sensibly, and not that it matches a real engine.
-- Which reason a refusal gives, and the words of a finding.
+- Which reason a refusal gives, and the words of a finding or an outlook.
+- That a crew who drive a line and fire by the library's calls find what the look ahead told them, on drawn engines and lines. And that it answers within half a second, with 10,000 sections after a day's run.
 - That the record and its replays are true to the run, and that the shortages are the right ones. On drawn runs, they have to match the readings of each second.
-- The rest of a link: finding the stretches and the movements in them, which action it names, what a replay gains, what it says of the feed, priming and the plug, and letting the injector off. On drawn trips and engines, a second crew puts right just what a link names, and has to get exactly its gain.
+- The rest of a link: finding the stretches and the movements in them, which action it names, what a replay gains, what it says of the feed, the glass, priming and the plug, and letting the injector off. On drawn trips and engines, a second crew puts right just what a link names, and has to get exactly its gain.
 - The choice of a link's start beyond the limit on movements, and that an hour's shortage is debriefed within a second.
 - The lesson itself. lesson.tests draws hills from 1 in 100 to 1 in 30, trains from 18 to 712 tonnes, and thin and thick fires. A fireman who begins three to six minutes ahead, with no more coal or water, has to reach the summit sooner than one who waits, wherever that one runs short of steam and takes over four minutes. NOTES.md says where the lesson doesn't hold.
 
-firing.stet has the calls, model/ the engine, and review/ the debrief. hosts/c/ has the demo and the C tests, which test/hosts.sh builds and runs.
+firing.stet has the calls, model/ the engine, ahead/ the look ahead, and review/ the debrief. hosts/c/ has the demo and the C tests, which test/hosts.sh builds and runs.

@@ -32,6 +32,7 @@ pub spec fn trip(engine: Engine, line: Line, starts_at: Int, seconds: Int) -> On
   lack(next) else trip(next, line, starts_at, seconds - 1)
 }
 
+// For claims only. It stays apart from `run_second`, so that a slip there would show.
 fn second_later(engine: Engine, line: Line, starts_at: Int) -> Engine {
   proved require starts_at >= 0
 
