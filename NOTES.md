@@ -1,7 +1,7 @@
 # Notes
 
 ## Open questions
-None.
+- Is it all right that "Start within" is rounded down? The ticket rounds each time to the nearest minute, but that breaks rule 9 whenever it rounds this one up. Asked at 0:00 about the ticket's hill, the crew has 4:33. "Start within 5 minutes" would let them start at 5:00, and run short of water. So the line says 4 minutes. All of the ticket's cases come out as it gives them.
 
 ## Rules that must always hold
 1. Every gram of coal is in the bunker, on the grate, burnt or gone as smoke.
@@ -49,5 +49,7 @@ None.
   - In his first second and every tenth after, if the grate has under 300 kg, he puts 5,000 g, or what's left, on the patch with least coal, the lowest-numbered on a tie.
 - The time to start by is the second before the first start that runs short, even if some later start wouldn't. If nothing runs short left alone, he isn't tried.
 - A look ahead tells a shortage by the first coming second that ends with a supply short, even one that's short already, and the distance then, rounded down. If both are short, water is named.
+- A look ahead's plain data has exact seconds on the run's clock, and an answer that tells of a shortage holds the second of asking. Its line tells each time from that second, so it's the same whenever it's put into words.
+- In that line, a time under a minute is exact. From a minute up, a shortage's time is to the nearest minute, and a half goes up. The time to start within is rounded down to whole minutes, for rule 9. If the second to start by is the second of asking, it says "Start now."
 - A look ahead is refused if the plug has melted, the second or a metre is negative, the metres don't strictly rise, or any section's gradient or setting is out of range, reached or not. The reason is the first of those that applies, taking the sections in order.
 - A look ahead answers within half a second, even with 10,000 sections, late in a long run.
