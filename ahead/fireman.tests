@@ -108,7 +108,7 @@ test "a crew that makes the trip finds it just as they were told" (seed: u64, wa
   match question.run.look_ahead(question.line, question.followed_from) {
     :clear => expect left_alone is none
     :in_time(told) => {
-      expect left_alone == told.left_alone and told.start_by >= now
+      expect left_alone == told.left_alone and told.asked_at == now and told.start_by >= now
       for start in [now, now + Int(wait) % (told.start_by - now + 1), told.start_by] {
         expect question.make_trip(start) is none
       }
@@ -116,7 +116,7 @@ test "a crew that makes the trip finds it just as they were told" (seed: u64, wa
       expect question.make_trip(told.start_by + 1) is not none
     }
     :too_late(told) => {
-      expect left_alone == told.left_alone
+      expect left_alone == told.left_alone and told.asked_at == now
       expect question.make_trip(now) == told.starting_now
     }
   }

@@ -15,11 +15,12 @@ pub data Onset { supply: Supply, second: Size, metre: Int }
 
 // The good fireman avoids every shortage by starting at any second from now to `start_by`, and not
 // by starting in the next.
-pub data InTime { left_alone: Onset, start_by: Size }
+pub data InTime { left_alone: Onset, start_by: Size, asked_at: Size }
 
-pub data TooLate { left_alone: Onset, starting_now: Onset }
+pub data TooLate { left_alone: Onset, starting_now: Onset, asked_at: Size }
 
-// It's clear if nothing runs short when left alone.
+// It's clear if nothing runs short when left alone. Its seconds are all on the run's clock, and
+// `asked_at` is the one at which the trainer asked.
 pub type Outlook = clear | in_time(InTime) | too_late(TooLate)
 
 // What a crew first runs short of in so many seconds, if the good fireman starts at `starts_at`.
@@ -63,12 +64,15 @@ pub spec fn Outlook.is_true(self, now: Engine, line: Line) -> Bool {
     :clear => left_alone is none
     :in_time(told) => {
       left_alone == told.left_alone
+        and told.asked_at == now.second
         and told.start_by >= now.second
         and (every start in now.second..=told.start_by { trip(now, line, start, 900) is none })
         and trip(now, line, told.start_by + 1, 900) is not none
     }
     :too_late(told) => {
-      left_alone == told.left_alone and trip(now, line, now.second, 900) == told.starting_now
+      left_alone == told.left_alone
+        and told.asked_at == now.second
+        and trip(now, line, now.second, 900) == told.starting_now
     }
   }
 }
@@ -79,7 +83,7 @@ pub fn look_ahead(now: Engine, line: Line) -> Outlook {
   until = now.second + ahead_seconds
   left_alone = first_onset(now, line, starts_at: until, until) else return :clear
   if first_onset(now, line, starts_at: now.second, until) is some(starting_now) {
-    return :too_late(TooLate { left_alone, starting_now })
+    return :too_late(TooLate { left_alone, starting_now, asked_at: now.second })
   }
 
   // A start may do well though an earlier one runs short, so each has to be tried in turn.
@@ -95,7 +99,7 @@ pub fn look_ahead(now: Engine, line: Line) -> Outlook {
     run_second(edit waiting, line, starts_at: until)
     if onset_in(waiting) is not none
         or first_onset(waiting, line, starts_at: waiting.second, until) is not none {
-      return :in_time(InTime { left_alone, start_by })
+      return :in_time(InTime { left_alone, start_by, asked_at: now.second })
     }
   }
 }

@@ -15,7 +15,7 @@ const on_the_hill = Onset { supply: :steam, second: 463, metre: 3725 }
 
 test "left alone, steam runs short on the hill, and there's time to start" {
   expect Run.new(Setup {}).look_ahead(hill, 120)
-    == :in_time(InTime { left_alone: on_the_hill, start_by: 273 })
+    == :in_time(InTime { left_alone: on_the_hill, start_by: 273, asked_at: 0 })
 }
 
 // The driver has followed the hill from 2:00, and is still on the level.
@@ -28,15 +28,17 @@ fn under_way(until: Int) -> Run {
   run
 }
 
-test "the answer stays the same up to the last moment to start" {
-  expect under_way(each(240, 273)).look_ahead(hill, 120) == Run.new(Setup {}).look_ahead(hill, 120)
+test "only the second of asking changes, up to the last moment to start" {
+  asked_at = each(240, 273)
+  expect under_way(asked_at).look_ahead(hill, 120)
+    == :in_time(InTime { left_alone: on_the_hill, start_by: 273, asked_at })
   expect under_way(274).look_ahead(hill, 120) is :too_late(_)
 }
 
 test "after that, it says what runs short even so" {
   starting_now = Onset { supply: :water, second: 711, metre: 6013 }
   expect under_way(300).look_ahead(hill, 120)
-    == :too_late(TooLate { left_alone: on_the_hill, starting_now })
+    == :too_late(TooLate { left_alone: on_the_hill, starting_now, asked_at: 300 })
 }
 
 const rise: List<Section> = [
@@ -48,7 +50,7 @@ const rise: List<Section> = [
 test "the time to start by is before the first start that fails, though a later one doesn't" {
   var run = Run.new(Setup { level_mm: 200, each_patch_g: 22_000 })
   left_alone = Onset { supply: :water, second: 526, metre: 8788 }
-  expect run.look_ahead(rise, 0) == :in_time(InTime { left_alone, start_by: 286 })
+  expect run.look_ahead(rise, 0) == :in_time(InTime { left_alone, start_by: 286, asked_at: 0 })
 
   for second in 0..=363 {
     if second is 287 | 363 {
@@ -71,7 +73,8 @@ test "if both supplies are short already, water is named for the next second" {
   expect run.shortages().map(shortage => shortage.last.second) == [10, 10]
 
   onset = Onset { supply: :water, second: 11, metre: 11 }
-  expect run.look_ahead([], 0) == :too_late(TooLate { left_alone: onset, starting_now: onset })
+  expect run.look_ahead([], 0)
+    == :too_late(TooLate { left_alone: onset, starting_now: onset, asked_at: 10 })
 }
 
 test "nothing runs short if the hill is too far off, or there's no line" {

@@ -327,7 +327,7 @@ static void a_long_line_is_answered_within_half_a_second(void) {
   firing_OutlookOrRefusal answer = firing_Run_look_ahead(&run, (firing_SectionSlice){line, 10000}, day + 270);
   EXPECT(clock() - start < CLOCKS_PER_SEC / 2);
   EXPECT(answer.kind == firing_OutlookOrRefusal_ok && answer.ok.kind == firing_Outlook_in_time);
-  EXPECT(answer.ok.in_time.start_by > day + 750);
+  EXPECT(answer.ok.in_time.start_by > day + 750 && answer.ok.in_time.asked_at == day);
   firing_drop_Run(&run);
 }
 
