@@ -15,8 +15,8 @@ It takes one train over one hill twice. The fireman who looks ahead climbs at 37
 
 Then it asks each minute, on the way to another hill, how long the fire can be left:
 
-    4:00  Left alone, steam runs short at 7:43, at 3,725 m. Start by 4:33.
-    5:00  Left alone, steam runs short at 7:43, at 3,725 m. Even starting now, water runs short at 11:51, at 6,013 m.
+    4:00  Left alone, steam runs short in 4 minutes, at 3,725 m. Start within 33 seconds.
+    5:00  Left alone, steam runs short in 3 minutes, at 3,725 m. Even starting now, water runs short in 7 minutes, at 6,013 m.
 
 ## Call it
 
@@ -64,7 +64,8 @@ int main(void) {
 - Time moves in whole seconds, and the same calls always give the same results. Sending an unchanged control in every frame is harmless.
 - The grate is four rows of three patches. Patches 0 to 2 are by the door, from left to right.
 - Fresh coal takes two or three minutes to catch. A thin patch draws cold air and robs the others. A door on a crack clears smoke, and one that's wide open costs heat.
-- `firing_Run_look_ahead` takes a line of sections, and the second from which the driver follows it. It says that the next 15 minutes are `clear`, or what runs short if left alone, and then either the second to start by (`in_time`) or what runs short even so (`too_late`). `firing_describe_outlook` puts that in a line. The run doesn't keep the line, so the trainer still sets the gradient and drives. NOTES.md says what the good fireman does. It tries each start in turn, which takes up to about 0.13 seconds, so don't ask in every frame.
+- `firing_Run_look_ahead` takes a line of sections, and the second from which the driver follows it. It says that the next 15 minutes are `clear`, or what runs short if left alone, and then either the second to start by (`in_time`) or what runs short even so (`too_late`). The run doesn't keep the line, so the trainer still sets the gradient and drives. NOTES.md says what the good fireman does. It tries each start in turn, which takes up to about 0.13 seconds, so don't ask in every frame.
+- An outlook's seconds are exact, and on the run's clock. `firing_describe_outlook` puts it into words, and tells each time from the second of asking, which `in_time` and `too_late` hold as `asked_at`. A time under a minute is exact. From a minute up, a shortage is told to the nearest minute, but the time to start within is rounded down. A trainer that has its own words should round that down too, since a start even a second after `start_by` runs short.
 - The debrief runs the quarter of an hour before each shortage again, with one thing put right at a time, and names what would have helped. A link's gain comes from just its own times, and `stretch_count` says how many stretches those touch. It may begin partway through one, where the control at fault or the gradient moved again, and then names that setting.
 - The findings are plain structs. A trainer that has its own words should also tell what a remedy needs (`needs_more_feed`, `needs_earlier_feed`) and what it would cost (`would_prime`, `plug_melts_at`). A link about too little water for a fall (`unready_for_fall`) also has the remedy's glass, in `gauge_percent`.
 - Shortages are judged as each second ends. If a new gradient brings the warning, advance a second before the debrief.

@@ -400,7 +400,8 @@ export fn Run.look_ahead(self, sections: [Section], followed_from: Int) -> Outlo
   outlook.look_ahead(@engine, Line.new(sections, followed_from))
 }
 
-// An outlook in English, as one line that ends with a newline.
+// An outlook in English, as one line that ends with a newline. Its times are told from the second
+// of asking, and the time to start within is never rounded up.
 export fn describe_outlook(outlook: Outlook) -> Text { advice.describe(outlook) }
 
 // The times so far when steam or water ran short, in the order that they began. This replays the

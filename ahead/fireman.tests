@@ -2,7 +2,7 @@
 // go by the readings, and share no code with it.
 
 import random
-import ../firing { Run, Setup }
+import ../firing { Run, Setup, describe_outlook }
 import ../model/engine { Control }
 import ./line { Section }
 import ./outlook { Onset }
@@ -98,6 +98,19 @@ fn fire(edit run: Run, set_pressure: Int, seconds_worked: Int) {
   }
 }
 
+// How many seconds a crew who only hear the line think that they have.
+fn seconds_heard(line: Str) -> Int {
+  advice = line.cut_text(". Start ").1 else panic("no time to start")
+  match advice.words().list() {
+    ["now."] => 0
+    ["within", count, unit] => {
+      number = count.to_int() else panic("not a number")
+      if unit.starts_with("minute") { 60 * number } else { number }
+    }
+    else => panic("not understood")
+  }
+}
+
 const never_starts = 1_000_000
 
 test "a crew that makes the trip finds it just as they were told" (seed: u64, wait: u16) {
@@ -105,11 +118,14 @@ test "a crew that makes the trip finds it just as they were told" (seed: u64, wa
   question = draw_question(seed)
   now = question.run.readings().second
   left_alone = question.make_trip(never_starts)
-  match question.run.look_ahead(question.line, question.followed_from) {
+  answer = question.run.look_ahead(question.line, question.followed_from)
+  match answer {
     :clear => expect left_alone is none
     :in_time(told) => {
       expect left_alone == told.left_alone and told.asked_at == now and told.start_by >= now
-      for start in [now, now + Int(wait) % (told.start_by - now + 1), told.start_by] {
+      last_heard = now + seconds_heard(describe_outlook(answer))
+      expect told.start_by - 60 < last_heard <= told.start_by
+      for start in [now, now + Int(wait) % (told.start_by - now + 1), last_heard, told.start_by] {
         expect question.make_trip(start) is none
       }
 

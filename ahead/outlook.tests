@@ -18,10 +18,12 @@ test "left alone, steam runs short on the hill, and there's time to start" {
     == :in_time(InTime { left_alone: on_the_hill, start_by: 273, asked_at: 0 })
 }
 
-// The driver has followed the hill from 2:00, and is still on the level.
+// The driver follows the hill from 2:00, and hasn't left the level.
 fn under_way(until: Int) -> Run {
   var run = Run.new(Setup {})
-  run.advance(120)
+  run.advance(min(until, 120))
+  if until < 120 { return run }
+
   run.move(:regulator, 25)
   run.move(:cutoff, 25)
   run.advance(until - 120)
@@ -75,6 +77,8 @@ test "if both supplies are short already, water is named for the next second" {
   onset = Onset { supply: :water, second: 11, metre: 11 }
   expect run.look_ahead([], 0)
     == :too_late(TooLate { left_alone: onset, starting_now: onset, asked_at: 10 })
+  expect describe_outlook(run.look_ahead([], 0))
+    == "Left alone, water runs short in 1 second, at 11 m. Even starting now, water runs short in 1 second, at 11 m.\n"
 }
 
 test "nothing runs short if the hill is too far off, or there's no line" {
@@ -86,11 +90,46 @@ test "nothing runs short if the hill is too far off, or there's no line" {
 
 test "each kind of answer is told in a line" {
   expect describe_outlook(under_way(240).look_ahead(hill, 120))
-    == "Left alone, steam runs short at 7:43, at 3,725 m. Start by 4:33.\n"
+    == "Left alone, steam runs short in 4 minutes, at 3,725 m. Start within 33 seconds.\n"
   expect describe_outlook(under_way(300).look_ahead(hill, 120))
-    == "Left alone, steam runs short at 7:43, at 3,725 m. Even starting now, water runs short at 11:51, at 6,013 m.\n"
-  expect describe_outlook(Run.new(Setup {}).look_ahead(hill, 900))
+    == "Left alone, steam runs short in 3 minutes, at 3,725 m. Even starting now, water runs short in 7 minutes, at 6,013 m.\n"
+  expect describe_outlook(Run.new(Setup {}).look_ahead(each(hill, []), 900))
     == "Nothing runs short in the next 15 minutes.\n"
+}
+
+test "the line's times count down from the second of asking" {
+  (asked_at, shortage, start) = each(
+    (10, "8 minutes", "within 4 minutes"),
+    (13, "8 minutes", "within 4 minutes"),
+    (14, "7 minutes", "within 4 minutes"),
+    (213, "4 minutes", "within 1 minute"),
+    (214, "4 minutes", "within 59 seconds"),
+    (272, "3 minutes", "within 1 second"),
+    (273, "3 minutes", "now"),
+  )
+
+  expect describe_outlook(under_way(asked_at).look_ahead(hill, 120))
+    == "Left alone, steam runs short in {shortage}, at 3,725 m. Start {start}.\n"
+}
+
+test "with 4:33 to start in, the crew isn't told 5 minutes, which would be too late" {
+  expect describe_outlook(under_way(0).look_ahead(hill, 120))
+    == "Left alone, steam runs short in 8 minutes, at 3,725 m. Start within 4 minutes.\n"
+  expect under_way(4 * 60).look_ahead(hill, 120) is :in_time(_)
+  expect under_way(5 * 60).look_ahead(hill, 120) is :too_late(_)
+}
+
+test "an answer that's kept gives the same line after the run has moved on" {
+  var run = under_way(10)
+  answer = run.look_ahead(hill, 120)
+  expect answer == :in_time(InTime { left_alone: on_the_hill, start_by: 273, asked_at: 10 })
+
+  run.advance(110)
+  run.move(:regulator, 25)
+  run.move(:cutoff, 25)
+  run.advance(60)
+  expect describe_outlook(answer)
+    == "Left alone, steam runs short in 8 minutes, at 3,725 m. Start within 4 minutes.\n"
 }
 
 test "a line is refused for the number that's wrong, even where the train would never come" {

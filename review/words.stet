@@ -156,4 +156,4 @@ fn quantity(supply: Supply, amount: Int) -> Text {
   }
 }
 
-pub fn clock(second: Int) -> Text { "{second / 60}:{(second % 60).zero_pad(2)}" }
+fn clock(second: Int) -> Text { "{second / 60}:{(second % 60).zero_pad(2)}" }

@@ -20,6 +20,6 @@ sed '1,/^Waiting/d' dist/demo.txt | grep -q 'Building the fire sooner'
 sed '1,/^Waiting/d' dist/demo.txt | grep -q 'Feeding sooner'
 if grep 'No one change' dist/demo.txt; then exit 1; fi
 
-# The look ahead gives a time to start by, until that has passed.
-grep -q '^4:00  Left alone, steam runs short at 7:43, at 3,725 m. Start by 4:33.$' dist/demo.txt
-grep -q '^5:00  Left alone, .* Even starting now, water runs short at 11:51' dist/demo.txt
+# The look ahead gives a time to start within, until that has passed.
+grep -q '^4:00  Left alone, steam runs short in 4 minutes, at 3,725 m. Start within 33 seconds.$' dist/demo.txt
+grep -q '^5:00  Left alone, .* Even starting now, water runs short in 7 minutes' dist/demo.txt

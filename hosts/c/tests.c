@@ -287,7 +287,7 @@ static void the_hill_is_seen_ahead(void) {
   EXPECT(answer.kind == firing_OutlookOrRefusal_ok && answer.ok.kind == firing_Outlook_in_time);
   EXPECT(answer.ok.in_time.left_alone.supply == firing_Supply_steam && answer.ok.in_time.start_by == 273);
 
-  const char *wanted = "Left alone, steam runs short at 7:43, at 3,725 m. Start by 4:33.\n";
+  const char *wanted = "Left alone, steam runs short in 8 minutes, at 3,725 m. Start within 4 minutes.\n";
   firing_Text text = firing_describe_outlook(&answer.ok);
   EXPECT(text.size == strlen(wanted) && memcmp(text.data, wanted, text.size) == 0);
   firing_drop_Text(&text);
