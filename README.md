@@ -85,6 +85,7 @@ A release's out/firing.h lists the claims on each call as proved. A plain `stet 
 - **The calls.** A run begins with its setup's numbers. A movement, a gradient or a weight sets just what it names. A wait moves the clock by its seconds, leaves those settings alone, and gives the same engine as that many waits of one second.
 - **Refusals.** A setup, a shovelful, a movement, a gradient, a weight or a wait is refused exactly when it's out of range, or for a shovelful when the door is shut or the coal isn't there. A refusal changes nothing.
 - **Looking ahead** is refused exactly when the plug has melted, or the line or its second is out of range or order. Otherwise each thing in its answer is what comes of running the engine on for 900 seconds, with the driver and the good fireman doing just what NOTES.md says. So he runs short of nothing by starting at any second from now to the one that's told, and does run short by starting in the next. That a crew gets the same by the library's calls is only tested. Looking ahead can't change the run, since the compiler only lets it read.
+- **The look ahead's times.** `asked_at` is the run's second at the call. Counted from there, the time to start within never goes past the second to start by, and each time is rounded as said above. Putting those numbers into the line is only tested.
 - **Links.** Each shortage has a finding, whose links come greatest gain first. A link's cause is one for that supply, its times are before the worst moment, and any action that it names is in the run's record, no later than the link begins. It promises at least 25 kPa or 10 mm. Feeding for a fall is only named if the worst moment is on one, and just that link has a glass. That the right links are found, or any at all, is only tested.
 - **The choice of a link's times,** given the places where it may begin and end, and what the replays say of each choice. The gain is that of just the times chosen, and the injector isn't let off for those. The rest holds within the limit on movements above. Ending earlier would gain less, and so would beginning later, unless the injector would then be let off. Beginning earlier would add under 10 kPa or 4 mm. A choice is always made if putting things right from the very first stretch, or up to the very last, gains enough to be named, unless the injector is let off for some choice that gains enough. Harm that lies between stretches that did more good can be missed.
 - No sum overflows and no index is out of range.
@@ -100,7 +101,7 @@ These are about calls that return. That `look_ahead`, `shortages` and `debrief` 
 
 - How fast coal burns, how much steam and water flow, the pressure that heat gives, smoke, speed, the gauge, when the safety valve shuts again, and when a bare plug melts. The tests show that the model behaves sensibly, and not that it matches a real engine.
 - Which reason a refusal gives, and the words of a finding or an outlook.
-- That a crew who drive a line and fire by the library's calls find what the look ahead told them, on drawn engines and lines. And that it answers within half a second, with 10,000 sections after a day's run.
+- That a crew who drive a line and fire by the library's calls find what the look ahead told them, on drawn engines and lines, even if they take all the time that its words give them. And that it answers within half a second, with 10,000 sections after a day's run.
 - That the record and its replays are true to the run, and that the shortages are the right ones. On drawn runs, they have to match the readings of each second.
 - The rest of a link: finding the stretches and the movements in them, which action it names, what a replay gains, what it says of the feed, the glass, priming and the plug, and letting the injector off. On drawn trips and engines, a second crew puts right just what a link names, and has to get exactly its gain.
 - The choice of a link's start beyond the limit on movements, and that an hour's shortage is debriefed within a second.

@@ -33,6 +33,14 @@ fn runs_short(onset: Onset, asked_at: Size) -> Text {
 
 // In seconds. From a minute up it's to the nearest whole minute, and a half goes up.
 fn time_to_shortage(onset: Onset, asked_at: Size) -> Int {
+  spec late_by = asked_at + result - onset.second
+
+  claim if onset.second < asked_at + 60 {
+    late_by == 0
+  } else {
+    result % 60 == 0 and -30 < late_by <= 30
+  }
+
   exact = onset.second - asked_at
   if exact < 60 { exact } else { (exact + 30) / 60 * 60 }
 }
@@ -40,6 +48,17 @@ fn time_to_shortage(onset: Onset, asked_at: Size) -> Int {
 // In seconds. From a minute up it's rounded down to whole minutes, and never up, since a start in
 // the very next second after `start_by` runs short.
 fn time_to_start(told: InTime) -> Int {
+  spec early_by = told.start_by - (told.asked_at + result)
+
+  claim if told.start_by < told.asked_at + 60 {
+    early_by == 0
+  } else {
+    result % 60 == 0 and early_by < 60
+  }
+
+  // **Never too late.** A crew that takes all the time it's told has still started by `start_by`.
+  claim told.asked_at + result <= told.start_by
+
   exact = told.start_by - told.asked_at
   if exact < 60 { exact } else { exact / 60 * 60 }
 }
