@@ -84,10 +84,13 @@ A release's out/firing.h lists the claims on each call as proved. A plain `stet 
 - **The plug** only melts in `advance`, in a second that begins and ends with the warning on. It outlasts any wait of up to 20 seconds that begins with the warning off. A longer wait can melt it and end with the warning off, so read `is_plug_melted` too.
 - **The calls.** A run begins with its setup's numbers. A movement, a gradient or a weight sets just what it names. A wait moves the clock by its seconds, leaves those settings alone, and gives the same engine as that many waits of one second.
 - **Refusals.** A setup, a shovelful, a movement, a gradient, a weight or a wait is refused exactly when it's out of range, or for a shovelful when the door is shut or the coal isn't there. A refusal changes nothing.
-- **Looking ahead** is refused exactly when the plug has melted, or the line or its second is out of range or order. Otherwise each thing in its answer is what comes of running the engine on for 900 seconds, with the driver and the good fireman doing just what NOTES.md says. So he runs short of nothing by starting at any second from now to the one that's told, and does run short by starting in the next. That a crew gets the same by the library's calls is only tested. Looking ahead can't change the run, since the compiler only lets it read.
-- **The look ahead's times.** `asked_at` is the run's second at the call. Counted from there, the time to start within never goes past the second to start by, and each time is rounded as said above. Putting those numbers into the line is only tested.
-- **Links.** Each shortage has a finding, whose links come greatest gain first. A link's cause is one for that supply, its times are before the worst moment, and any action that it names is in the run's record, no later than the link begins. It promises at least 25 kPa or 10 mm. Feeding for a fall is only named if the worst moment is on one, and just that link has a glass. That the right links are found, or any at all, is only tested.
-- **The choice of a link's times,** given the places where it may begin and end, and what the replays say of each choice. The gain is that of just the times chosen, and the injector isn't let off for those. The rest holds within the limit on movements above. Ending earlier would gain less, and so would beginning later, unless the injector would then be let off. Beginning earlier would add under 10 kPa or 4 mm. A choice is always made if putting things right from the very first stretch, or up to the very last, gains enough to be named, unless the injector is let off for some choice that gains enough. Harm that lies between stretches that did more good can be missed.
+- **Looking ahead** is refused exactly when the plug has melted, or the line or its second is out of range or order. Otherwise its answer is what comes of running the engine on for 15 minutes, with the driver and the good fireman doing just what NOTES.md says. If he starts at any second from now to `start_by`, nothing runs short in those 15 minutes. If he starts in the next second, something does. Nothing is promised after them, so a start in time may still run short later on the same hill. That a crew gets the same by the library's calls is only tested. Looking ahead can't change the run, since the compiler only lets it read.
+- **The look ahead's times.** `asked_at` is the run's second at the call. Counted from there, each time is rounded as "Call it" says, and the time to start within never goes past `start_by`. Putting those numbers into words is only tested.
+- **Links.** Each shortage that's found has a finding, whose links come greatest gain first. A link about steam has a cause of short steam, and one about water has a cause of low water. Its times are before the worst moment, and any action that it names is in the run's record, no later than the link begins. The gain that it states is at least 25 kPa or 10 mm. Feeding for a fall is only named if the worst moment is on one, and just that link gives a reading of the glass. It isn't proved that the right links are found, or any at all, or that a crew would get their gains.
+- **The search for a link's times.** It replays the run with a mistake put right between different times, and chooses one span. It never chooses one for which the injector is excused, as when its water was needed (NOTES.md has the excuses). The gain that it gives is the replay's for just that span. The replays, the excuses, the times that it has to choose from, and copying its choice into the link are only tested. Within the limit on movements that "Call it" gives, these are proved too:
+  - Ending earlier would gain less. So would beginning later, unless the injector would then be excused.
+  - Beginning earlier would add under 10 kPa or 4 mm.
+  - A span is chosen if one that begins with the mistake's first stretch, or ends with its last, gains enough to be named. The exception is when the injector is excused for some span that gains enough. Harm that lies between stretches that did more good can be missed.
 - No sum overflows and no index is out of range.
 
 These are about calls that return. That `look_ahead`, `shortages` and `debrief` finish, and how soon, is only tested.
@@ -103,7 +106,7 @@ These are about calls that return. That `look_ahead`, `shortages` and `debrief` 
 - Which reason a refusal gives, and the words of a finding or an outlook.
 - That a crew who drive a line and fire by the library's calls find what the look ahead told them, on drawn engines and lines, even if they take all the time that its words give them. And that it answers within half a second, with 10,000 sections after a day's run.
 - That the record and its replays are true to the run, and that the shortages are the right ones. On drawn runs, they have to match the readings of each second.
-- The rest of a link: finding the stretches and the movements in them, which action it names, what a replay gains, what it says of the feed, the glass, priming and the plug, and letting the injector off. On drawn trips and engines, a second crew puts right just what a link names, and has to get exactly its gain.
+- The rest of a link: finding the stretches and the movements in them, which action it names, what a replay gains, what it says of the feed, the glass, priming and the plug, and excusing the injector. On drawn trips and engines, a second crew applies a link's remedy, and has to get exactly its gain. That crew knows more than the words say: told to feed only with steam to spare, it still feeds at 100 mm or less. A crew that goes by those words alone can melt the plug (see REVIEWS.md).
 - The choice of a link's start beyond the limit on movements, and that an hour's shortage is debriefed within a second.
 - The lesson itself. lesson.tests draws hills from 1 in 100 to 1 in 30, trains from 18 to 712 tonnes, and thin and thick fires. A fireman who begins three to six minutes ahead, with no more coal or water, has to reach the summit sooner than one who waits, wherever that one runs short of steam and takes over four minutes. NOTES.md says where the lesson doesn't hold.
 
