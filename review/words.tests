@@ -103,3 +103,28 @@ test clock {
   605  => "10:05"
   7200 => "120:00"
 }
+
+// The lines that follow the summary, for a run's one shortage of a supply.
+fn lessons(run: Run, supply: Supply) -> List<Text> {
+  [finding] = run.debrief().filter(f => f.shortage.supply == supply) else panic("not just one")
+  text = describe(finding)
+  text.lines()[1..].map(line => "{line.trim()}")
+}
+
+test "a link says so if its gain allows for leaving the injector on at a low level" {
+  var run = Run.new(Setup {})
+  run.move(:door, 15)
+  run.move(:cutoff, 35)
+  run.move(:regulator, 100)
+  run.move(:injector, 100)
+  run.set_gradient(10)
+  for shovelful in 0..90 {
+    run.shovel(shovelful % 12, 5000)
+    run.advance(10)
+  }
+
+  expect run.shortages().map(shortage => shortage.worst.pressure_kpa) == [829]
+  expect lessons(run, :steam) == [
+    "From 0:21 to 14:58, the injector cooled a boiler that needed its heat (injector to 100% at 0:00). Feeding only while there was steam to spare would have left 108 kPa more. That allows for leaving the injector on whenever the level was 100 mm or less.",
+  ]
+}
