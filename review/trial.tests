@@ -3,10 +3,10 @@
 // the replays.
 
 import random
-import ../firing { Run, Setup }
+import ../firing { Run, Setup, describe_finding }
 import ../model/engine { Controls, Readings, Shovelful }
 import ../model/units { Gradient }
-import ./links { Link }
+import ./links { Finding, Link }
 import ./shortages { Shortage }
 
 // What the first crew did in one second.
@@ -218,11 +218,15 @@ fn draw_summit_trip(seed: u64) -> Trip {
   Trip { setup, turns }
 }
 
+// What a crew knows to do about the water, besides the remedy itself.
+data Feeding { leaves_on_when_low: Bool = true }
+
 // A crew that knows how to avoid one mistake.
 data Crew {
   run: Run,
   set_pressure: Int,
   cause: Cause,
+  feeding: Feeding = Feeding {},
 
   // The gradient at the worst moment of the shortage that they're to avoid.
   fall: Int,
@@ -238,6 +242,7 @@ data Crew {
   levels_left: List<Int> = [],
   has_fed_more: Bool = false,
   has_fed_earlier: Bool = false,
+  has_left_feed_on: Bool = false,
 
   plug_melted_at: Size? = none,
   primed_seconds: Set<Int> = Set(),
@@ -322,7 +327,9 @@ fn Crew.put_right(edit self) {
     :uneven_coal | :too_much_coal => {}
     :door_left_open => @run.move(:door, 25)
     :damper_shut => @run.move(:damper, 100)
-    :water_under_load => if now.true_level_mm > 100 { @run.move(:injector, 0) }
+    :water_under_load if @feeding.leaves_on_when_low and now.true_level_mm <= 100 =>
+      @has_left_feed_on = true
+    :water_under_load => @run.move(:injector, 0)
     :long_cutoff => @run.move(:cutoff, 40)
     :late_water | :unready_for_fall => @run.move(:injector, 100)
     :blowing_off => @run.move(:damper, 0)
@@ -355,9 +362,16 @@ fn first_crew(trip: Trip, cause: Cause, fall: Int = 0) -> Crew {
 }
 
 // A second crew, who are careful from one second to another, and stop at a third.
-fn second_crew(trip: Trip, first: Crew, shortage: Shortage, remedy: Remedy, until: Int) -> Crew {
+fn second_crew(
+  trip: Trip,
+  first: Crew,
+  shortage: Shortage,
+  remedy: Remedy,
+  until: Int,
+  feeding: Feeding = Feeding {},
+) -> Crew {
   Remedy { cause, from, to, may_prepare, may_correct, worst_gradient } = remedy
-  var crew = Crew.new(trip, cause, worst_gradient)
+  var crew = Crew { ..Crew.new(trip, cause, worst_gradient), feeding }
   for second, turn in trip.turns.first_items(until) {
     crew.take_turn(turn, is_careful: may_correct and from <= second <= to)
 
@@ -428,6 +442,84 @@ test "a crew that puts right just what a link names gets its gain" (seed: u64) {
     for link in finding.links {
       gain = gain_from(trip, first, finding.shortage, named_by(link, finding.shortage))
       expect (link.cause, link.gain) == (link.cause, gain)
+    }
+  }
+}
+
+// All that a volunteer learns from a link's line. He never sees its fields.
+data Lesson { remedy: Remedy, feeding: Feeding, gain: Int }
+
+table advice(cause: Cause) -> Str {
+  :late_coal        => "Building the fire sooner"
+  :uneven_coal      => "Firing the thinnest patch"
+  :too_much_coal    => "Letting it burn through"
+  :door_left_open   => "Closing it to a crack"
+  :damper_shut      => "Opening it"
+  :water_under_load => "Feeding only while there was steam to spare"
+  :long_cutoff      => "Shortening it"
+  :late_water       => "Feeding sooner"
+  :blowing_off      => "Shutting the damper"
+  :downhill         => "Level track"
+  :unready_for_fall => "Feeding for it"
+}
+
+// The second that a word such as "14:58," stands for, if it's a time.
+fn read_time(word: Str) -> Int? {
+  (minutes, seconds) = word.trim_suffix(",").trim_suffix(".").cut(':')
+  60 * (try minutes.to_int()) + (try (try seconds).to_int())
+}
+
+fn word_after(line: Str, phrase: Str) -> Str? { (try line.cut_text(phrase).1).words().first() }
+
+fn read_lesson(line: Str, shortage: Shortage) -> Lesson? {
+  gain = try word_after(line, " would have left ")
+  times = line.cut(',').0.words().filter_map(word => read_time(word))
+  remedy = Remedy {
+    cause: Cause.all.first_where(cause => line.contains(advice(cause))) else panic("no advice"),
+    from: times[0],
+    to: times[times.size - 1],
+    may_prepare: line.contains("That allows for filling the boiler beforehand."),
+    worst_gradient: shortage.worst.gradient,
+  }
+
+  feeding = Feeding {
+    leaves_on_when_low: line.contains(
+      "leaving the injector on whenever the level was 100 mm or less."
+    ),
+  }
+
+  Lesson { remedy, feeding, gain: gain.replace(",", "").to_int() else panic("no gain") }
+}
+
+fn lessons_of(finding: Finding) -> List<Lesson> {
+  text = describe_finding(finding)
+  lessons = text.lines().filter_map(line => read_lesson(line, finding.shortage))
+  expect lessons.size == finding.links.size
+  lessons
+}
+
+test "a crew that knows only a link's words and the notes gets its gain" (seed: u64) {
+  trip = each(draw_trip(seed), draw_odd_trip(seed), draw_hill_trip(seed), draw_summit_trip(seed))
+  first = first_crew(trip, :downhill)
+  for finding in first.run.debrief() {
+    (shortage, supply) = (finding.shortage, finding.shortage.supply)
+    for lesson in lessons_of(finding) {
+      crew =
+        second_crew(trip, first, shortage, lesson.remedy, shortage.worst.second, lesson.feeding)
+      gain = supply.amount(crew.run.readings()) - supply.amount(shortage.worst)
+      expect (lesson.remedy.cause, gain) == (lesson.remedy.cause, lesson.gain)
+    }
+  }
+}
+
+test "a link's words tell of just the feed that its remedy counts on" (seed: u64) {
+  trip = each(draw_trip(seed), draw_odd_trip(seed), draw_hill_trip(seed))
+  first = first_crew(trip, :downhill)
+  for finding in first.run.debrief() {
+    shortage = finding.shortage
+    for lesson in lessons_of(finding) {
+      crew = second_crew(trip, first, shortage, lesson.remedy, shortage.last.second + 300)
+      expect lesson.feeding == Feeding { leaves_on_when_low: crew.has_left_feed_on }
     }
   }
 }
