@@ -11,7 +11,7 @@
 5. A shortage is only blamed on something that really happened earlier, and that made it worse.
 6. On a hard hill, a sensible fireman who puts coal and water in minutes ahead gets the train up better than one who waits until they're needed. That isn't so of any coal or water that goes in early. Feeding early without steam to spare, filling the boiler until it primes, or heaping coal on a thick fire can be slower than waiting. A hill that the train can rush, or that leaves steam to spare, can go a few seconds either way. And unless the fire is well built, early water may add nothing to early coal, or cost some seconds.
 7. A number that is out of range is refused, and changes nothing.
-8. A crew that puts right just what a link names gets the gain that it promises.
+8. A crew that knows only a link's words and these notes gets the gain that it promises.
 9. A crew that drives a line as given, and starts as the good fireman by the time that the look ahead tells it, runs short of nothing in those 15 minutes.
 10. Looking ahead changes nothing in the run or its debrief.
 
@@ -26,14 +26,26 @@
 - A train that stalls is held, and never rolls back. Its wheels never slip.
 - A shortage is low water, or less than 85% of the set pressure with the regulator open. That's judged as each second ends, so a warning is a shortage only once a second has ended with it on.
 - A supply that runs short again within a minute is the same shortage.
-- Low water whose worst moment is on a fall has a cause of its own, beside the gradient: the boiler held too little for that fall. Its lapse is a second in which the gradient is higher than that fall's, the injector isn't full on, there's at least 90% of the set pressure, and the level would be under 100 mm on that fall and under 250 mm on level track. The remedy is the injector full on in such seconds, and the injector is the control at fault.
-- That link also gives the remedy's glass as the link's last second ends. It's what the crew would have seen, so shut cocks freeze it. It's told straight after the gain, before any word of priming or the plug.
+- To follow a link, a crew makes the same run again, with every real action at its real second. From the link's first second to its last, both included, and in any breaks between, they watch their own engine for the lapse below, once that second's actions are done. Where they see it, they use the remedy for that second alone, and then the real setting holds again. The gain is read as the clock reaches the worst moment. A level is the true level, and steam to spare is at least 90% of the set pressure.
+  - **Building the fire sooner.** The lapse is a grate with under 240 kg, once the last shovelful, if any, has had a second for each whole 500 g of it. The remedy is a further shovelful of 5,000 g on the thinnest patch. A shut door is opened for it, and shut again at once.
+  - **Firing the thinnest patch.** The lapse is a shovelful for a patch that already has over 8,000 g more than the thinnest. It goes on the thinnest instead.
+  - **Letting it burn through.** The lapse is a shovelful for a grate that already has over 480 kg. It stays in the bunker.
+  - **Closing it to a crack.** The lapse is a door over 25%, ten seconds or more after both its real opening past 25% and the last shovelful. The remedy is 25%.
+  - **Opening it.** The lapse is a damper under 70% with the regulator open. The remedy is 100%.
+  - **Feeding only while there was steam to spare.** The lapse is an injector that's on at all without steam to spare, with the regulator open. The remedy is to shut it off, but at a level of 100 mm or less it's left at its real setting. If that ever happens, the link says so straight after its gain.
+  - **Shortening it.** The lapse is a cutoff over 40% with the regulator open, at over 6,000 mm a second. The remedy is 40%.
+  - **Feeding sooner.** The lapse is a level under 100 mm with the injector not full on. The remedy is the injector full on.
+  - **Shutting the damper.** The lapse is a damper that's open at all, at 98% of the set pressure or more. The remedy is 0%.
+  - **Level track.** The lapse is a falling gradient. The remedy is a gradient of 0.
+  - **Feeding for it.** This is only for low water whose worst moment is on a fall. The lapse is a second in which the gradient is higher than that fall's, the injector isn't full on, there's steam to spare, and the level would be under 100 mm on that fall and under 250 mm on level track. The remedy is the injector full on, and the injector is the control at fault.
+- In those remedies, fresh and burning coal both count, the thinnest patch is the lowest-numbered on a tie, and a shovelful takes what's left in the bunker if that's less.
+- A link about too little water for a fall also gives the remedy's glass as the link's last second ends. It's what the crew would have seen, so shut cocks freeze it. It's told straight after the gain, before any word of priming or the plug.
 - A cause is named only if putting it right gives 25 kPa or 10 mm more at the shortage's worst moment. Each gain is for that cause alone, so gains don't add up.
 - A finding has one link at most for each cause. A link covers one or more stretches of that mistake, and says how many. Only a break of over a minute ends a stretch.
 - A link begins with a stretch, or within one at the first lapse from a movement on. That's a movement of the control at fault: the damper or the blower for a fire that's drawn hard, and the gradient for a fall. A link about coal only begins with a stretch, and every link ends with one.
 - The action that's named is the one that left the control where it was as the link begins. A blower that's off is never named.
 - A link about too little feed, or too little water for a fall, tells its action as "injector left at 20% from 1:00", whatever the setting, since that movement may have turned the feed up.
-- A link's gain comes from putting the mistake right within the link's own times, and at no other. The injector's remedy also feeds earlier, while there's steam to spare, and the link says so. That's left out if it would make the boiler prime before the worst moment.
+- A link's gain comes from putting the mistake right within the link's own times, and at no other. The injector's remedy also feeds earlier, if the link allows for "filling the boiler beforehand". That's the injector full on in each second with at least 95% of the set pressure and a level under 200 mm, from 15 minutes before the shortage began to the link's last second. It's left out if it would make the boiler prime before the worst moment.
 - A link begins as late as it can. All that it leaves out, of earlier stretches and of its own first, has to add less than 10 kPa or 4 mm, and not be needed for the cause to be named. So small lapses that only matter together are reported.
 - A link leaves out later stretches that add nothing to its gain.
 - In the debrief's replays, the driver and the gradients keep their real times, even if the train would have been further on.

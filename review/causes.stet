@@ -43,7 +43,7 @@ const door_seconds = 10
 
 // Millimetres over the firebox: what's worth having before a hill, and what leaves a margin.
 const well_filled_mm = 200
-const safe_level_mm = 100
+pub const safe_level_mm = 100
 
 // On level track. With any more, the boiler would prime.
 const fullest_mm = 250

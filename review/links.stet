@@ -51,6 +51,10 @@ pub data Link {
   // How full the glass would have looked as `to_second` ended, had the crew fed for a fall. Only
   // that cause has it.
   gauge_percent: Percent?,
+
+  // Whether the injector's remedy ever leaves it on without steam to spare, because the true level
+  // is 100 mm or less. A crew that shuts it off then too can melt the plug.
+  needs_feed_when_low: Bool,
 }
 
 pub spec fn Link.is_fair(self, shortage: Shortage, history: History) -> Bool {
@@ -158,6 +162,7 @@ fn link(cause: Cause, shortage: Shortage, history: History, before: Replay, now:
     } else {
       none
     },
+    needs_feed_when_low: trial.has_left_feed_on,
   }
 }
 

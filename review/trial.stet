@@ -31,6 +31,9 @@ pub type Trial {
   // Whether the corrected run has been fed more than the real one, to keep its level up.
   pub readonly is_topped_up: Bool = false,
 
+  // Whether it has left the injector on without steam to spare, because the level was low.
+  pub readonly has_left_feed_on: Bool = false,
+
   // Whether it has done anything to prepare, and whether it has primed when the real run didn't.
   pub readonly has_prepared: Bool = false,
   pub readonly has_primed: Bool = false,
@@ -78,7 +81,14 @@ fn Trial.step(edit self, history: History) {
     @corrected.apply(action)
   }
 
-  if cause.supply == :steam and cause != :water_under_load { @top_up_water() }
+  if cause == :water_under_load {
+    // Only a low level keeps the correction from shutting the injector.
+    if is_careful and cause.is_at_work(@corrected, @remedy.worst_gradient) {
+      @has_left_feed_on = true
+    }
+  } else if cause.supply == :steam {
+    @top_up_water()
+  }
 
   @corrected.engine.step()
   @real.engine.step()

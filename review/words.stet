@@ -4,7 +4,7 @@ must only panic explicitly
 
 import ../model/boiler { injector_kpa }
 import ../model/engine { Action }
-import ./causes { Cause }
+import ./causes { Cause, safe_level_mm }
 import ./history { Deed }
 import ./links { Finding, Link }
 import ./shortages { Shortage, Supply }
@@ -83,6 +83,12 @@ fn glass(link: Link) -> Text {
 // What else the gain counts on, and what it would have cost.
 fn provisos(link: Link) -> Text {
   var text = ""
+  if link.needs_feed_when_low {
+    text.add(
+      " That allows for leaving the injector on whenever the level was {safe_level_mm} mm or less."
+    )
+  }
+
   if link.needs_more_feed {
     text.add(" That allows for more feed, to keep the level up.")
   }

@@ -69,6 +69,7 @@ test "too little feed is told as a setting that was left, and any other cause as
     would_prime: false,
     plug_melts_at: none,
     gauge_percent: none,
+    needs_feed_when_low: false,
   }
 
   is_too_little = cause is :late_water | :unready_for_fall
