@@ -129,3 +129,23 @@ test "a link says so if its gain allows for leaving the injector on at a low lev
     "From 0:21 to 14:58, the injector cooled a boiler that needed its heat (injector to 100% at 0:00). Feeding only while there was steam to spare would have left 108 kPa more. That allows for leaving the injector on whenever the level was 100 mm or less.",
   ]
 }
+
+test "a link says from when more feed is needed, if that's after the worst moment" {
+  var run = Run.new(Setup { level_mm: 100, each_patch_g: 22_000, train_kg: 120_000 })
+  run.move(:door, 15)
+  run.move(:cutoff, 35)
+  run.move(:regulator, 60)
+  run.set_gradient(15)
+  run.move(:damper, 10)
+  run.advance(180)
+  run.set_gradient(-20)
+  run.move(:regulator, 0)
+  run.move(:brake, 12)
+
+  told = "From 0:00 to 2:59, the damper starved the fire of air (damper to 10% at 0:00). Opening it would have left 384 kPa more."
+  expect lessons(run, :steam) == [told]
+
+  run.advance(300)
+  expect lessons(run, :steam)
+    == ["{told} More feed would have been needed from 3:00, to keep the level up."]
+}
