@@ -218,8 +218,37 @@ fn draw_summit_trip(seed: u64) -> Trip {
   Trip { setup, turns }
 }
 
+// A short climb with a starved fire and no feed, and then a fall that all but bares the firebox. A
+// better fire would have left less water for it.
+fn draw_starved_trip(seed: u64) -> Trip {
+  var rng = random.new(seed)
+  setup = Setup { level_mm: rng.between(90, 130), each_patch_g: 22_000, train_kg: 120_000 }
+  up = Controls {
+    regulator: rng.between(50, 80),
+    cutoff: 35,
+    damper: pick(edit rng, [10, 30, 100]),
+    door: pick(edit rng, [15, 100]),
+  }
+
+  climb = Turn { controls: up, gradient: 15, train_kg: setup.train_kg, shovelful: none }
+  var turns = List.filled(rng.between(120, 240), climb)
+  down = Controls { ..up, regulator: 0, brake: 12 }
+  turns.grow_by(rng.between(1, 400), Turn {
+    ..climb,
+    controls: down,
+    gradient: -rng.between(10, 25),
+  })
+
+  Trip { setup, turns }
+}
+
 // What a crew knows to do about the water, besides the remedy itself.
-data Feeding { leaves_on_when_low: Bool = true }
+data Feeding {
+  leaves_on_when_low: Bool = true,
+
+  // The second from which they make up the water that a better fire boils away, if they ever do.
+  makes_up_from: Int? = 0,
+}
 
 // A crew that knows how to avoid one mistake.
 data Crew {
@@ -237,10 +266,10 @@ data Crew {
   // The seconds in which they saw that mistake, whether or not they put it right.
   lapses: List<Int> = [],
 
-  // The true level as each second began and ended, and whether they ever had to make it up.
+  // The true level as each second began and ended, and when they first had to make it up.
   levels_found: List<Int> = [],
   levels_left: List<Int> = [],
-  has_fed_more: Bool = false,
+  fed_more_at: Int? = none,
   has_fed_earlier: Bool = false,
   has_left_feed_on: Bool = false,
 
@@ -383,12 +412,14 @@ fn second_crew(
         crew.run.move(:injector, 100)
         if now.controls.injector < 100 and now.water_g.tank > 0 { crew.has_fed_earlier = true }
       }
-    } else if cause.supply == :steam {
+    } else if cause.supply == :steam and feeding.makes_up_from is some(at) and at <= second {
       // They make up the extra water that a better fire boils away, at once if they're warned.
       shortfall = first.levels_found[second] - now.true_level_mm
       if shortfall > 20 or (now.is_water_low and shortfall > 0) {
         crew.run.move(:injector, 100)
-        if now.controls.injector < 100 and now.water_g.tank > 0 { crew.has_fed_more = true }
+        if now.controls.injector < 100 and now.water_g.tank > 0 {
+          crew.fed_more_at = crew.fed_more_at else second
+        }
       }
     }
 
@@ -447,7 +478,7 @@ test "a crew that puts right just what a link names gets its gain" (seed: u64) {
 }
 
 // All that a volunteer learns from a link's line. He never sees its fields.
-data Lesson { remedy: Remedy, feeding: Feeding, gain: Int }
+data Lesson { remedy: Remedy, feeding: Feeding, gain: Int, plug_melts_at: Int? }
 
 table advice(cause: Cause) -> Str {
   :late_coal        => "Building the fire sooner"
@@ -471,6 +502,8 @@ fn read_time(word: Str) -> Int? {
 
 fn word_after(line: Str, phrase: Str) -> Str? { (try line.cut_text(phrase).1).words().first() }
 
+fn time_after(line: Str, phrase: Str) -> Int? { read_time(try word_after(line, phrase)) }
+
 fn read_lesson(line: Str, shortage: Shortage) -> Lesson? {
   gain = try word_after(line, " would have left ")
   times = line.cut(',').0.words().filter_map(word => read_time(word))
@@ -486,9 +519,19 @@ fn read_lesson(line: Str, shortage: Shortage) -> Lesson? {
     leaves_on_when_low: line.contains(
       "leaving the injector on whenever the level was 100 mm or less."
     ),
+    makes_up_from: if line.contains("That allows for more feed") {
+      0
+    } else {
+      time_after(line, "More feed would have been needed from ")
+    },
   }
 
-  Lesson { remedy, feeding, gain: gain.replace(",", "").to_int() else panic("no gain") }
+  Lesson {
+    remedy,
+    feeding,
+    gain: gain.replace(",", "").to_int() else panic("no gain"),
+    plug_melts_at: time_after(line, "the fusible plug would have melted at "),
+  }
 }
 
 fn lessons_of(finding: Finding) -> List<Lesson> {
@@ -512,14 +555,37 @@ test "a crew that knows only a link's words and the notes gets its gain" (seed: 
   }
 }
 
+test "and that crew is warned just when it would melt a plug that really held" (seed: u64) {
+  trip = each(draw_trip(seed), draw_odd_trip(seed), draw_hill_trip(seed), draw_starved_trip(seed))
+  first = first_crew(trip, :downhill)
+  for finding in first.run.debrief() {
+    shortage = finding.shortage
+    for lesson in lessons_of(finding) {
+      crew = second_crew(
+        trip,
+        first,
+        shortage,
+        lesson.remedy,
+        shortage.last.second + 300,
+        lesson.feeding,
+      )
+      is_sooner = crew.plug_melted_at is some(at) and at < (first.plug_melted_at else at + 1)
+      expect lesson.plug_melts_at == if is_sooner { crew.plug_melted_at } else { none }
+    }
+  }
+}
+
 test "a link's words tell of just the feed that its remedy counts on" (seed: u64) {
-  trip = each(draw_trip(seed), draw_odd_trip(seed), draw_hill_trip(seed))
+  trip = each(draw_trip(seed), draw_odd_trip(seed), draw_hill_trip(seed), draw_starved_trip(seed))
   first = first_crew(trip, :downhill)
   for finding in first.run.debrief() {
     shortage = finding.shortage
     for lesson in lessons_of(finding) {
       crew = second_crew(trip, first, shortage, lesson.remedy, shortage.last.second + 300)
-      expect lesson.feeding == Feeding { leaves_on_when_low: crew.has_left_feed_on }
+      expect lesson.feeding == Feeding {
+        leaves_on_when_low: crew.has_left_feed_on,
+        makes_up_from: crew.fed_more_at.map(at => if at < shortage.worst.second { 0 } else { at }),
+      }
     }
   }
 }
@@ -532,7 +598,7 @@ test "a link asks for more or earlier feed just when that crew had to give it" (
       shortage = finding.shortage
       remedy = remedy_for(trip, first, shortage, link.cause, link.from_second, link.to_second)
       crew = second_crew(trip, first, shortage, remedy, shortage.worst.second)
-      expect (link.cause, link.needs_more_feed) == (link.cause, crew.has_fed_more)
+      expect (link.cause, link.needs_more_feed) == (link.cause, crew.fed_more_at is not none)
       expect link.needs_earlier_feed == crew.has_fed_earlier
     }
   }
