@@ -11,7 +11,7 @@
 5. A shortage is only blamed on something that really happened earlier, and that made it worse.
 6. On a hard hill, a sensible fireman who puts coal and water in minutes ahead gets the train up better than one who waits until they're needed. That isn't so of any coal or water that goes in early. Feeding early without steam to spare, filling the boiler until it primes, or heaping coal on a thick fire can be slower than waiting. A hill that the train can rush, or that leaves steam to spare, can go a few seconds either way. And unless the fire is well built, early water may add nothing to early coal, or cost some seconds.
 7. A number that is out of range is refused, and changes nothing.
-8. A crew that knows only a link's words and these notes gets the gain that it promises.
+8. A crew that knows only a link's words and these notes gets the gain that it promises. If they'd melt a plug that really held, by five minutes after the shortage, the link warns them.
 9. A crew that drives a line as given, and starts as the good fireman by the time that the look ahead tells it, runs short of nothing in those 15 minutes.
 10. Looking ahead changes nothing in the run or its debrief.
 
@@ -49,11 +49,12 @@
 - A link begins as late as it can. All that it leaves out, of earlier stretches and of its own first, has to add less than 10 kPa or 4 mm, and not be needed for the cause to be named. So small lapses that only matter together are reported.
 - A link leaves out later stretches that add nothing to its gain.
 - In the debrief's replays, the driver and the gradients keep their real times, even if the train would have been further on.
-- The feed is the real run's too, unless a remedy for steam begins a second with its level over 20 mm below the real run's, or below it at all with its own warning on. The injector is then full on for that second, and the link says so if that was before the worst moment. It doesn't mention feed that's only needed later, though the check on the plug counts on that. Only a link about the injector ever counts on feeding less.
+- The feed is the real run's too, unless a remedy for steam begins a second with its level over 20 mm below the real run's, or below it at all with its own warning on. The injector is then full on for that second. That goes on past the link's times, for as long as the plug is checked, but never for a link about the injector, which is the only one to count on feeding less.
+- If that extra feed begins before the worst moment, the link says "That allows for more feed". If it begins later, the link gives its first second, as "More feed would have been needed from 3:00". A second in which the injector is full on already, or the tank is empty, isn't extra feed.
 - The injector isn't blamed for a steam shortage if feeding differently would have left the water low, and lower than it really was, up to five minutes after the shortage.
 - Nor is it blamed unless shutting it off within the link's times is itself worth 10 kPa, with or without the earlier feed.
 - If either of those lets the injector off at the latest start, the link begins at the latest where neither does. That start still has to gain 25 kPa, and fall short of the best by less than 10. With no such start, the injector is let off altogether.
-- Any other remedy is named even if it would have melted the plug by five minutes after the shortage. If the real plug was whole at that moment, the link says so, and when. It says so too if the remedy would have made the boiler prime before the worst moment.
+- A remedy's plug is checked until five minutes after the shortage's last second, or until the debrief if that's sooner. Any remedy but the injector's is named even if it would have melted the plug by then. If the real plug was whole at that moment, the link says so, and when. It says so too if the remedy would have made the boiler prime before the worst moment.
 - A look ahead covers the run's next 900 seconds. While the driver follows its line, each second begins with the gradient, regulator, cutoff and brake set by the last section that the train has reached. Before then, or with none reached, they stay as they are. Left alone, nothing else is touched.
 - Once the good fireman starts, he does this every second, after the driver:
   - The door is at 15% and the damper at 100%. The blower is full on under 95% of the set pressure, and otherwise off.

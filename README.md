@@ -67,7 +67,7 @@ int main(void) {
 - `firing_Run_look_ahead` takes a line of sections, and the second from which the driver follows it. It says that the next 15 minutes are `clear`, or what runs short if left alone, and then either the second to start by (`in_time`) or what runs short even so (`too_late`). The run doesn't keep the line, so the trainer still sets the gradient and drives. NOTES.md says what the good fireman does. It tries each start in turn, which takes up to about 0.13 seconds, so don't ask in every frame.
 - An outlook's seconds are exact, and on the run's clock. `firing_describe_outlook` puts it into words, and tells each time from the second of asking, which `in_time` and `too_late` hold as `asked_at`. A time under a minute is exact. From a minute up, a shortage is told to the nearest minute, but the time to start within is rounded down. A trainer that has its own words should round that down too, since a start even a second after `start_by` runs short.
 - The debrief runs the quarter of an hour before each shortage again, with one thing put right at a time, and names what would have helped. A link's gain comes from just its own times, and `stretch_count` says how many stretches those touch. It may begin partway through one, where the control at fault or the gradient moved again, and then names that setting.
-- The findings are plain structs. A trainer that has its own words should also tell what a remedy needs (`needs_feed_when_low`, `needs_more_feed`, `needs_earlier_feed`) and what it would cost (`would_prime`, `plug_melts_at`). A link about too little water for a fall (`unready_for_fall`) also has the remedy's glass, in `gauge_percent`.
+- The findings are plain structs. A trainer that has its own words should also tell what a remedy needs (`needs_feed_when_low`, `needs_more_feed`, `more_feed_from`, `needs_earlier_feed`) and what it would cost (`would_prime`, `plug_melts_at`). A link about too little water for a fall (`unready_for_fall`) also has the remedy's glass, in `gauge_percent`.
 - Shortages are judged as each second ends. If a new gradient brings the warning, advance a second before the debrief.
 - There's a limit on the movements within stretches that are tried as a link's start. For each cause and shortage, it's 400,000 divided by the seconds that are replayed, which run from a quarter of an hour before the shortage (or from 0:00) to its worst moment. That's 400 movements for 1,000 seconds, and 89 for a shortage of an hour. With more than that, about that many are tried, evenly spread, and the start of every stretch. The link's end is then settled, and its start is moved by smaller and smaller steps. Its gain is still exact, but it may begin earlier or later than it should, and a cause that's barely worth naming may be missed. With a control that moves every second, a shortage of an hour takes up to about 0.6 seconds, and a brief one about 0.05.
 - A debrief's time grows with the square of the stretches before one shortage. With several mistakes that each come back every minute or two, one that lasts an hour takes about 0.3 seconds, and one that lasts eight hours about 12.
@@ -106,7 +106,7 @@ These are about calls that return. That `look_ahead`, `shortages` and `debrief` 
 - Which reason a refusal gives, and the words of a finding or an outlook.
 - That a crew who drive a line and fire by the library's calls find what the look ahead told them, on drawn engines and lines, even if they take all the time that its words give them. And that it answers within half a second, with 10,000 sections after a day's run.
 - That the record and its replays are true to the run, and that the shortages are the right ones. On drawn runs, they have to match the readings of each second.
-- The rest of a link: finding the stretches and the movements in them, which action it names, what a replay gains, what it says of the feed, the glass, priming and the plug, and excusing the injector. On drawn trips and engines, a second crew applies a link's remedy, and has to get exactly its gain. So does a crew that knows only the link's words and NOTES.md.
+- The rest of a link: finding the stretches and the movements in them, which action it names, what a replay gains, what it says of the feed, the glass, priming and the plug, and excusing the injector. On drawn trips and engines, a second crew applies a link's remedy, and has to get exactly its gain. So does a crew that knows only the link's words and NOTES.md, and it has to be warned just when it would melt a plug that really held.
 - The choice of a link's start beyond the limit on movements, and that an hour's shortage is debriefed within a second.
 - The lesson itself. lesson.tests draws hills from 1 in 100 to 1 in 30, trains from 18 to 712 tonnes, and thin and thick fires. A fireman who begins three to six minutes ahead, with no more coal or water, has to reach the summit sooner than one who waits, wherever that one runs short of steam and takes over four minutes. NOTES.md says where the lesson doesn't hold.
 

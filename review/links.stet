@@ -55,6 +55,10 @@ pub data Link {
   // Whether the injector's remedy ever leaves it on without steam to spare, because the true level
   // is 100 mm or less. A crew that shuts it off then too can melt the plug.
   needs_feed_when_low: Bool,
+
+  // The first second of such feed as `needs_more_feed` tells of, if it's only needed once the worst
+  // moment has come. The gain doesn't count on it then, but the plug's safety does.
+  more_feed_from: Size?,
 }
 
 pub spec fn Link.is_fair(self, shortage: Shortage, history: History) -> Bool {
@@ -143,7 +147,7 @@ fn link(cause: Cause, shortage: Shortage, history: History, before: Replay, now:
 
   (first, last) = (parts[blamed.first], parts[blamed.last])
   var trial = try_remedy(cause, first, last, shortage, history, before)
-  (needs_more_feed, would_prime) = (trial.is_topped_up, trial.has_primed)
+  (needs_more_feed, would_prime) = (trial.topped_up_at is not none, trial.has_primed)
   trial.run_until(checked_until, history)
 
   Link {
@@ -163,6 +167,7 @@ fn link(cause: Cause, shortage: Shortage, history: History, before: Replay, now:
       none
     },
     needs_feed_when_low: trial.has_left_feed_on,
+    more_feed_from: if needs_more_feed { none } else { trial.topped_up_at },
   }
 }
 

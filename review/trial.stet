@@ -28,8 +28,9 @@ pub type Trial {
   pub readonly real: Replay,
   pub readonly corrected: Replay,
 
-  // Whether the corrected run has been fed more than the real one, to keep its level up.
-  pub readonly is_topped_up: Bool = false,
+  // The first second in which the corrected run was fed more than the real one, to keep its level
+  // up.
+  pub readonly topped_up_at: Size? = none,
 
   // Whether it has left the injector on without steam to spare, because the level was low.
   pub readonly has_left_feed_on: Bool = false,
@@ -113,7 +114,7 @@ fn Trial.top_up_water(edit self) {
   is_far_lower = @real.engine.true_level_mm() - now.true_level_mm() > noticed_mm
   if can_feed_more and (is_far_lower or @is_low_and_lower()) {
     @set(:move(Movement { control: :injector, percent: 100 }))
-    @is_topped_up = true
+    if @topped_up_at is none { @topped_up_at = @real.engine.second }
   }
 }
 

@@ -93,6 +93,10 @@ fn provisos(link: Link) -> Text {
     text.add(" That allows for more feed, to keep the level up.")
   }
 
+  if link.more_feed_from is some(second) {
+    text.add(" More feed would have been needed from {clock(second)}, to keep the level up.")
+  }
+
   if link.needs_earlier_feed { text.add(" That allows for filling the boiler beforehand.") }
   if link.would_prime {
     text.add(

@@ -70,6 +70,7 @@ test "too little feed is told as a setting that was left, and any other cause as
     plug_melts_at: none,
     gauge_percent: none,
     needs_feed_when_low: false,
+    more_feed_from: none,
   }
 
   is_too_little = cause is :late_water | :unready_for_fall

@@ -154,6 +154,53 @@ static void a_remedy_that_would_melt_the_plug_says_when(void) {
   firing_drop_Run(&run);
 }
 
+// The injector stays on all the way up a hill, with too little water to shut it off for long.
+static void a_link_holds_the_feed_that_it_keeps_at_a_low_level(void) {
+  firing_Run run = begin(firing_usual_setup());
+  ACCEPTED(firing_Run_move(&run, firing_Control_door, 15));
+  ACCEPTED(firing_Run_move(&run, firing_Control_cutoff, 35));
+  ACCEPTED(firing_Run_move(&run, firing_Control_regulator, 100));
+  ACCEPTED(firing_Run_move(&run, firing_Control_injector, 100));
+  ACCEPTED(firing_Run_set_gradient(&run, 10));
+  for (int shovelful = 0; shovelful < 90; shovelful++) {
+    ACCEPTED(firing_Run_shovel(&run, shovelful % firing_patch_count, 5000));
+    ACCEPTED(firing_Run_advance(&run, 10));
+  }
+
+  firing_FindingList findings = firing_Run_debrief(&run);
+  EXPECT(findings.size == 1 && findings.data[0].links.size == 1);
+  const firing_Link *link = &findings.data[0].links.data[0];
+  EXPECT(link->needs_feed_when_low && !link->more_feed_from.is_some);
+  firing_drop_FindingList(&findings);
+  firing_drop_Run(&run);
+}
+
+static void a_link_holds_the_second_from_which_it_needs_more_feed(void) {
+  firing_Setup setup = firing_usual_setup();
+  setup.level_mm = 100;
+  setup.each_patch_g = 22000;
+  setup.train_kg = 120000;
+  firing_Run run = begin(setup);
+  ACCEPTED(firing_Run_move(&run, firing_Control_door, 15));
+  ACCEPTED(firing_Run_move(&run, firing_Control_cutoff, 35));
+  ACCEPTED(firing_Run_move(&run, firing_Control_regulator, 60));
+  ACCEPTED(firing_Run_move(&run, firing_Control_damper, 10));
+  ACCEPTED(firing_Run_set_gradient(&run, 15));
+  ACCEPTED(firing_Run_advance(&run, 180));
+  ACCEPTED(firing_Run_set_gradient(&run, -20));
+  ACCEPTED(firing_Run_move(&run, firing_Control_regulator, 0));
+  ACCEPTED(firing_Run_move(&run, firing_Control_brake, 12));
+  ACCEPTED(firing_Run_advance(&run, 300));
+
+  firing_FindingList findings = firing_Run_debrief(&run);
+  EXPECT(findings.size == 2 && findings.data[0].links.size == 1);
+  const firing_Link *link = &findings.data[0].links.data[0];
+  EXPECT(link->more_feed_from.is_some && link->more_feed_from.value == 180);
+  EXPECT(!link->needs_more_feed && !link->needs_feed_when_low);
+  firing_drop_FindingList(&findings);
+  firing_drop_Run(&run);
+}
+
 // Shortages come as often as they can be told apart, each with fifteen stretches before it.
 static void a_day_of_shortages_is_explained(void) {
   firing_Setup setup = {.set_pressure_kpa = 1550, .level_mm = 90};
@@ -371,6 +418,8 @@ int main(void) {
   a_link_about_a_fall_gives_the_glass();
   small_lapses_share_a_link();
   a_remedy_that_would_melt_the_plug_says_when();
+  a_link_holds_the_feed_that_it_keeps_at_a_low_level();
+  a_link_holds_the_second_from_which_it_needs_more_feed();
   the_hill_is_seen_ahead();
   a_long_line_is_answered_within_half_a_second();
   a_day_of_shortages_is_explained();
