@@ -150,3 +150,33 @@ test "a link says from when more feed is needed, if that's after the worst momen
   expect lessons(run, :steam)
     == ["{told} More feed would have been needed from 3:00, to keep the level up."]
 }
+
+test "an injector that's left on in the station is blamed" {
+  var run = Run.new(Setup {})
+  run.move(:injector, 100)
+  run.advance(240)
+  run.move(:injector, 0)
+  run.move(:cutoff, 35)
+  run.move(:regulator, 30)
+  run.advance(240)
+  expect run.shortages().map(s => (s.worst.pressure_kpa, s.worst.second)) == [(1016, 270)]
+  expect lessons(run, :steam) == [
+    "From 0:25 to 3:59, the injector cooled a boiler that needed its heat (injector to 100% at 0:00). Feeding only while there was steam to spare would have left 369 kPa more.",
+  ]
+}
+
+test "so is a damper that's left shut there without steam to spare" {
+  var run = Run.new(Setup { pressure_kpa: 1200, each_patch_g: 25_000 })
+  run.move(:door, 15)
+  run.move(:cutoff, 35)
+  run.move(:blower, 50)
+  run.move(:damper, 0)
+  run.advance(480)
+  run.move(:damper, 100)
+  run.move(:regulator, 40)
+  run.advance(240)
+  expect run.shortages().map(s => (s.worst.pressure_kpa, s.worst.second)) == [(1193, 496)]
+  expect lessons(run, :steam) == [
+    "From 0:00 to 7:59, the damper starved the fire of air (damper to 0% at 0:00). Opening it would have left 332 kPa more. More feed would have been needed from 9:20, to keep the level up.",
+  ]
+}
