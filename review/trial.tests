@@ -242,6 +242,35 @@ fn draw_starved_trip(seed: u64) -> Trip {
   Trip { setup, turns }
 }
 
+// Some minutes of standing or coasting, in which the crew may feed or shut the damper whatever the
+// pressure, and then a start with neither mistake.
+fn draw_station_trip(seed: u64) -> Trip {
+  var rng = random.new(seed), turns = List<Turn>()
+  setup = Setup {
+    pressure_kpa: rng.between(1200, 1550),
+    level_mm: rng.between(80, 180),
+    each_patch_g: pick(edit rng, [12_000, 25_000]),
+  }
+
+  away = Controls { regulator: rng.between(30, 60), cutoff: 35, door: 15 }
+  leaving = Turn { controls: away, gradient: 0, train_kg: setup.train_kg, shovelful: none }
+  gradient = pick(edit rng, [0, 0, -5])
+  for _ in 0..rng.between(1, 3) {
+    controls = Controls {
+      ..away,
+      regulator: 0,
+      damper: pick(edit rng, [0, 0, 69, 100]),
+      blower: pick(edit rng, [0, 50]),
+      injector: pick(edit rng, [0, 0, 40, 100]),
+    }
+
+    turns.grow_by(rng.between(60, 240), Turn { ..leaving, controls, gradient })
+  }
+
+  turns.grow_by(rng.between(10, 120), leaving)
+  Trip { setup, turns }
+}
+
 // What a crew knows to do about the water, besides the remedy itself.
 data Feeding {
   leaves_on_when_low: Bool = true,
@@ -263,6 +292,10 @@ data Crew {
   door_used_at: Int = 0,
   free_to_fire_at: Int = 0,
 
+  // The pressure as each second began, and for a second crew, as the first crew had it.
+  pressures_found: List<Int> = [],
+  real_pressures: List<Int> = [],
+
   // The seconds in which they saw that mistake, whether or not they put it right.
   lapses: List<Int> = [],
 
@@ -281,12 +314,24 @@ fn Crew.new(trip: Trip, cause: Cause, fall: Int = 0) -> Crew {
   Crew { run: Run.new(trip.setup), set_pressure: trip.setup.set_pressure_kpa, cause, fall }
 }
 
+fn Crew.after(
+  first: Crew,
+  trip: Trip,
+  cause: Cause,
+  fall: Int,
+  feeding: Feeding = Feeding {},
+) -> Crew {
+  Crew { ..Crew.new(trip, cause, fall), feeding, real_pressures: first.pressures_found }
+}
+
 fn Crew.has_pressure(self, percent: Int) -> Bool {
   100 * @run.readings().pressure_kpa >= percent * @set_pressure
 }
 
 fn Crew.wait(edit self) {
-  @levels_found.push(@run.readings().true_level_mm)
+  found = @run.readings()
+  @levels_found.push(found.true_level_mm)
+  @pressures_found.push(found.pressure_kpa)
   @run.advance(1)
   now = @run.readings()
   @levels_left.push(now.true_level_mm)
@@ -332,8 +377,11 @@ fn Crew.sees_mistake(self) -> Bool {
     :late_coal => now.coal_g.grate < 240_000 and now.second >= @free_to_fire_at
     :uneven_coal | :too_much_coal => false
     :door_left_open => set.door > 25 and now.second >= @door_used_at + 10
-    :damper_shut => is_steaming and set.damper < 70
-    :water_under_load => is_steaming and set.injector > 0 and not @has_pressure(90)
+    :damper_shut => {
+      real_kpa = @real_pressures.get(now.second) else now.pressure_kpa
+      set.damper < 70 and (is_steaming or 10 * real_kpa < 9 * @set_pressure)
+    }
+    :water_under_load => set.injector > 0 and not @has_pressure(90)
     :long_cutoff => is_steaming and set.cutoff > 40 and now.speed_mm_per_s > 6000
     :late_water => set.injector < 100 and now.true_level_mm < 100
     :blowing_off => set.damper > 0 and @has_pressure(98)
@@ -400,7 +448,7 @@ fn second_crew(
   feeding: Feeding = Feeding {},
 ) -> Crew {
   Remedy { cause, from, to, may_prepare, may_correct, worst_gradient } = remedy
-  var crew = Crew { ..Crew.new(trip, cause, worst_gradient), feeding }
+  var crew = Crew.after(first, trip, cause, worst_gradient, feeding)
   for second, turn in trip.turns.first_items(until) {
     crew.take_turn(turn, is_careful: may_correct and from <= second <= to)
 
@@ -542,7 +590,14 @@ fn lessons_of(finding: Finding) -> List<Lesson> {
 }
 
 test "a crew that knows only a link's words and the notes gets its gain" (seed: u64) {
-  trip = each(draw_trip(seed), draw_odd_trip(seed), draw_hill_trip(seed), draw_summit_trip(seed))
+  set_time_limit(120s)
+  trip = each(
+    draw_trip(seed),
+    draw_odd_trip(seed),
+    draw_hill_trip(seed),
+    draw_summit_trip(seed),
+    draw_station_trip(seed),
+  )
   first = first_crew(trip, :downhill)
   for finding in first.run.debrief() {
     (shortage, supply) = (finding.shortage, finding.shortage.supply)
@@ -663,6 +718,16 @@ test "many of the drawn summits are blamed on the feed before them" {
   expect blamed.count(is_blamed => is_blamed) >= 15
 }
 
+test "many of the drawn waits are blamed on the injector, and many on the damper" {
+  cause = each(Cause.water_under_load, :damper_shut)
+  blamed = List.filled_by(40, seed => {
+    findings = first_crew(draw_station_trip(u64(seed)), :downhill).run.debrief()
+    findings.any(finding => finding.links.any(link => link.cause == cause))
+  })
+
+  expect blamed.count(is_blamed => is_blamed) >= 8
+}
+
 // Whether a control that's set like this has a part in a mistake.
 table is_at_fault(cause: Cause, control: Control, percent: Int) -> Bool {
   :door_left_open   | :door              | 26..=100 => true
@@ -768,6 +833,10 @@ test "that holds over a summit" (seed: u64) {
   expect_links_to_match_the_harm(draw_summit_trip(seed))
 }
 
+test "that holds in the station and while coasting" (seed: u64) {
+  expect_links_to_match_the_harm(draw_station_trip(seed))
+}
+
 test "that holds on trips where only being careful after the last lapse would gain enough" {
   expect_links_to_match_the_harm(draw_trip(each(1325, 3347, 5431)))
 }
@@ -811,7 +880,14 @@ fn expect_links_to_match_the_harm(trip: Trip) {
 test "the injector is let off just for water that was needed, or that cost next to nothing" (
   seed: u64,
 ) {
-  trip = each(draw_trip(seed), draw_odd_trip(seed), draw_hill_trip(seed), draw_sipping_trip(seed))
+  set_time_limit(120s)
+  trip = each(
+    draw_trip(seed),
+    draw_odd_trip(seed),
+    draw_hill_trip(seed),
+    draw_sipping_trip(seed),
+    draw_station_trip(seed),
+  )
   first = first_crew(trip, :water_under_load)
   for finding in first.run.debrief().filter(finding => finding.shortage.supply == :steam) {
     shortage = finding.shortage
@@ -912,12 +988,13 @@ test "a link begins and ends with stretches that made things worse" (seed: u64) 
 }
 
 fn expect_gains_with_the_same_feed(trip: Trip) {
-  for finding in first_crew(trip, :downhill).run.debrief() {
+  first = first_crew(trip, :downhill)
+  for finding in first.run.debrief() {
     shortage = finding.shortage
     for link in finding.links {
       if link.needs_earlier_feed or link.needs_more_feed { continue }
 
-      var crew = Crew.new(trip, link.cause, shortage.worst.gradient)
+      var crew = Crew.after(first, trip, link.cause, shortage.worst.gradient)
       for second, turn in trip.turns[..shortage.worst.second] {
         crew.take_turn(turn, is_careful: link.from_second <= second <= link.to_second)
         crew.run.advance(1)
