@@ -31,8 +31,8 @@
   - **Firing the thinnest patch.** The lapse is a shovelful for a patch that already has over 8,000 g more than the thinnest. It goes on the thinnest instead.
   - **Letting it burn through.** The lapse is a shovelful for a grate that already has over 480 kg. It stays in the bunker.
   - **Closing it to a crack.** The lapse is a door over 25%, ten seconds or more after both its real opening past 25% and the last shovelful. The remedy is 25%.
-  - **Opening it.** The lapse is a damper under 70% with the regulator open. The remedy is 100%.
-  - **Feeding only while there was steam to spare.** The lapse is an injector that's on at all without steam to spare, with the regulator open. The remedy is to shut it off, but at a level of 100 mm or less it's left at its real setting. If that ever happens, the link says so straight after its gain.
+  - **Opening it.** The lapse is a damper under 70%, with the regulator open or without steam to spare. This one goes by the real run's pressure, and not the crew's own. The remedy is 100%, in just the seconds that really were lapses.
+  - **Feeding only while there was steam to spare.** The lapse is an injector that's on at all without steam to spare, whether the regulator is open or shut. The remedy is to shut it off, but at a level of 100 mm or less it's left at its real setting. If that ever happens, the link says so straight after its gain.
   - **Shortening it.** The lapse is a cutoff over 40% with the regulator open, at over 6,000 mm a second. The remedy is 40%.
   - **Feeding sooner.** The lapse is a level under 100 mm with the injector not full on. The remedy is the injector full on.
   - **Shutting the damper.** The lapse is a damper that's open at all, at 98% of the set pressure or more. The remedy is 0%.

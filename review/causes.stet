@@ -16,8 +16,9 @@ pub table Cause    | supply: Supply {
   // Coal went on a fire that was already too thick for the air to pass.
   too_much_coal    | :steam
   door_left_open   | :steam
+  // The damper held the fire back with the regulator open, or with no steam to spare.
   damper_shut      | :steam
-  // The injector cooled the boiler when the engine needed the heat, and not beforehand.
+  // The injector cooled a boiler that had no steam to spare, with the regulator open or shut.
   water_under_load | :steam
   // The driver took more steam at each stroke than a train that's under way needs.
   long_cutoff      | :steam
@@ -51,14 +52,20 @@ const fullest_mm = 250
 const running_cutoff = 40
 const under_way_mm_per_s = 6000
 
-fn is_feeding_under_load(now: Engine) -> Bool {
-  now.controls.injector > 0 and now.controls.regulator > 0 and now.boiler.pressure_percent() < 90
+fn has_steam_to_spare(now: Engine) -> Bool { now.boiler.pressure_percent() >= 90 }
+
+fn is_cooling_boiler(now: Engine) -> Bool {
+  now.controls.injector > 0 and not has_steam_to_spare(now)
+}
+
+fn is_starving_fire(now: Engine) -> Bool {
+  now.controls.damper < 70 and (now.controls.regulator > 0 or not has_steam_to_spare(now))
 }
 
 fn is_unready_for(fall: Gradient, now: Engine) -> Bool {
   now.gradient > fall
     and now.controls.injector < 100
-    and now.boiler.pressure_percent() >= 90
+    and has_steam_to_spare(now)
     and now.level_on(fall) < safe_level_mm
     and now.level_on(0) < fullest_mm
 }
@@ -72,13 +79,14 @@ pub fn Cause.may_explain(self, shortage: Shortage) -> Bool {
 pub fn Cause.is_at_work(self, replay: Replay, worst_gradient: Gradient) -> Bool {
   match self {
     // By then the crew may have no choice. What it should have done was fill the boiler earlier.
-    :water_under_load => is_feeding_under_load(replay.engine)
-    else => @correction(replay, worst_gradient) is not none
+    :water_under_load => is_cooling_boiler(replay.engine)
+    else => @correction(replay, replay.engine, worst_gradient) is not none
   }
 }
 
-// What a good crew would do in this second, if that isn't what is being done.
-pub fn Cause.correction(self, replay: Replay, worst_gradient: Gradient) -> Action? {
+// What a good crew would do in this second, if that isn't what is being done. `real` is the engine
+// as it really was then.
+pub fn Cause.correction(self, replay: Replay, real: Engine, worst_gradient: Gradient) -> Action? {
   now = replay.engine
   match self {
     :late_coal
@@ -87,8 +95,8 @@ pub fn Cause.correction(self, replay: Replay, worst_gradient: Gradient) -> Actio
     :door_left_open
       if now.controls.door > ajar and now.second - replay.door_used_at >= door_seconds =>
         setting(:door, ajar)
-    :damper_shut if now.controls.damper < 70 and now.controls.regulator > 0 => setting(:damper, 100)
-    :water_under_load if is_feeding_under_load(now) and now.true_level_mm() > safe_level_mm =>
+    :damper_shut if is_starving_fire(real) => setting(:damper, 100)
+    :water_under_load if is_cooling_boiler(now) and now.true_level_mm() > safe_level_mm =>
       setting(:injector, 0)
     :long_cutoff
       if now.controls.cutoff > running_cutoff

@@ -210,7 +210,7 @@ fn gain_at_worst(trial: Trial, shortage: Shortage) -> Int {
   shortage.supply.amount(trial.corrected.engine.readings()) - shortage.supply.amount(shortage.worst)
 }
 
-// Whether feeding under load in these parts has an excuse, whatever would be gained without it.
+// Whether the feed in these parts has an excuse, whatever would be gained without it.
 fn is_feed_let_off(
   first: Part,
   last: Part,

@@ -652,3 +652,25 @@ test "the glass that a link gives is frozen if its cocks were shut" {
   expect run.readings().gauge_percent == 40
   expect only_link(run, :unready_for_fall).gauge_percent == 40
 }
+
+// Three minutes in the station with the damper at a setting, and then a hard start with it open.
+fn leaving_after(damper: Int) -> Run {
+  var run = Run.new(Setup { pressure_kpa: 1450, level_mm: 200, each_patch_g: 25_000 })
+  run.move(:door, 15)
+  run.move(:blower, 50)
+  run.move(:damper, damper)
+  run.advance(180)
+  expect run.readings().pressure_kpa >= 1395
+
+  run.move(:damper, 100)
+  run.move(:regulator, 100)
+  run.advance(90)
+  run
+}
+
+test "a damper that's shut in the station with steam to spare is no mistake, though it cost steam" {
+  (shut, open) = (leaving_after(damper: 0), leaving_after(damper: 100))
+  expect open.readings().pressure_kpa - shut.readings().pressure_kpa >= 25
+  expect shut.shortages().map(s => (s.supply, s.worst.second)) == [(:steam, 270)]
+  expect not causes_of(shut, :steam).has(:damper_shut)
+}

@@ -78,7 +78,8 @@ fn Trial.step(edit self, history: History) {
     @has_prepared = true
   }
 
-  if is_careful and cause.correction(@corrected, @remedy.worst_gradient) is some(action) {
+  if is_careful
+      and cause.correction(@corrected, @real.engine, @remedy.worst_gradient) is some(action) {
     @corrected.apply(action)
   }
 
