@@ -1,5 +1,5 @@
 import ../firing { Run, Setup }
-import ../model/engine { Movement }
+import ../model/engine { Control, Movement }
 import ../model/units { Percent }
 import ./history { Deed }
 
@@ -179,4 +179,35 @@ test "so is a damper that's left shut there without steam to spare" {
   expect lessons(run, :steam) == [
     "From 0:00 to 7:59, the damper starved the fire of air (damper to 0% at 0:00). Opening it would have left 332 kPa more. More feed would have been needed from 9:20, to keep the level up.",
   ]
+}
+
+// An engine that stands with a good fire, and has these movements made at their seconds.
+fn standing(movements: [(Int, Control, Int)], until: Int) -> Run {
+  var run = Run.new(Setup { each_patch_g: 25_000 })
+  run.move(:door, 15)
+  for (second, control, percent) in movements {
+    run.advance(second - run.readings().second)
+    run.move(control, percent)
+  }
+
+  run.advance(until - run.readings().second)
+  run
+}
+
+test "the blower is named for drawing the fire hard, and not the damper that was closed after it" {
+  run = standing([(0, :blower, 100), (30, :damper, 50)], until: 900)
+  expect lessons(run, :water)[0]
+    == "From 1:04 to 14:58, the fire was drawn hard at full pressure (blower left at 100% from 0:00). Shutting the damper would have left 92 mm more."
+}
+
+test "it's still named if it was eased too" {
+  run = standing([(0, :blower, 100), (20, :blower, 90), (30, :damper, 50)], until: 1000)
+  expect lessons(run, :water)[0]
+    == "From 1:06 to 16:33, the fire was drawn hard at full pressure (blower left at 90% from 0:20). Shutting the damper would have left 97 mm more."
+}
+
+test "but the damper is named if it was opened after the blower" {
+  run = standing([(0, :damper, 20), (10, :blower, 100), (30, :damper, 100)], until: 900)
+  expect lessons(run, :water)[0]
+    == "From 1:23 to 14:59, the fire was drawn hard at full pressure (damper left at 100% from 0:30). Shutting the damper would have left 106 mm more."
 }
