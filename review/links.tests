@@ -299,6 +299,50 @@ test "shutting the blower off isn't blamed for drawing the fire" {
   expect deed == if has_moved_damper { moved(0, :damper, 90) } else { none }
 }
 
+type Quarters = Int where 0 <= it <= 4
+data Nudge { pause_quarters: Quarters, is_blower: Bool, quarters: Quarters }
+type Nudges = List<Nudge> where it.size <= 12
+
+// A movement that changed something, and whether it turned its control up.
+data Change { deed: Deed, control: Control, percent: Int, is_up: Bool }
+
+test "a hard draught is put down to what turned it up, if any such movement stands" (
+  nudges: Nudges,
+) {
+  var run = Run.new(Setup { level_mm: 70, each_patch_g: 25_000 }), changes = List<Change>()
+  for nudge in nudges {
+    run.advance(10 * nudge.pause_quarters)
+    now = run.readings()
+    control: Control = if nudge.is_blower { :blower } else { :damper }
+    (was, percent) = (now.controls.at(control), 25 * nudge.quarters)
+    run.move(control, percent)
+    if percent != was {
+      changes.push(Change {
+        deed: moved(now.second, control, percent),
+        control,
+        percent,
+        is_up: percent > was,
+      })
+    }
+  }
+
+  run.advance(1500)
+  for link in run.debrief().flat_map(f => f.links).filter(link => link.cause == :blowing_off) {
+    var standing = List<Change>()
+    for change in changes.filter(change => change.deed.second <= link.from_second) {
+      standing.retain(earlier => earlier.control != change.control)
+      if change.control == :damper or change.percent > 0 { standing.push(change) }
+    }
+
+    // Closing the damper saves water, so it's never named while the blower is on.
+    blower = standing.first_where(change => change.control == :blower)
+    closing = standing.first_where(change => change.control == :damper and not change.is_up)
+    if blower is not none { expect link.deed != closing?.deed }
+
+    expect link.deed == (standing.last_where(change => change.is_up) else blower else closing)?.deed
+  }
+}
+
 test "a summit is blamed for just what the gradient took" {
   var run = Run.new(Setup { level_mm: 105, each_patch_g: 0 })
   run.advance(30)

@@ -52,7 +52,7 @@ test "turning the feed up doesn't read as the mistake" {
   ]
 }
 
-test "too little feed is told as a setting that was left, and any other cause as a movement" (
+test "too little feed or a hard draught is told as a setting that was left, and no other cause is" (
   percent: Percent,
   second: u16,
 ) {
@@ -73,8 +73,8 @@ test "too little feed is told as a setting that was left, and any other cause as
     more_feed_from: none,
   }
 
-  is_too_little = cause is :late_water | :unready_for_fall
-  how = if is_too_little { "left at {percent}% from" } else { "to {percent}% at" }
+  is_left = cause is :late_water | :unready_for_fall | :blowing_off
+  how = if is_left { "left at {percent}% from" } else { "to {percent}% at" }
   expect lesson(link).contains(" (injector {how} {clock(second)}). ")
 }
 
