@@ -43,8 +43,8 @@
 - A cause is named only if putting it right gives 25 kPa or 10 mm more at the shortage's worst moment. Each gain is for that cause alone, so gains don't add up.
 - A finding has one link at most for each cause. A link covers one or more stretches of that mistake, and says how many. Only a break of over a minute ends a stretch.
 - A link begins with a stretch, or within one at the first lapse from a movement on. That's a movement of the control at fault: the damper or the blower for a fire that's drawn hard, and the gradient for a fall. A link about coal only begins with a stretch, and every link ends with one.
-- The action that's named is the one that left the control where it was as the link begins. A blower that's off is never named.
-- A link about too little feed, or too little water for a fall, tells its action as "injector left at 20% from 1:00", whatever the setting, since that movement may have turned the feed up.
+- The action that's named is the one that left the control where it was as the link begins. For a fire that's drawn hard, take the damper's and the blower's, leaving out a blower that's off. The latest of them that turned its control up is named. If none did, it's the blower's, or failing that the damper's.
+- A link about too little feed, too little water for a fall, or a fire that's drawn hard tells its action as "injector left at 20% from 1:00", whatever the setting, since that movement may have gone the right way.
 - A link's gain comes from putting the mistake right within the link's own times, and at no other. The injector's remedy also feeds earlier, if the link allows for "filling the boiler beforehand". That's the injector full on in each second with at least 95% of the set pressure and a level under 200 mm, from 15 minutes before the shortage began to the link's last second. It's left out if it would make the boiler prime before the worst moment.
 - A link begins as late as it can. All that it leaves out, of earlier stretches and of its own first, has to add less than 10 kPa or 4 mm, and not be needed for the cause to be named. So small lapses that only matter together are reported.
 - A link leaves out later stretches that add nothing to its gain.

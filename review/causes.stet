@@ -2,9 +2,9 @@
 
 must only panic explicitly
 
-import ../model/engine { Action, Control, Engine, Shovelful, setting }
+import ../model/engine { Action, Control, Controls, Engine, Shovelful, setting }
 import ../model/fire { patch_count }
-import ../model/units { Gradient }
+import ../model/units { Gradient, Percent }
 import ./history { Deed, Replay, ajar }
 import ./shortages { Shortage, Supply }
 
@@ -138,17 +138,44 @@ pub fn Cause.instead_of(self, action: Action, now: Engine) -> Action {
 }
 
 // The deed that left things as they were at a lapse, of all those that were done by then.
-pub fn Cause.deed_behind(self, deeds: [Deed]) -> Deed? {
+pub fn Cause.deed_behind(self, start: Controls, deeds: [Deed]) -> Deed? {
   claim if result is some(deed) { deeds.has(deed) }
 
-  latest = try deeds.last_where(deed => @begins_with(deed.action))
+  if self == :blowing_off { return deeds[try find_draught(start, deeds)] }
+  deeds.last_where(deed => @begins_with(deed.action))
+}
 
-  // With the blower off, it's the damper that draws the fire.
-  if latest.action == setting(:blower, 0) {
-    return deeds.last_where(deed => moves(deed.action, :damper))
+// Where a control's last movement comes among some deeds, and what it went from and to.
+data LastMovement { at: Size, from: Percent, to: Percent }
+
+// Which deed draws the fire. Turning a control down saves water, so that's only named if nothing
+// that was turned up still stands.
+fn find_draught(start: Controls, deeds: [Deed]) -> Size? {
+  claim if result is some(at) { at < deeds.size }
+
+  var standing = List<LastMovement>()
+  if last_movement(:blower, start, deeds) is some(blower) and blower.to > 0 {
+    standing.push(blower)
   }
 
-  latest
+  if last_movement(:damper, start, deeds) is some(damper) { standing.push(damper) }
+
+  turned_up = standing.filter(last => last.to > last.from)
+  (turned_up.max_by(last => last.at) else standing.first())?.at
+}
+
+fn last_movement(control: Control, start: Controls, deeds: [Deed]) -> LastMovement? {
+  at = try deeds.find_last_where(deed => moves(deed.action, control))
+  LastMovement {
+    at,
+    from: setting_after(control, start, deeds[..at]),
+    to: setting_after(control, start, deeds[..at + 1]),
+  }
+}
+
+fn setting_after(control: Control, start: Controls, deeds: [Deed]) -> Percent {
+  last = deeds.last_where(deed => moves(deed.action, control))
+  if last?.action is some(:move(movement)) { movement.percent } else { start.at(control) }
 }
 
 // Whether an action moves the control that's at fault in this cause, or the gradient if that is.

@@ -154,7 +154,7 @@ fn link(cause: Cause, shortage: Shortage, history: History, before: Replay, now:
     cause,
     from_second: first.start.engine.second,
     to_second: last.to,
-    deed: cause.deed_behind(history.deeds.first_items(first.deeds_done)),
+    deed: cause.deed_behind(history.start.controls, history.deeds.first_items(first.deeds_done)),
     gain: blamed.gain,
     stretch_count: ends.count(end => blamed.first <= end <= blamed.last),
     needs_more_feed,

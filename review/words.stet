@@ -142,8 +142,9 @@ table remedy(cause: Cause) -> Str {
 }
 
 fn deed_text(cause: Cause, deed: Deed) -> Text {
-  // The movement may have turned the feed up. The mistake was to leave it there.
-  if cause is :late_water | :unready_for_fall and deed.action is :move(movement) {
+  // The movement may have turned the feed up, or the draught down. The mistake was to leave it
+  // there.
+  if cause is :late_water | :unready_for_fall | :blowing_off and deed.action is :move(movement) {
     return "{movement.control.name} left at {movement.percent}% from {clock(deed.second)}"
   }
 
