@@ -211,3 +211,42 @@ test "but the damper is named if it was opened after the blower" {
   expect lessons(run, :water)[0]
     == "From 1:23 to 14:59, the fire was drawn hard at full pressure (damper left at 100% from 0:30). Shutting the damper would have left 106 mm more."
 }
+
+// Three minutes down a fall, and then five up a hill, with no feed.
+fn after_a_dip() -> Run {
+  var run = Run.new(Setup { level_mm: 170, each_patch_g: 25_000 })
+  run.move(:door, 15)
+  run.move(:cutoff, 35)
+  run.move(:regulator, 40)
+  run.advance(60)
+  run.set_gradient(-15)
+  run.move(:regulator, 0)
+  run.move(:brake, 8)
+  run.advance(180)
+  run.set_gradient(10)
+  run.move(:brake, 0)
+  run.move(:regulator, 70)
+  run.advance(300)
+  run
+}
+
+test "low water on a climb isn't put down to a fall that ended minutes before" {
+  var run = after_a_dip()
+  run.advance(120)
+  expect lessons(run, :water) == [
+    "From 7:32 to 10:57, the water was getting low and had too little feed. Feeding sooner would have left 85 mm more.",
+  ]
+}
+
+test "low water on a second fall is put down to just that one" {
+  var run = after_a_dip()
+  run.set_gradient(-10)
+  run.move(:regulator, 0)
+  run.move(:brake, 8)
+  run.advance(30)
+  [late, unready, fall] = lessons(run, :water) else panic("not three links")
+  expect late.contains("Feeding sooner would have left 51 mm more.")
+  expect unready.contains("Feeding for it would have left 35 mm more.")
+  expect fall
+    == "From 9:00 to 9:25, the falling gradient sent the water off the firebox (gradient to -10 in 1,000 at 9:00). Level track would have left 30 mm more."
+}
