@@ -63,7 +63,7 @@ pub data Link {
 
 pub spec fn Link.is_fair(self, shortage: Shortage, history: History) -> Bool {
   @cause.supply == shortage.supply
-    and (@cause != :unready_for_fall or shortage.worst.gradient < 0)
+    and (@cause is not :downhill | :unready_for_fall or shortage.worst.gradient < 0)
     and (@gauge_percent is not none) == (@cause == :unready_for_fall)
     and @gain >= blame.clear_gain(shortage.supply)
     and @from_second <= @to_second < shortage.worst.second

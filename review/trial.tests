@@ -271,6 +271,35 @@ fn draw_station_trip(seed: u64) -> Trip {
   Trip { setup, turns }
 }
 
+// A line that dips again and again, with breaks as short as a second, and no feed. The driver
+// brakes on each fall, so that level track would have stopped the train and saved steam.
+fn draw_rolling_trip(seed: u64) -> Trip {
+  var rng = random.new(seed), turns = List<Turn>()
+  setup = Setup { level_mm: rng.between(100, 170), each_patch_g: 25_000 }
+  pulling = Controls { regulator: 70, cutoff: 35, door: 15 }
+  for part in 0..rng.between(4, 7) {
+    turn = Turn {
+      controls: pulling,
+      gradient: pick(edit rng, [0, 10]),
+      train_kg: setup.train_kg,
+      shovelful: none,
+    }
+
+    if part % 2 == 0 {
+      turns.grow_by(pick(edit rng, [1, 40, 120, 240]), turn)
+    } else {
+      coasting = Controls { ..pulling, regulator: pick(edit rng, [0, 30]), brake: 8 }
+      turns.grow_by(rng.between(10, 180), Turn {
+        ..turn,
+        controls: coasting,
+        gradient: -rng.between(5, 20),
+      })
+    }
+  }
+
+  Trip { setup, turns }
+}
+
 // What a crew knows to do about the water, besides the remedy itself.
 data Feeding {
   leaves_on_when_low: Bool = true,
@@ -728,6 +757,18 @@ test "many of the drawn waits are blamed on the injector, and many on the damper
   expect blamed.count(is_blamed => is_blamed) >= 8
 }
 
+test "a fall is only blamed if the track fell all the way from there to the worst moment" (
+  seed: u64,
+) {
+  trip = each(draw_rolling_trip(seed), draw_trip(seed), draw_odd_trip(seed))
+  for finding in first_crew(trip, :downhill).run.debrief() {
+    link = finding.links.first_where(link => link.cause == :downhill) else continue
+    expect trip.turns[link.from_second..finding.shortage.worst.second].all(
+      turn => turn.gradient < 0
+    )
+  }
+}
+
 // Whether a control that's set like this has a part in a mistake.
 table is_at_fault(cause: Cause, control: Control, percent: Int) -> Bool {
   :door_left_open   | :door              | 26..=100 => true
@@ -778,15 +819,23 @@ fn is_as_handed_over(cause: Cause, turn: Turn) -> Bool {
   }
 }
 
-// The first and last seconds of each stretch before a shortage. A minute's break doesn't end one.
-fn stretches_before(shortage: Shortage, lapses: [Int]) -> List<(Int, Int)> {
+// The first and last seconds of each stretch before a shortage. A minute's break ends one. Of the
+// falls, only the one that the worst moment is on counts, and any break ends that.
+fn stretches_before(shortage: Shortage, first: Crew) -> List<(Int, Int)> {
+  longest_break = if first.cause == :downhill { 0 } else { 59 }
   var stretches = List<(Int, Int)>()
-  for second in lapses.filter(at => shortage.first.second - 900 <= at < shortage.worst.second) {
-    if edit stretches.last() is some(stretch) and second - stretch.1 <= 60 {
+  for second in first.lapses.filter(
+    at => shortage.first.second - 900 <= at < shortage.worst.second
+  ) {
+    if edit stretches.last() is some(stretch) and second - stretch.1 - 1 <= longest_break {
       stretch.1 = second
     } else {
       stretches.push((second, second))
     }
+  }
+
+  if first.cause == :downhill {
+    stretches.retain(fall => fall.1 + 1 == shortage.worst.second)
   }
 
   stretches
@@ -809,7 +858,7 @@ fn settings(cause: Cause, turn: Turn) -> List<Int> {
 // from each movement on.
 fn starts_before(shortage: Shortage, trip: Trip, first: Crew) -> List<Int> {
   var starts = List<Int>()
-  for (from, to) in stretches_before(shortage, first.lapses) {
+  for (from, to) in stretches_before(shortage, first) {
     starts.push(from)
     for at in from + 1..=to {
       if settings(first.cause, trip.turns[at]) != settings(first.cause, trip.turns[at - 1]) {
@@ -833,6 +882,11 @@ test "that holds over a summit" (seed: u64) {
   expect_links_to_match_the_harm(draw_summit_trip(seed))
 }
 
+test "that holds on a line that dips again and again" (seed: u64) {
+  set_time_limit(120s)
+  expect_links_to_match_the_harm(draw_rolling_trip(seed))
+}
+
 test "that holds in the station and while coasting" (seed: u64) {
   expect_links_to_match_the_harm(draw_station_trip(seed))
 }
@@ -849,7 +903,7 @@ fn expect_links_to_match_the_harm(trip: Trip) {
     for finding in findings.filter(finding => finding.shortage.supply == cause.supply) {
       shortage = finding.shortage
       if cause == :unready_for_fall { first = first_crew(trip, cause, shortage.worst.gradient) }
-      stretches = stretches_before(shortage, first.lapses)
+      stretches = stretches_before(shortage, first)
       links = finding.links.filter(link => link.cause == cause)
       until = links.first()?.to_second else stretches.last()?.1 else 0
       starts = starts_before(shortage, trip, first).filter(from => from <= until)
@@ -898,7 +952,7 @@ test "the injector is let off just for water that was needed, or that cost next 
     }
 
     // If feeding differently would clearly have helped, one such way has to have such an excuse.
-    stretches = stretches_before(shortage, first.lapses)
+    stretches = stretches_before(shortage, first)
     spans = starts_before(shortage, trip, first).flat_map(
       from => stretches.filter(stretch => from <= stretch.1).map(stretch => (from, stretch.1))
     )
@@ -919,7 +973,7 @@ test "an excuse for the later feed doesn't let off what came just before it" (se
   first = first_crew(trip, :water_under_load)
   for finding in first.run.debrief().filter(finding => finding.shortage.supply == :steam) {
     shortage = finding.shortage
-    ends = stretches_before(shortage, first.lapses).map(stretch => stretch.1)
+    ends = stretches_before(shortage, first).map(stretch => stretch.1)
     to = ends.last() else continue
     starts = starts_before(shortage, trip, first)
     gains = starts.map(from => gain_of(trip, first, shortage, first.cause, from, to))
@@ -979,7 +1033,7 @@ test "a link begins and ends with stretches that made things worse" (seed: u64) 
     for link in finding.links.filter(link => link.stretch_count > 1) {
       first = first_crew(trip, link.cause, finding.shortage.worst.gradient)
       (shortage, from, to) = (finding.shortage, link.from_second, link.to_second)
-      named = stretches_before(shortage, first.lapses).filter(stretch => from <= stretch.1 <= to)
+      named = stretches_before(shortage, first).filter(stretch => from <= stretch.1 <= to)
       expect gain_of(trip, first, shortage, link.cause, named[1].0, to) < link.gain
         or is_let_off(trip, first, shortage, named[1].0, to)
       expect gain_of(trip, first, shortage, link.cause, from, named[named.size - 2].1) < link.gain
