@@ -36,7 +36,7 @@
   - **Shortening it.** The lapse is a cutoff over 40% with the regulator open, at over 6,000 mm a second. The remedy is 40%.
   - **Feeding sooner.** The lapse is a level under 100 mm with the injector not full on. The remedy is the injector full on.
   - **Shutting the damper.** The lapse is a damper that's open at all, at 98% of the set pressure or more. The remedy is 0%.
-  - **Level track.** The lapse is a falling gradient. The remedy is a gradient of 0.
+  - **Level track.** This is only for low water whose worst moment is on a fall. The lapse is a second of that fall, since the last second that was spent on level or rising track. The remedy is a gradient of 0.
   - **Feeding for it.** This is only for low water whose worst moment is on a fall. The lapse is a second in which the gradient is higher than that fall's, the injector isn't full on, there's steam to spare, and the level would be under 100 mm on that fall and under 250 mm on level track. The remedy is the injector full on, and the injector is the control at fault.
 - In those remedies, fresh and burning coal both count, the thinnest patch is the lowest-numbered on a tie, and a shovelful takes what's left in the bunker if that's less.
 - A link about too little water for a fall also gives the remedy's glass as the link's last second ends. It's what the crew would have seen, so shut cocks freeze it. It's told straight after the gain, before any word of priming or the plug.

@@ -86,7 +86,7 @@ A release's out/firing.h lists the claims on each call as proved. A plain `stet 
 - **Refusals.** A setup, a shovelful, a movement, a gradient, a weight or a wait is refused exactly when it's out of range, or for a shovelful when the door is shut or the coal isn't there. A refusal changes nothing.
 - **Looking ahead** is refused exactly when the plug has melted, or the line or its second is out of range or order. Otherwise its answer is what comes of running the engine on for 15 minutes, with the driver and the good fireman doing just what NOTES.md says. If he starts at any second from now to `start_by`, nothing runs short in those 15 minutes. If he starts in the next second, something does. Nothing is promised after them, so a start in time may still run short later on the same hill. That a crew gets the same by the library's calls is only tested. Looking ahead can't change the run, since the compiler only lets it read.
 - **The look ahead's times.** `asked_at` is the run's second at the call. Counted from there, each time is rounded as "Call it" says, and the time to start within never goes past `start_by`. Putting those numbers into words is only tested.
-- **Links.** Each shortage that's found has a finding, whose links come greatest gain first. A link about steam has a cause of short steam, and one about water has a cause of low water. Its times are before the worst moment, and any action that it names is in the run's record, no later than the link begins. The gain that it states is at least 25 kPa or 10 mm. Feeding for a fall is only named if the worst moment is on one, and just that link gives a reading of the glass. It isn't proved that the right links are found, or any at all, or that a crew would get their gains.
+- **Links.** Each shortage that's found has a finding, whose links come greatest gain first. A link about steam has a cause of short steam, and one about water has a cause of low water. Its times are before the worst moment, and any action that it names is in the run's record, no later than the link begins. The gain that it states is at least 25 kPa or 10 mm. The falling gradient and feeding for a fall are only named if the worst moment is on a fall, and just the link about that feed gives a reading of the glass. That no earlier fall is blamed is only tested. It isn't proved that the right links are found, or any at all, or that a crew would get their gains.
 - **The search for a link's times.** It replays the run with a mistake put right between different times, and chooses one span. It never chooses one for which the injector is excused, as when its water was needed (NOTES.md has the excuses). The gain that it gives is the replay's for just that span. The replays, the excuses, the times that it has to choose from, and copying its choice into the link are only tested. Within the limit on movements that "Call it" gives, these are proved too:
   - Ending earlier would gain less. So would beginning later, unless the injector would then be excused.
   - Beginning earlier would add under 10 kPa or 4 mm.

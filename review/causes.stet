@@ -26,7 +26,7 @@ pub table Cause    | supply: Supply {
   late_water       | :water
   // The fire was drawn hard with the pressure at the safety valve, which wasted water.
   blowing_off      | :water
-  // A falling gradient sent the water forward, off the firebox.
+  // The fall that the worst moment is on sent the water forward, off the firebox.
   downhill         | :water
   // There was steam to spare before a fall, and the boiler wasn't filled enough for it.
   unready_for_fall | :water
@@ -72,7 +72,8 @@ fn is_unready_for(fall: Gradient, now: Engine) -> Bool {
 
 // Whether this is a cause of that kind of shortage.
 pub fn Cause.may_explain(self, shortage: Shortage) -> Bool {
-  @supply == shortage.supply and (self != :unready_for_fall or shortage.worst.gradient < 0)
+  @supply == shortage.supply
+    and (self is not :downhill | :unready_for_fall or shortage.worst.gradient < 0)
 }
 
 // Whether this cause is at work in this second, before a shortage that's worst on that gradient.

@@ -289,6 +289,9 @@ fn find_parts(cause: Cause, shortage: Shortage, history: History, before: Replay
 
     if cause.is_at_work(replay, shortage.worst.gradient) {
       note_lapse(edit parts, start, replay.done, moved_at)
+    } else if cause == :downhill {
+      // The water comes back as soon as a fall ends, so that one has no part in the shortage.
+      parts.clear()
     }
 
     replay.engine.step()
