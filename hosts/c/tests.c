@@ -201,12 +201,14 @@ static void a_link_holds_the_second_from_which_it_needs_more_feed(void) {
   firing_drop_Run(&run);
 }
 
-// Shortages come as often as they can be told apart, each with fifteen stretches before it.
+// Shortages come as often as they can be told apart, each with fifteen stretches without feed before
+// it. There's no steam to work the injector, so only the fall is blamed.
 static void a_day_of_shortages_is_explained(void) {
   firing_Setup setup = {.set_pressure_kpa = 1550, .level_mm = 90};
   firing_Run run = begin(setup);
   for (int second = 0; second < 24 * 3600; second++) {
     ACCEPTED(firing_Run_set_gradient(&run, second % 61 == 0 ? -20 : 0));
+    ACCEPTED(firing_Run_move(&run, firing_Control_injector, second % 61 == 0 ? 0 : 100));
     ACCEPTED(firing_Run_advance(&run, 1));
   }
 
@@ -217,13 +219,15 @@ static void a_day_of_shortages_is_explained(void) {
   firing_drop_Run(&run);
 }
 
-// One long shortage, with as many stretches as can be told apart. Only the last does any harm.
+// One long shortage, with as many falls and stretches without feed as can be told apart. Only the
+// last fall does any harm.
 static void six_hours_of_lapses_are_sifted(void) {
   firing_Setup setup = {.set_pressure_kpa = 1550, .level_mm = 40};
   firing_Run run = begin(setup);
   const int last = 354 * 61;
   for (int second = 0; second <= last; second++) {
     ACCEPTED(firing_Run_set_gradient(&run, second == last ? -10 : second % 61 == 0 ? -5 : 0));
+    ACCEPTED(firing_Run_move(&run, firing_Control_injector, second % 61 == 0 ? 0 : 100));
     ACCEPTED(firing_Run_advance(&run, 1));
   }
 
