@@ -41,7 +41,7 @@
 - In those remedies, fresh and burning coal both count, the thinnest patch is the lowest-numbered on a tie, and a shovelful takes what's left in the bunker if that's less.
 - A link about too little water for a fall also gives the remedy's glass as the link's last second ends. It's what the crew would have seen, so shut cocks freeze it. It's told straight after the gain, before any word of priming or the plug.
 - A cause is named only if putting it right gives 25 kPa or 10 mm more at the shortage's worst moment. Each gain is for that cause alone, so gains don't add up.
-- A finding has one link at most for each cause. A link covers one or more stretches of that mistake, and says how many. Only a break of over a minute ends a stretch.
+- A finding has one link at most for each cause. A link covers one or more stretches of that mistake, and says how many. A break of a minute or more ends a stretch.
 - A link begins with a stretch, or within one at the first lapse from a movement on. That's a movement of the control at fault: the damper or the blower for a fire that's drawn hard, and the gradient for a fall. A link about coal only begins with a stretch, and every link ends with one.
 - The action that's named is the one that left the control where it was as the link begins. For a fire that's drawn hard, take the damper's and the blower's, leaving out a blower that's off. The latest of them that turned its control up is named. If none did, it's the blower's, or failing that the damper's.
 - A link about too little feed, too little water for a fall, or a fire that's drawn hard tells its action as "injector left at 20% from 1:00", whatever the setting, since that movement may have gone the right way.

@@ -84,7 +84,7 @@ pub spec fn Finding.has_greatest_first(self) -> Bool {
 const look_back_seconds = 15 * 60
 const look_ahead_seconds = 5 * 60
 
-// A break of up to this long doesn't end a stretch.
+// A break of this long or more ends a stretch.
 const break_seconds = 60
 
 // Each movement that's tried costs a replay up to the worst moment. One cause may spend about this

@@ -503,6 +503,21 @@ test "two openings that both did harm share a link" {
   expect link.deed == moved(480, :door, 100) and link.stretch_count == 2
 }
 
+test "a break of exactly a minute ends a stretch" {
+  (break_length, stretch_count) = each((59, 1), (60, 2))
+  var run = Run.new(Setup { level_mm: 200 })
+  run.move(:cutoff, 35)
+  run.move(:regulator, 60)
+  run.set_gradient(10)
+  for (damper, seconds) in [(20, 120), (100, break_length), (20, 180 - break_length)] {
+    run.move(:damper, damper)
+    run.advance(seconds)
+  }
+
+  link = only_link(run, :damper_shut)
+  expect (link.from_second, link.to_second, link.stretch_count) == (0, 299, stretch_count)
+}
+
 test "small lapses are reported together, without the earlier ones that add nothing" {
   run = with_door_open([(480, 510), (570, 600), (660, 690), (750, 780), (840, 870)], until: 900)
   link = only_link(run, :door_left_open)
