@@ -1,7 +1,7 @@
 # Notes
 
 ## Open questions
-- Is it all right that "Start within" is rounded down? The ticket rounds each time to the nearest minute, but that breaks rule 9 whenever it rounds this one up. Asked at 0:00 about the ticket's hill, the crew has 4:33. "Start within 5 minutes" would let them start at 5:00, and run short of water. So the line says 4 minutes. All of the ticket's cases come out as it gives them.
+- Should a remedy's plug be checked for more than five minutes after the shortage? A crew should be warned if they'd melt a plug that really held, but the ticket also speaks of "the time for which its plug is checked", so that time is as it was. Take 100 mm of water, 22,000 g on each patch and a train of 120,000 kg. At 0:00 the door goes to 15%, the cutoff to 35%, the regulator to 60%, the gradient to 15 and the damper to 10%. At 3:00 the regulator goes to 0 and the brake to 12%, and at 8:00 the gradient to -20. The real plug holds. A crew who open the damper as told melt it at 8:20, with no warning. If the fall comes a second sooner, the link asks for more feed from 7:59.
 
 ## Rules that must always hold
 1. Every gram of coal is in the bunker, on the grate, burnt or gone as smoke.

@@ -70,8 +70,23 @@ int main(void) {
 - The findings are plain structs. A trainer that has its own words should also tell what a remedy needs (`needs_feed_when_low`, `needs_more_feed`, `more_feed_from`, `needs_earlier_feed`) and what it would cost (`would_prime`, `plug_melts_at`). A link about too little water for a fall (`unready_for_fall`) also has the remedy's glass, in `gauge_percent`.
 - Shortages are judged as each second ends. If a new gradient brings the warning, advance a second before the debrief.
 - There's a limit on the movements within stretches that are tried as a link's start. For each cause and shortage, it's 400,000 divided by the seconds that are replayed, which run from a quarter of an hour before the shortage (or from 0:00) to its worst moment. That's 400 movements for 1,000 seconds, and 89 for a shortage of an hour. With more than that, about that many are tried, evenly spread, and the start of every stretch. The link's end is then settled, and its start is moved by smaller and smaller steps. Its gain is still exact, but it may begin earlier or later than it should, and a cause that's barely worth naming may be missed. With a control that moves every second, a shortage of an hour takes up to about 0.6 seconds, and a brief one about 0.05.
+- Several mistakes that keep coming back take longer, if levers flicker too: 1.3 seconds for an hour's shortage with just the injector flickering, and 2.4 with more levers. Every movement is replayed, so with seven levers that flicker in each of sixty frames a second, an hour takes about 6 seconds, and eight hours up to a minute. Steady such levers before reporting them.
 - A debrief's time grows with the square of the stretches before one shortage. With several mistakes that each come back every minute or two, one that lasts an hour takes about 0.3 seconds, and one that lasts eight hours about 12.
 - A number that's out of range is refused. A `firing_Control` or another enum that isn't one of its constants stops the process. Use a run from one thread at a time.
+
+## Limits of the advice
+
+NOTES.md gives each cause's lapse and remedy, exactly enough for a crew to follow. A volunteer and his instructor should also know these:
+
+- A remedy's plug, and its need for more feed, are only checked until five minutes after the shortage, or until the debrief if that's sooner. A crew who follow it may have less water for a fall that comes later.
+- A link warns of a plug that would have melted, but not of a firebox that would have been bare with the plug still whole.
+- Links only go up to the worst moment. If the plug melts later in that shortage, with the level no lower, what melted it isn't explained.
+- Each shovelful excuses an open door for ten seconds. So a door that's never shut isn't blamed if the volunteer shovels that often.
+- Each call of `firing_Run_shovel` is one shovelful, and only the last one's weight says when the next is due. The same coal in two calls can be blamed as too little, where in one it isn't.
+- An injector that's on is said to cool the boiler even while it passes no water, as with an empty tank.
+- The look ahead's promise ends with its 15 minutes, and its line doesn't say so. A crew who take all the time that it gives may run short later on the same hill, so ask again as the hill nears.
+- The look ahead tells only of the first shortage. If that's steam, it says nothing of low water or a melted plug that would follow.
+- "Start within" is rounded down, so it may give up to 59 seconds less than there is.
 
 ## What's proved
 
@@ -106,7 +121,7 @@ These are about calls that return. That `look_ahead`, `shortages` and `debrief` 
 - Which reason a refusal gives, and the words of a finding or an outlook.
 - That a crew who drive a line and fire by the library's calls find what the look ahead told them, on drawn engines and lines, even if they take all the time that its words give them. And that it answers within half a second, with 10,000 sections after a day's run.
 - That the record and its replays are true to the run, and that the shortages are the right ones. On drawn runs, they have to match the readings of each second.
-- The rest of a link: finding the stretches and the movements in them, which action it names, what a replay gains, what it says of the feed, the glass, priming and the plug, and excusing the injector. On drawn trips and engines, a second crew applies a link's remedy, and has to get exactly its gain. So does a crew that knows only the link's words and NOTES.md, and it has to be warned just when it would melt a plug that really held.
+- The rest of a link: finding the stretches and the movements in them, which action it names, what a replay gains, what it says of the feed, the glass, priming and the plug, and excusing the injector. On drawn trips and engines, a second crew applies a link's remedy, and has to get exactly its gain. So does a crew that knows only the link's words and NOTES.md, and it has to be warned just when it would melt a plug that really held, by five minutes after the shortage.
 - The choice of a link's start beyond the limit on movements, and that an hour's shortage is debriefed within a second.
 - The lesson itself. lesson.tests draws hills from 1 in 100 to 1 in 30, trains from 18 to 712 tonnes, and thin and thick fires. A fireman who begins three to six minutes ahead, with no more coal or water, has to reach the summit sooner than one who waits, wherever that one runs short of steam and takes over four minutes. NOTES.md says where the lesson doesn't hold.
 
