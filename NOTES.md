@@ -26,7 +26,7 @@
 - A train that stalls is held, and never rolls back. Its wheels never slip.
 - A shortage is low water, or less than 85% of the set pressure with the regulator open. That's judged as each second ends, so a warning is a shortage only once a second has ended with it on.
 - A supply that runs short again within a minute is the same shortage.
-- To follow a link, a crew makes the same run again, with every real action at its real second. From the link's first second to its last, both included, and in any breaks between, they watch their own engine for the lapse below, once that second's actions are done. Where they see it, they use the remedy for that second alone, and then the real setting holds again. The gain is read as the clock reaches the worst moment. A level is the true level, and steam to spare is at least 90% of the set pressure.
+- To follow a link, a crew makes the same run again, with every real action at its real second. From the link's first second to its last, both included, and in any breaks between, they watch their own engine for the lapse below. A shovelful is judged just before it goes on, and all else once that second's actions are done. Where they see it, they use the remedy for that second alone, and then the real setting holds again. The gain is read as the clock reaches the worst moment. A level is the true level, and steam to spare is at least 90% of the set pressure.
   - **Building the fire sooner.** The lapse is a grate with under 240 kg, once the last shovelful, if any, has had a second for each whole 500 g of it. The remedy is a further shovelful of 5,000 g on the thinnest patch. A shut door is opened for it, and shut again at once.
   - **Firing the thinnest patch.** The lapse is a shovelful for a patch that already has over 8,000 g more than the thinnest. It goes on the thinnest instead.
   - **Letting it burn through.** The lapse is a shovelful for a grate that already has over 480 kg. It stays in the bunker.
@@ -49,7 +49,7 @@
 - A link begins as late as it can. All that it leaves out, of earlier stretches and of its own first, has to add less than 10 kPa or 4 mm, and not be needed for the cause to be named. So small lapses that only matter together are reported.
 - A link leaves out later stretches that add nothing to its gain.
 - In the debrief's replays, the driver and the gradients keep their real times, even if the train would have been further on.
-- The feed is the real run's too, unless a remedy for steam begins a second with its level over 20 mm below the real run's, or below it at all with its own warning on. The injector is then full on for that second. That goes on past the link's times, for as long as the plug is checked, but never for a link about the injector, which is the only one to count on feeding less.
+- The feed is the real run's too, unless a remedy for steam has its level over 20 mm below the real run's, or below it at all with its own warning on, once a second's actions are done. The injector is then full on for that second. That goes on past the link's times, for as long as the plug is checked. A link about the injector has no such extra feed, and is the only one to count on feeding less.
 - If that extra feed begins before the worst moment, the link says "That allows for more feed". If it begins later, the link gives its first second, as "More feed would have been needed from 3:00". A second in which the injector is full on already, or the tank is empty, isn't extra feed.
 - The injector isn't blamed for a steam shortage if feeding differently would have left the water low, and lower than it really was, up to five minutes after the shortage.
 - Nor is it blamed unless shutting it off within the link's times is itself worth 10 kPa, with or without the earlier feed.

@@ -36,8 +36,8 @@ pub data Link {
   // with the low-water warning on.
   needs_more_feed: Bool,
 
-  // Whether the injector's remedy includes filling the boiler to 200 mm whenever there's steam to
-  // spare, from a quarter of an hour before the shortage until the link ends.
+  // Whether the injector's remedy includes filling the boiler to 200 mm whenever there's 95% of the
+  // set pressure, from a quarter of an hour before the shortage until the link ends.
   needs_earlier_feed: Bool,
 
   // Whether the remedy would have made the boiler prime by the worst moment, when it really didn't.
