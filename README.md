@@ -65,10 +65,10 @@ int main(void) {
 - The grate is four rows of three patches. Patches 0 to 2 are by the door, from left to right.
 - Fresh coal takes two or three minutes to catch. A thin patch draws cold air and robs the others. A door on a crack clears smoke, and one that's wide open costs heat.
 - `firing_Run_look_ahead` takes a line of sections, and the second from which the driver follows it. It says that the next 15 minutes are `clear`, or what runs short if left alone, and then either the second to start by (`in_time`) or what runs short even so (`too_late`). The run doesn't keep the line, so the trainer still sets the gradient and drives. NOTES.md says what the good fireman does. It tries each start in turn, which takes up to about 0.13 seconds, so don't ask in every frame.
-- An outlook's seconds are exact, and on the run's clock. `firing_describe_outlook` puts it into words, and tells each time from the second of asking, which `in_time` and `too_late` hold as `asked_at`. A time under a minute is exact. From a minute up, a shortage is told to the nearest minute, but the time to start within is rounded down. A trainer that has its own words should round that down too, since a start even a second after `start_by` runs short.
+- An outlook's seconds are exact, and on the run's clock. `firing_describe_outlook` puts it into words, and tells each time from the second of asking, which `in_time` and `too_late` hold as `asked_at`. A time under a minute is exact. From a minute up, a shortage is told to the nearest minute, and a half goes up, but the time to start within is rounded down to whole minutes. A trainer that has its own words should round that down too, since a start even a second after `start_by` runs short.
 - The debrief runs the quarter of an hour before each shortage again, with one thing put right at a time, and names what would have helped. A link's gain comes from just its own times, and `stretch_count` says how many stretches those touch. It may begin partway through one, where the control at fault or the gradient moved again, and then names that setting.
 - The findings are plain structs. A trainer that has its own words should also tell what a remedy needs (`needs_feed_when_low`, `needs_more_feed`, `more_feed_from`, `needs_earlier_feed`) and what it would cost (`would_prime`, `plug_melts_at`). A link about too little water for a fall (`unready_for_fall`) also has the remedy's glass, in `gauge_percent`.
-- Shortages are judged as each second ends. If a new gradient brings the warning, advance a second before the debrief.
+- A shortage is low water, or less than 85% of the set pressure with the regulator open. That's judged as each second ends. If a new gradient brings the warning, advance a second before the debrief.
 - There's a limit on the movements within stretches that are tried as a link's start. For each cause and shortage, it's 400,000 divided by the seconds that are replayed, which run from a quarter of an hour before the shortage (or from 0:00) to its worst moment. That's 400 movements for 1,000 seconds, and 89 for a shortage of an hour. With more than that, about that many are tried, evenly spread, and the start of every stretch. The link's end is then settled, and its start is moved by smaller and smaller steps. Its gain is still exact, but it may begin earlier or later than it should, and a cause that's barely worth naming may be missed. With a control that moves every second, a shortage of an hour takes up to about 0.6 seconds, and a brief one about 0.05.
 - Several mistakes that keep coming back take longer, if levers flicker too: 1.3 seconds for an hour's shortage with just the injector flickering, and 2.4 with more levers. Every movement is replayed, so with seven levers that flicker in each of sixty frames a second, an hour takes about 6 seconds, and eight hours up to a minute. Steady such levers before reporting them.
 - A debrief's time grows with the square of the stretches before one shortage. With several mistakes that each come back every minute or two, one that lasts an hour takes about 0.3 seconds, and one that lasts eight hours about 12.
@@ -78,7 +78,8 @@ int main(void) {
 
 NOTES.md gives each cause's lapse and remedy, exactly enough for a crew to follow. A volunteer and his instructor should also know these:
 
-- A remedy's plug, and its need for more feed, are only checked until five minutes after the shortage, or until the debrief if that's sooner. A crew who follow it may have less water for a fall that comes later.
+- A remedy's plug, and its need for more feed, are only checked until five minutes after the shortage, or until the debrief if that's sooner. A later fall can melt the plug with no warning, even for a crew who feed as the link says.
+- A link may name a movement that went the right way, but not far enough. If the door goes from 100% to 60% and is still too wide, the link may name "door to 60%".
 - A link warns of a plug that would have melted, but not of a firebox that would have been bare with the plug still whole.
 - Links only go up to the worst moment. If the plug melts later in that shortage, with the level no lower, what melted it isn't explained.
 - Each shovelful excuses an open door for ten seconds. So a door that's never shut isn't blamed if the volunteer shovels that often.
