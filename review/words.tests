@@ -250,3 +250,121 @@ test "low water on a second fall is put down to just that one" {
   expect fall
     == "From 9:00 to 9:25, the falling gradient sent the water off the firebox (gradient to -10 in 1,000 at 9:00). Level track would have left 30 mm more."
 }
+
+fn begin_the_climb(edit run: Run, regulator: Int = 100) {
+  run.move(:door, 15)
+  run.move(:cutoff, 35)
+  run.move(:regulator, regulator)
+  run.set_gradient(15)
+}
+
+test "coal that only goes on the row by the door is told as uneven firing" {
+  var run = Run.new(Setup { each_patch_g: 22_000 })
+  begin_the_climb(edit run)
+  run.move(:injector, 60)
+  for shovelful in 0..90 {
+    run.shovel(shovelful % 3, 5000)
+    run.advance(10)
+  }
+
+  expect run.shortages().map(s => s.worst.pressure_kpa) == [926]
+  expect lessons(run, :steam) == [
+    "From 1:00 to 14:50, coal went on thick patches while a thin one drew cold air (5,000 g on patch 0 at 1:00). Firing the thinnest patch would have left 369 kPa more.",
+  ]
+}
+
+test "a shovelful every two seconds is told as choking the fire" {
+  var run = Run.new(Setup { level_mm: 240, each_patch_g: 22_000 })
+  begin_the_climb(edit run)
+  for shovelful in 0..240 {
+    run.shovel(shovelful % 12, 5000)
+    run.advance(2)
+  }
+
+  expect run.shortages().map(s => s.worst.pressure_kpa) == [1297]
+  expect lessons(run, :steam) == [
+    "From 1:38 to 7:58, coal went on a fire that was already choked (5,000 g on patch 1 at 1:38). Letting it burn through would have left 226 kPa more. That allows for more feed, to keep the level up.",
+  ]
+}
+
+test "a link about a cutoff that was never moved names no action" {
+  var run = Run.new(Setup { level_mm: 240, each_patch_g: 22_000 })
+  run.move(:door, 15)
+  run.move(:regulator, 100)
+  run.advance(180)
+  expect run.shortages().map(s => s.worst.pressure_kpa) == [1020]
+  expect lessons(run, :steam) == [
+    "From 0:21 to 2:59, the driver used a long cutoff at speed. Shortening it would have left 210 kPa more.",
+  ]
+}
+
+test "a link may name a movement that closed the door, but not far enough" {
+  var run = Run.new(Setup { level_mm: 240, each_patch_g: 22_000 })
+  begin_the_climb(edit run, regulator: 30)
+  run.advance(60)
+  run.move(:door, 100)
+  run.advance(60)
+  run.move(:door, 60)
+  run.advance(1)
+  run.move(:regulator, 100)
+  run.advance(359)
+  expect lessons(run, :steam)[0]
+    == "From 2:00 to 7:58, the door stood open (door to 60% at 2:00). Closing it to a crack would have left 169 kPa more."
+}
+
+test "the injector's link may allow both for feed at a low level and for filling beforehand" {
+  var run = Run.new(Setup {})
+  run.move(:door, 15)
+  run.move(:blower, 100)
+  for shovelful in 0..90 {
+    if shovelful == 12 {
+      run.move(:blower, 0)
+      run.move(:cutoff, 35)
+      run.move(:regulator, 100)
+      run.move(:injector, 100)
+      run.set_gradient(10)
+    }
+
+    run.shovel(shovelful % 12, 5000)
+    run.advance(10)
+  }
+
+  expect lessons(run, :steam) == [
+    "From 3:13 to 14:58, the injector cooled a boiler that needed its heat (injector to 100% at 2:00). Feeding only while there was steam to spare would have left 37 kPa more. That allows for leaving the injector on whenever the level was 100 mm or less. That allows for filling the boiler beforehand.",
+  ]
+}
+
+test "the damper's remedy is checked for five minutes after the shortage, and no longer" {
+  (falls_at, ending) = each(
+    (479, "384 kPa more. More feed would have been needed from 7:59, to keep the level up."),
+    (480, "384 kPa more."),
+  )
+
+  var run = Run.new(Setup { level_mm: 100, each_patch_g: 22_000, train_kg: 120_000 })
+  begin_the_climb(edit run, regulator: 60)
+  run.move(:damper, 10)
+  run.advance(180)
+  run.move(:regulator, 0)
+  run.move(:brake, 12)
+  run.advance(falls_at - 180)
+  run.set_gradient(-20)
+  run.advance(540 - falls_at)
+  [told] = lessons(run, :steam) else panic("not just one link")
+  expect told.ends_with("Opening it would have left {ending}") and not told.contains("plug")
+}
+
+test "a fall only ends once a whole second is spent off it" {
+  (level_seconds, from, gain) = each((0, "0:00", 45), (1, "2:01", 35))
+  var run = Run.new(Setup { level_mm: 130, each_patch_g: 25_000 })
+  run.move(:door, 15)
+  run.move(:cutoff, 35)
+  run.move(:regulator, 60)
+  run.set_gradient(-10)
+  run.advance(120)
+  run.set_gradient(0)
+  run.advance(level_seconds)
+  run.set_gradient(-10)
+  run.advance(180 - level_seconds)
+  expect lessons(run, :water).filter(line => line.starts_with("From "))[1]
+    == "From {from} to 4:58, the falling gradient sent the water off the firebox (gradient to -10 in 1,000 at {from}). Level track would have left {gain} mm more."
+}
