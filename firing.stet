@@ -14,8 +14,9 @@ import ./model/fire { Coal, Fire, PatchNumber, max_coal_g, patch_count }
 import ./model/level { Depth }
 import ./model/train { Train, Weight }
 import ./model/units { Gradient, Percent }
+import ./review/findings { Finding }
 import ./review/history { Deed, History }
-import ./review/links { Finding }
+import ./review/links
 import ./review/shortages { Shortage }
 import ./review/words
 

@@ -1,5 +1,6 @@
 import ../firing { Run, Setup, describe_finding }
 import ../model/engine { Control, Movement, Shovelful }
+import ./history { Deed }
 import ./shortages { Supply }
 
 // An engine with a good fire, climbing about as hard as that fire can keep up with.

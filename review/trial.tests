@@ -6,7 +6,7 @@ import random
 import ../firing { Run, Setup, describe_finding }
 import ../model/engine { Controls, Readings, Shovelful }
 import ../model/units { Gradient }
-import ./links { Finding, Link }
+import ./findings { Finding, Link }
 import ./shortages { Shortage }
 
 // What the first crew did in one second.

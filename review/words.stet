@@ -5,8 +5,8 @@ must only panic explicitly
 import ../model/boiler { injector_kpa }
 import ../model/engine { Action }
 import ./causes { Cause, safe_level_mm }
+import ./findings { Finding, Link }
 import ./history { Deed }
-import ./links { Finding, Link }
 import ./shortages { Shortage, Supply }
 
 pub fn describe(finding: Finding) -> Text {
