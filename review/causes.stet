@@ -42,8 +42,7 @@ const shovelful_g = 5000
 // Long enough to open the door and swing a shovel.
 const door_seconds = 10
 
-// Millimetres over the firebox: what's worth having before a hill, and what leaves a margin.
-const well_filled_mm = 200
+// This much water over the firebox leaves a margin.
 pub const safe_level_mm = 100
 
 // On level track. With any more, the boiler would prime.
@@ -54,7 +53,7 @@ const under_way_mm_per_s = 6000
 
 fn has_steam_to_spare(now: Engine) -> Bool { now.boiler.pressure_percent() >= 90 }
 
-fn is_cooling_boiler(now: Engine) -> Bool {
+pub fn is_cooling_boiler(now: Engine) -> Bool {
   now.controls.injector > 0 and not has_steam_to_spare(now)
 }
 
@@ -78,11 +77,7 @@ pub fn Cause.may_explain(self, shortage: Shortage) -> Bool {
 
 // Whether this cause is at work in this second, before a shortage that's worst on that gradient.
 pub fn Cause.is_at_work(self, replay: Replay, worst_gradient: Gradient) -> Bool {
-  match self {
-    // By then the crew may have no choice. What it should have done was fill the boiler earlier.
-    :water_under_load => is_cooling_boiler(replay.engine)
-    else => @correction(replay, replay.engine, worst_gradient) is not none
-  }
+  @correction(replay, replay.engine, worst_gradient) is not none
 }
 
 // What a good crew would do in this second, if that isn't what is being done. `real` is the engine
@@ -97,8 +92,7 @@ pub fn Cause.correction(self, replay: Replay, real: Engine, worst_gradient: Grad
       if now.controls.door > ajar and now.second - replay.door_used_at >= door_seconds =>
         setting(:door, ajar)
     :damper_shut if is_starving_fire(real) => setting(:damper, 100)
-    :water_under_load if is_cooling_boiler(now) and now.true_level_mm() > safe_level_mm =>
-      setting(:injector, 0)
+    :water_under_load if is_cooling_boiler(now) => setting(:injector, 0)
     :long_cutoff
       if now.controls.cutoff > running_cutoff
         and now.controls.regulator > 0
@@ -109,18 +103,6 @@ pub fn Cause.correction(self, replay: Replay, real: Engine, worst_gradient: Grad
       setting(:damper, 0)
     :downhill if now.gradient < 0 => :gradient(0)
     :unready_for_fall if is_unready_for(worst_gradient, now) => setting(:injector, 100)
-    else => none
-  }
-}
-
-// What a good crew would do beforehand, so as to have no need of this mistake later.
-pub fn Cause.preparation(self, now: Engine) -> Action? {
-  match self {
-    :water_under_load
-      if now.controls.injector < 100
-        and now.boiler.water.tank > 0
-        and now.boiler.pressure_percent() >= 95
-        and now.true_level_mm() < well_filled_mm => setting(:injector, 100)
     else => none
   }
 }

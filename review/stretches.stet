@@ -21,6 +21,13 @@ pub data Part {
   begins_stretch: Bool,
 }
 
+// The time from the start of one part to the end of another, with any breaks between.
+pub data Span { start: read Replay, to: Size }
+
+pub fn Span.new(first: Part, last: Part) -> Span { Span { start: first.start, to: last.to } }
+
+pub fn Span.covers(self, second: Int) -> Bool { @start.engine.second <= second <= @to }
+
 // Whether parts follow each other, end before a second, and begin after the deeds they count.
 pub spec fn are_in_order(parts: [Part], history: History, until: Int) -> Bool {
   every at, part in parts {

@@ -6,6 +6,7 @@ import random
 import ../firing { Run, Setup, describe_finding }
 import ../model/engine { Controls, Readings, Shovelful }
 import ../model/units { Gradient }
+import ./causes { Cause }
 import ./findings { Finding, Link }
 import ./shortages { Shortage }
 
@@ -298,6 +299,19 @@ fn draw_rolling_trip(seed: u64) -> Trip {
   }
 
   Trip { setup, turns }
+}
+
+// A cause, and the first and last seconds in which the crew may put it right. They may prepare for
+// it at any time up to the last.
+data Remedy {
+  cause: Cause,
+  from: Size,
+  to: Size,
+  may_prepare: Bool,
+  may_correct: Bool = true,
+
+  // The gradient at the shortage's worst moment.
+  worst_gradient: Gradient,
 }
 
 // What a crew knows to do about the water, besides the remedy itself.
