@@ -1,4 +1,5 @@
-// The things that can lead to a shortage, and what would be done instead of each.
+// The things that can lead to a shortage. Each has a lapse, by which the mistake is seen, and a
+// correction, which a good crew would make. NOTES.md gives the same in words.
 
 must only panic explicitly
 
@@ -51,81 +52,112 @@ const fullest_mm = 250
 const running_cutoff = 40
 const under_way_mm_per_s = 6000
 
-fn has_steam_to_spare(now: Engine) -> Bool { now.boiler.pressure_percent() >= 90 }
+// A damper that's open less than this holds the fire back.
+const free_damper = 70
 
-pub fn is_cooling_boiler(now: Engine) -> Bool {
-  now.controls.injector > 0 and not has_steam_to_spare(now)
-}
+// Percent of the set pressure.
+const steam_to_spare_percent = 90
+const full_pressure_percent = 98
 
-fn is_starving_fire(now: Engine) -> Bool {
-  now.controls.damper < 70 and (now.controls.regulator > 0 or not has_steam_to_spare(now))
-}
-
-fn is_unready_for(fall: Gradient, now: Engine) -> Bool {
-  now.gradient > fall
-    and now.controls.injector < 100
-    and has_steam_to_spare(now)
-    and now.level_on(fall) < safe_level_mm
-    and now.level_on(0) < fullest_mm
-}
-
-// Whether this is a cause of that kind of shortage.
-pub fn Cause.may_explain(self, shortage: Shortage) -> Bool {
+// Whether a shortage is of the kind that this cause can bring about.
+pub fn Cause.could_have_caused(self, shortage: Shortage) -> Bool {
   @supply == shortage.supply
     and (self is not :downhill | :unready_for_fall or shortage.worst.gradient < 0)
 }
 
-// Whether this cause is at work in this second, before a shortage that's worst on that gradient.
-pub fn Cause.is_at_work(self, replay: Replay, worst_gradient: Gradient) -> Bool {
-  @correction(replay, replay.engine, worst_gradient) is not none
-}
+// ---- Lapses ----
 
-// What a good crew would do in this second, if that isn't what is being done. `real` is the engine
-// as it really was then.
-pub fn Cause.correction(self, replay: Replay, real: Engine, worst_gradient: Gradient) -> Action? {
+// Whether there's a lapse once a second's actions are done, before a shortage that's worst on that
+// gradient.
+pub fn Cause.is_lapse(self, replay: Replay, worst_gradient: Gradient) -> Bool {
   now = replay.engine
+  controls = now.controls
   match self {
-    :late_coal
-      if now.fire.on_grate() < thin_fire * patch_count and now.second >= replay.coal_due_at =>
-        :shovel(Shovelful { patch: now.fire.thinnest_patch(), grams: shovelful_g })
-    :door_left_open
-      if now.controls.door > ajar and now.second - replay.door_used_at >= door_seconds =>
-        setting(:door, ajar)
-    :damper_shut if is_starving_fire(real) => setting(:damper, 100)
-    :water_under_load if is_cooling_boiler(now) => setting(:injector, 0)
-    :long_cutoff
-      if now.controls.cutoff > running_cutoff
-        and now.controls.regulator > 0
-        and now.train.speed_mm_per_s() > under_way_mm_per_s => setting(:cutoff, running_cutoff)
-    :late_water if now.controls.injector < 100 and now.true_level_mm() < safe_level_mm =>
-      setting(:injector, 100)
-    :blowing_off if now.controls.damper > 0 and now.boiler.pressure_percent() >= 98 =>
-      setting(:damper, 0)
-    :downhill if now.gradient < 0 => :gradient(0)
-    :unready_for_fall if is_unready_for(worst_gradient, now) => setting(:injector, 100)
-    else => none
+    :late_coal => now.fire.on_grate() < thin_fire * patch_count and now.second >= replay.coal_due_at
+    :uneven_coal | :too_much_coal => false  // These are lapses of a shovelful, below.
+    :door_left_open => controls.door > ajar and now.second - replay.door_used_at >= door_seconds
+    :damper_shut =>
+      controls.damper < free_damper and (controls.regulator > 0 or not has_steam_to_spare(now))
+    :water_under_load => controls.injector > 0 and not has_steam_to_spare(now)
+    :long_cutoff => {
+      controls.cutoff > running_cutoff
+        and controls.regulator > 0
+        and now.train.speed_mm_per_s() > under_way_mm_per_s
+    }
+    :late_water => controls.injector < 100 and now.true_level_mm() < safe_level_mm
+    :blowing_off => controls.damper > 0 and now.boiler.pressure_percent() >= full_pressure_percent
+    :downhill => now.gradient < 0
+    :unready_for_fall => {
+      now.gradient > worst_gradient
+        and controls.injector < 100
+        and has_steam_to_spare(now)
+        and now.level_on(worst_gradient) < safe_level_mm
+        and now.level_on(0) < fullest_mm
+    }
   }
 }
 
-// What a good crew would do in place of this action. For most, that's the same action.
+fn has_steam_to_spare(now: Engine) -> Bool {
+  now.boiler.pressure_percent() >= steam_to_spare_percent
+}
+
+// Whether an action is itself a lapse, on the engine as it is just before. Only a shovelful can be.
+pub fn Cause.is_lapse_to_do(self, action: Action, now: Engine) -> Bool {
+  :shovel(shovelful) = action else return false
+  patches = now.fire.patches
+  match self {
+    :uneven_coal =>
+      patches[shovelful.patch].grams() - patches[now.fire.thinnest_patch()].grams() > uneven_by
+    :too_much_coal => now.fire.on_grate() > choked_fire * patch_count
+    else => false
+  }
+}
+
+// Whether a crew that follows the remedy looks for the lapse on the real run, and not on their own.
+// An open damper soon gives steam to spare, so a crew that went by their own pressure would shut it
+// again. It has to stay open for as long as it really starved the fire.
+pub fn Cause.is_judged_on_real_run(self) -> Bool { self == :damper_shut }
+
+// Whether a second without a lapse undoes all the harm of those before it. The water comes back as
+// soon as a fall ends, so that fall has no part in a later shortage.
+pub fn Cause.is_undone_by_a_break(self) -> Bool { self == :downhill }
+
+// ---- Corrections ----
+
+// What a good crew would do about a lapse, for that second alone.
+pub fn Cause.correction(self, now: Engine) -> Action? {
+  match self {
+    :late_coal => :shovel(Shovelful { patch: now.fire.thinnest_patch(), grams: shovelful_g })
+    :uneven_coal | :too_much_coal => none  // The shovelful itself is changed, below.
+    :door_left_open => setting(:door, ajar)
+    :damper_shut => setting(:damper, 100)
+    :water_under_load => none  // It takes more than one action, and is in injector.stet.
+    :long_cutoff => setting(:cutoff, running_cutoff)
+    :late_water | :unready_for_fall => setting(:injector, 100)
+    :blowing_off => setting(:damper, 0)
+    :downhill => :gradient(0)
+  }
+}
+
+// What a good crew would do in place of an action. Unless it's a lapse, that's the same action.
 pub fn Cause.instead_of(self, action: Action, now: Engine) -> Action {
   :shovel(shovelful) = action else return action
-  thinnest = now.fire.thinnest_patch()
-  thicker_by = now.fire.patches[shovelful.patch].grams() - now.fire.patches[thinnest].grams()
+  if not @is_lapse_to_do(action, now) { return action }
   match self {
-    :uneven_coal if thicker_by > uneven_by => :shovel(Shovelful { ..shovelful, patch: thinnest })
-    :too_much_coal if now.fire.on_grate() > choked_fire * patch_count =>
-      :shovel(Shovelful { ..shovelful, grams: 0 })
+    :uneven_coal => :shovel(Shovelful { ..shovelful, patch: now.fire.thinnest_patch() })
+    :too_much_coal => :shovel(Shovelful { ..shovelful, grams: 0 })
     else => action
   }
 }
+
+// ---- The action that's named ----
 
 // The deed that left things as they were at a lapse, of all those that were done by then.
 pub fn Cause.deed_behind(self, start: Controls, deeds: [Deed]) -> Deed? {
   claim if result is some(deed) { deeds.has(deed) }
 
   if self == :blowing_off { return deeds[try find_draught(start, deeds)] }
-  deeds.last_where(deed => @begins_with(deed.action))
+  deeds.last_where(deed => @could_name(deed.action))
 }
 
 // Where a control's last movement comes among some deeds, and what it went from and to.
@@ -161,15 +193,18 @@ fn setting_after(control: Control, start: Controls, deeds: [Deed]) -> Percent {
   if last?.action is some(:move(movement)) { movement.percent } else { start.at(control) }
 }
 
-// Whether an action moves the control that's at fault in this cause, or the gradient if that is.
-pub fn Cause.is_moved_by(self, action: Action) -> Bool {
-  @begins_with(action) and action is not :shovel(_)
-}
-
-// Whether an action is of the kind that begins this cause.
-fn Cause.begins_with(self, action: Action) -> Bool {
+// Whether a link about this cause could name such an action.
+fn Cause.could_name(self, action: Action) -> Bool {
   match self {
     :late_coal | :uneven_coal | :too_much_coal => action is :shovel(_)
+    else => @moves_control_at_fault(action)
+  }
+}
+
+// Whether an action moves the control that's at fault in this cause, or the gradient if that is.
+pub fn Cause.moves_control_at_fault(self, action: Action) -> Bool {
+  match self {
+    :late_coal | :uneven_coal | :too_much_coal => false
     :door_left_open => moves(action, :door)
     :damper_shut => moves(action, :damper)
     :water_under_load | :late_water | :unready_for_fall => moves(action, :injector)

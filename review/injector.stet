@@ -4,8 +4,9 @@
 must only panic explicitly
 
 import ../model/engine { Engine, setting }
+import ../model/units { Gradient }
 import ./blame
-import ./causes { is_cooling_boiler, safe_level_mm }
+import ./causes { Cause, safe_level_mm }
 import ./inquiry { Inquiry }
 import ./remedy { Outcome, Remedy }
 import ./stretches { Span }
@@ -79,17 +80,18 @@ fn InjectorRemedy.gain_of(self, at_worst: Attempt) -> Int {
 fn InjectorRemedy.run(self, edit attempt: Attempt, span: Span, until: Int) {
   while attempt.trial.second() < until {
     attempt.trial.begin_second(@inquiry.history, (action, _) => action)
-    attempt.work_injector(span)
+    attempt.work_injector(span, @inquiry.shortage.worst.gradient)
     attempt.trial.end_second()
   }
 }
 
-fn Attempt.work_injector(edit self, span: Span) {
+fn Attempt.work_injector(edit self, span: Span, worst_gradient: Gradient) {
   now = @trial.corrected.engine
+  is_careful = @plan.shuts_off and span.covers(now.second)
   if @plan.fills and now.second <= span.to and is_time_to_fill(now) {
     @has_filled = true
     @trial.correct(setting(:injector, 100))
-  } else if @plan.shuts_off and span.covers(now.second) and is_cooling_boiler(now) {
+  } else if is_careful and Cause.water_under_load.is_lapse(@trial.corrected, worst_gradient) {
     // At a low level the crew has no choice. What it should have done was fill the boiler earlier.
     if now.true_level_mm() <= safe_level_mm {
       @has_left_feed_on = true

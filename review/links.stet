@@ -48,7 +48,7 @@ fn link(cause: Cause, inquiry: Inquiry) -> Link? {
     found.is_fair(inquiry.shortage, inquiry.history)
   }
 
-  if not cause.may_explain(inquiry.shortage) { return none }
+  if not cause.could_have_caused(inquiry.shortage) { return none }
   match cause {
     :water_under_load => link_by(InjectorRemedy { inquiry }, cause, inquiry)
     else => link_by(PlainRemedy { cause, inquiry }, cause, inquiry)
@@ -57,7 +57,7 @@ fn link(cause: Cause, inquiry: Inquiry) -> Link? {
 
 // Finds the span in which a cause's remedy is worth naming, and says what comes of it.
 fn link_by(remedy: any Remedy, cause: Cause, inquiry: Inquiry) -> Link? {
-  proved require cause.may_explain(inquiry.shortage)
+  proved require cause.could_have_caused(inquiry.shortage)
 
   claim if inquiry.has_kept_time() and result is some(found) {
     found.is_fair(inquiry.shortage, inquiry.history)

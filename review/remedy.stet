@@ -55,7 +55,7 @@ pub fn PlainRemedy.glass_after(self, span: Span) -> Percent {
 data Attempt { trial: Trial, topped_up_at: Size? }
 
 fn PlainRemedy.run(self, span: Span, until: Int) -> Attempt {
-  (cause, worst_gradient) = (@cause, @inquiry.shortage.worst.gradient)
+  cause = @cause
   var trial = Trial.new(span.start), topped_up_at: Size? = none
   while trial.second() < until {
     is_careful = span.covers(trial.second())
@@ -66,7 +66,8 @@ fn PlainRemedy.run(self, span: Span, until: Int) -> Attempt {
     })
 
     if is_careful
-        and cause.correction(trial.corrected, trial.real.engine, worst_gradient) is some(action) {
+        and @sees_lapse(trial)
+        and cause.correction(trial.corrected.engine) is some(action) {
       trial.correct(action)
     }
 
@@ -79,6 +80,11 @@ fn PlainRemedy.run(self, span: Span, until: Int) -> Attempt {
   }
 
   Attempt { trial, topped_up_at }
+}
+
+fn PlainRemedy.sees_lapse(self, trial: Trial) -> Bool {
+  watched = if @cause.is_judged_on_real_run() { trial.real } else { trial.corrected }
+  @cause.is_lapse(watched, @inquiry.shortage.worst.gradient)
 }
 
 // How far the water may fall below the real run's before the crew would have noticed.

@@ -60,18 +60,17 @@ pub fn find_parts(cause: Cause, inquiry: Inquiry) -> List<Part> {
         replay.has_kept_time(history) and are_in_order(parts, history, replay.engine.second + 1)
       }
 
-      if cause.instead_of(action, replay.engine) != action {
+      if cause.is_lapse_to_do(action, replay.engine) {
         note_lapse(edit parts, start, replay.done, moved_at)
       }
 
-      if cause.is_moved_by(action) { moved_at = replay.engine.second }
+      if cause.moves_control_at_fault(action) { moved_at = replay.engine.second }
       replay.apply(action)
     }
 
-    if cause.is_at_work(replay, shortage.worst.gradient) {
+    if cause.is_lapse(replay, shortage.worst.gradient) {
       note_lapse(edit parts, start, replay.done, moved_at)
-    } else if cause == :downhill {
-      // The water comes back as soon as a fall ends, so that one has no part in the shortage.
+    } else if cause.is_undone_by_a_break() {
       parts.clear()
     }
 
@@ -83,10 +82,17 @@ pub fn find_parts(cause: Cause, inquiry: Inquiry) -> List<Part> {
 
 fn note_lapse(edit parts: List<Part>, start: Replay, deeds_done: Size, moved_at: Int) {
   now = start.engine.second
-  begins_stretch = not (parts.last() is some(latest) and now - latest.to <= break_seconds)
+  begins_stretch = match parts.last() {
+    some(latest) => seconds_between(latest.to, now) >= break_seconds
+    none => true
+  }
+
   if edit parts.last() is some(part) and not begins_stretch and moved_at <= part.to {
     part.to = now
   } else {
     parts.push(Part { start, to: now, deeds_done, begins_stretch })
   }
 }
+
+// Neither of the two seconds is counted.
+fn seconds_between(earlier: Size, later: Size) -> Int { later - earlier - 1 }
