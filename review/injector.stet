@@ -9,7 +9,7 @@ import ./blame
 import ./causes { Cause, safe_level_mm }
 import ./inquiry { Inquiry }
 import ./remedy { Outcome, Remedy }
-import ./stretches { Span }
+import ./stretches { Part, Span }
 import ./trial { Trial }
 
 // The boiler is filled beforehand at this percent of the set pressure, up to this level.
@@ -19,18 +19,21 @@ const well_filled_mm = 200
 pub data InjectorRemedy { inquiry: read Inquiry }
 
 pub InjectorRemedy is Remedy {
-  fn gain(self, span: Span) -> Int { @gain_of(@best_attempt(span)) }
+  fn gain(self, first: Part, last: Part) -> Int { @gain_of(@best_attempt(Span.new(first, last))) }
 
-  fn is_excused(self, span: Span) -> Bool {
-    var attempt = @best_attempt(span)
-    gain = @gain_of(attempt)
-    @run(edit attempt, span, until: @inquiry.checked_until)
+  fn is_excused(self, first: Part, last: Part) -> Bool {
+    span = Span.new(first, last)
+    at_worst = @best_attempt(span)
+    var later = copy at_worst
+    @run(edit later, span, until: @inquiry.checked_until)
 
     // Nobody may be taught to buy steam with water that they need, then or over the summit.
-    attempt.trial.harm.has_cost_water or (attempt.has_filled and @is_all_from_filling(span, gain))
+    later.trial.harm.has_cost_water
+      or (at_worst.has_filled and @is_all_from_filling(at_worst, span))
   }
 
-  fn outcome(self, span: Span) -> Outcome {
+  fn outcome(self, first: Part, last: Part) -> Outcome {
+    span = Span.new(first, last)
     var attempt = @best_attempt(span)
     @run(edit attempt, span, until: @inquiry.checked_until)
     Attempt { trial, has_filled, has_left_feed_on, .. } = attempt
@@ -56,9 +59,9 @@ fn InjectorRemedy.best_attempt(self, span: Span) -> Attempt {
 
 // Filling can give a clear gain even where the lapses were harmless. So shutting the injector off
 // has to be worth something too, either by itself or on top of that.
-fn InjectorRemedy.is_all_from_filling(self, span: Span, gain: Int) -> Bool {
+fn InjectorRemedy.is_all_from_filling(self, both_halves: Attempt, span: Span) -> Bool {
   by_itself = @gain_of(@attempt(:only_shut_off, span))
-  on_top = gain - @gain_of(@attempt(:only_fill, span))
+  on_top = @gain_of(both_halves) - @gain_of(@attempt(:only_fill, span))
   max(by_itself, on_top) < blame.least_extra(:steam)
 }
 

@@ -13,7 +13,7 @@ import ./injector { InjectorRemedy }
 import ./inquiry { Inquiry, checked_after_seconds, look_back_seconds }
 import ./remedy { PlainRemedy, Remedy }
 import ./shortages { Shortage }
-import ./stretches { Span, find_parts }
+import ./stretches { find_parts }
 
 // Each movement that's tried costs a replay up to the worst moment. One cause may spend about this
 // much on those, which keeps the debrief of an hour's shortage within a second.
@@ -77,19 +77,18 @@ fn link_by(remedy: any Remedy, cause: Cause, inquiry: Inquiry) -> Link? {
     parts.size,
     ends,
     most_tried,
-    (first, last) => remedy.gain(Span.new(parts[first], parts[last])),
-    (first, last) => remedy.is_excused(Span.new(parts[first], parts[last])),
+    (first, last) => remedy.gain(parts[first], parts[last]),
+    (first, last) => remedy.is_excused(parts[first], parts[last]),
   )
 
-  first = parts[blamed.first]
-  span = Span.new(first, parts[blamed.last])
-  outcome = remedy.outcome(span)
+  (first, last) = (parts[blamed.first], parts[blamed.last])
+  outcome = remedy.outcome(first, last)
   needs_more_feed = outcome.topped_up_at is some(at) and at < worst_at
 
   Link {
     cause,
-    from_second: span.start.engine.second,
-    to_second: span.to,
+    from_second: first.start.engine.second,
+    to_second: last.to,
     deed: cause.deed_behind(history.start.controls, history.deeds.first_items(first.deeds_done)),
     gain: blamed.gain,
     stretch_count: ends.count(end => blamed.first <= end <= blamed.last),
@@ -98,7 +97,7 @@ fn link_by(remedy: any Remedy, cause: Cause, inquiry: Inquiry) -> Link? {
     would_prime: outcome.harm.primed_at is some(at) and at <= worst_at,
     plug_melts_at: outcome.harm.plug_melted_at,
     gauge_percent: if cause == :unready_for_fall {
-      PlainRemedy { cause, inquiry }.glass_after(span)
+      PlainRemedy { cause, inquiry }.glass_after(first, last)
     } else {
       none
     },

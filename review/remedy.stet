@@ -7,7 +7,7 @@ import ../model/engine { setting }
 import ../model/units { Percent }
 import ./causes { Cause }
 import ./inquiry { Inquiry }
-import ./stretches { Span }
+import ./stretches { Part, Span }
 import ./trial { Harm, Trial }
 
 // All that a remedy needed and cost, for as long as it's checked.
@@ -22,34 +22,39 @@ pub data Outcome {
   has_left_feed_on: Bool = false,
 }
 
+// Each member is about putting right two parts of a mistake, and all between them.
 pub trait Remedy {
   // How much more there would have been at the worst moment.
-  gain(self, span: Span) -> Int
+  gain(self, first: Part, last: Part) -> Int
 
-  // Whether the lapses in a span are let off, whatever would be gained without them.
-  is_excused(self, span: Span) -> Bool
-  outcome(self, span: Span) -> Outcome
+  // Whether those lapses are let off, whatever would be gained without them.
+  is_excused(self, first: Part, last: Part) -> Bool
+
+  // What else comes of it.
+  outcome(self, first: Part, last: Part) -> Outcome
 }
 
 // Corrects each lapse of a cause, and if it's a remedy for steam, keeps the level up.
 pub data PlainRemedy { cause: Cause, inquiry: read Inquiry }
 
 pub PlainRemedy is Remedy {
-  fn gain(self, span: Span) -> Int {
-    @inquiry.gain_of(@run(span, until: @inquiry.shortage.worst.second).trial.corrected.engine)
+  fn gain(self, first: Part, last: Part) -> Int {
+    attempt = @run(Span.new(first, last), until: @inquiry.shortage.worst.second)
+    @inquiry.gain_of(attempt.trial.corrected.engine)
   }
 
-  fn is_excused(self, _span: Span) -> Bool { false }
+  fn is_excused(self, _first: Part, _last: Part) -> Bool { false }
 
-  fn outcome(self, span: Span) -> Outcome {
-    attempt = @run(span, until: @inquiry.checked_until)
+  fn outcome(self, first: Part, last: Part) -> Outcome {
+    attempt = @run(Span.new(first, last), until: @inquiry.checked_until)
     Outcome { harm: attempt.trial.harm, topped_up_at: attempt.topped_up_at }
   }
 }
 
-// The glass as a span's last second ends, before whatever is done in the next.
-pub fn PlainRemedy.glass_after(self, span: Span) -> Percent {
-  @run(span, until: span.to + 1).trial.corrected.engine.readings().gauge_percent
+// The glass as the remedy's last second ends, before whatever is done in the next.
+pub fn PlainRemedy.glass_after(self, first: Part, last: Part) -> Percent {
+  attempt = @run(Span.new(first, last), until: last.to + 1)
+  attempt.trial.corrected.engine.readings().gauge_percent
 }
 
 data Attempt { trial: Trial, topped_up_at: Size? }
@@ -59,10 +64,8 @@ fn PlainRemedy.run(self, span: Span, until: Int) -> Attempt {
   var trial = Trial.new(span.start), topped_up_at: Size? = none
   while trial.second() < until {
     is_careful = span.covers(trial.second())
-    trial.begin_second(@inquiry.history, (action, now) => if is_careful {
-      cause.instead_of(action, now)
-    } else {
-      action
+    trial.begin_second(@inquiry.history, (action, now) => {
+      if is_careful { cause.instead_of(action, now) } else { action }
     })
 
     if is_careful
