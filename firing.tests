@@ -1,3 +1,5 @@
+import ./helpers { Step, take_step }
+
 test "a run begins as it was set up" {
   now = Run.new(usual_setup()).readings()
   expect now.second == 0 and now.pressure_kpa == 1450 and now.true_level_mm == 150
@@ -59,28 +61,10 @@ test "adding coaches slows the train" {
   expect 0 < heavy.readings().speed_mm_per_s < light.readings().speed_mm_per_s * 6 / 10
 }
 
-type Step =
-  | shovel(PatchNumber, u16)
-  | move(Control, Percent)
-  | tilt(Gradient)
-  | couple(Weight)
-  | wait(u8)
-
-// Takes a step as a trainer would. It may be refused, as when the door is shut.
-fn Run.take_step(edit self, step: Step) {
-  match step {
-    :shovel(patch, grams) => @shovel(patch, grams) catch _ {}
-    :move(control, percent) => @move(control, percent)
-    :tilt(gradient) => @set_gradient(gradient)
-    :couple(kg) => @set_train_weight(kg)
-    :wait(seconds) => @advance(seconds)
-  }
-}
-
 test "the rules hold in the readings, whatever the crew does" (depth: Depth, steps: List<Step>) {
   var run = Run.new(Setup { level_mm: depth, pressure_kpa: 1540 })
   for step in steps {
-    run.take_step(step)
+    take_step(edit run, step)
     now = run.readings()
     (coal, water) = (now.coal_g, now.water_g)
     expect coal.bunker + coal.grate + coal.burnt + coal.smoke == 3_144_000
@@ -98,7 +82,7 @@ test "the rules hold in the readings, whatever the crew does" (depth: Depth, ste
 
 test "a replay of the history ends where the run is" (steps: List<Step>) {
   var run = Run.new(Setup {})
-  for step in steps { run.take_step(step) }
+  for step in steps { take_step(edit run, step) }
   run.advance(1)
 
   var replay = run.history.replay()
@@ -162,7 +146,7 @@ test "only what was really done, and done earlier, is blamed" (steps: List<Step>
   var run = Run.new(Setup { pressure_kpa: 1300, level_mm: 80, each_patch_g: 8000 })
   run.move(:regulator, 60)
   run.move(:door, 100)
-  for step in steps { run.take_step(step) }
+  for step in steps { take_step(edit run, step) }
   run.advance(60)
 
   for finding in run.debrief() {

@@ -3,6 +3,7 @@
 
 import random
 import ./firing { Run, Setup }
+import ./helpers { pick }
 
 // The train runs gently on the level until this second, and then meets the hill.
 const foot = 480
@@ -17,8 +18,6 @@ data Trip {
   // How long before the hill a fireman who looks ahead begins.
   lead: Int,
 }
-
-fn pick(edit rng: random.Rng, choices: [Int]) -> Int { choices[rng.below(choices.size)] }
 
 // Trains are from 18 to 712 tonnes, and take 60% to 90% of what the engine can pull up their hill.
 fn draw_trip(seed: u64) -> Trip {

@@ -3,14 +3,13 @@
 
 import random
 import ../firing { Run, Setup, describe_outlook }
+import ../helpers { pick }
 import ../model/engine { Control }
 import ./line { Section }
 import ./outlook { Onset }
 
 // A run so far, and what it's asked.
 data Question { run: Run, set_pressure: Int, line: List<Section>, followed_from: Int }
-
-fn pick(edit rng: random.Rng, choices: [Int]) -> Int { choices[rng.below(choices.size)] }
 
 // Any engine, with coal or water that may run out, and with its controls left anywhere.
 fn draw_question(seed: u64) -> Question {

@@ -2,22 +2,19 @@
 // in each second of the run itself.
 
 import ../firing { Run, Setup }
+import ../helpers { Step, take_step }
 import ../model/boiler { SetPressure }
-import ../model/engine { Control }
-import ../model/fire { PatchNumber }
 import ../model/level { Depth }
 import ../model/units { Percent }
 
-type Slope = Int where -30 <= it <= 30
-type Step = shovel(PatchNumber, u16) | move(Control, Percent) | tilt(Slope) | couple(u8)
-
-fn take_step(edit run: Run, step: Step) {
+// The steepest gradients and heaviest trains would soon melt the plug or stop the train, so these
+// are from -30 to 30, and up to 255 tonnes. A wait is left out, since nobody would watch it.
+fn gentle(step: Step) -> Step {
   match step {
-    // This is refused if the door has been shut.
-    :shovel(patch, grams) => run.shovel(patch, grams) catch _ {}
-    :move(control, percent) => run.move(control, percent)
-    :tilt(gradient) => run.set_gradient(gradient)
-    :couple(tonnes) => run.set_train_weight(1000 * Int(tonnes))
+    :tilt(gradient) => :tilt(gradient % 31)
+    :couple(kg) => :couple(1000 * (kg % 256))
+    :wait(_) => :wait(0)
+    else => step
   }
 }
 
@@ -64,7 +61,7 @@ test "the shortages are just those that an instructor saw" (
   run.move(:door, 20)
   run.move(:regulator, regulator)
   for (step, seconds) in steps {
-    take_step(edit run, step)
+    take_step(edit run, gentle(step))
     for _ in 0..seconds {
       run.advance(1)
       seen.push(run.readings())

@@ -4,6 +4,7 @@
 
 import random
 import ../firing { Run, Setup, describe_finding }
+import ../helpers { pick }
 import ../model/engine { Controls, Readings, Shovelful }
 import ../model/units { Gradient }
 import ./causes { Cause }
@@ -13,8 +14,6 @@ import ./shortages { Shortage }
 // What the first crew did in one second.
 data Turn { controls: Controls, gradient: Gradient, train_kg: Int, shovelful: Shovelful? }
 data Trip { setup: Setup, turns: List<Turn> }
-
-fn pick(edit rng: random.Rng, choices: [Int]) -> Int { choices[rng.below(choices.size)] }
 
 // Up to 25 minutes, in which the crew keeps falling into each mistake and out of it again. Some
 // crews change things often, and some leave them alone for minutes.
