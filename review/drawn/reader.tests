@@ -1,0 +1,71 @@
+// Reads a link's words as a volunteer would, with no look at its fields or at words.stet.
+
+import /firing { describe_finding }
+import ../causes { Cause }
+import ../findings { Finding }
+import ../shortages { Shortage }
+import ./crew { Feeding, Remedy }
+
+// All that a volunteer learns from a link's line. He never sees its fields.
+pub data Lesson { remedy: Remedy, feeding: Feeding, gain: Int, plug_melts_at: Int? }
+
+table advice(cause: Cause) -> Str {
+  :late_coal        => "Building the fire sooner"
+  :uneven_coal      => "Firing the thinnest patch"
+  :too_much_coal    => "Letting it burn through"
+  :door_left_open   => "Closing it to a crack"
+  :damper_shut      => "Opening it"
+  :water_under_load => "Feeding only while there was steam to spare"
+  :long_cutoff      => "Shortening it"
+  :late_water       => "Feeding sooner"
+  :blowing_off      => "Shutting the damper"
+  :downhill         => "Level track"
+  :unready_for_fall => "Feeding for it"
+}
+
+// The second that a word such as "14:58," stands for, if it's a time.
+fn read_time(word: Str) -> Int? {
+  (minutes, seconds) = word.trim_suffix(",").trim_suffix(".").cut(':')
+  60 * (try minutes.to_int()) + (try (try seconds).to_int())
+}
+
+fn word_after(line: Str, phrase: Str) -> Str? { (try line.cut_text(phrase).1).words().first() }
+
+fn time_after(line: Str, phrase: Str) -> Int? { read_time(try word_after(line, phrase)) }
+
+fn read_lesson(line: Str, shortage: Shortage) -> Lesson? {
+  gain = try word_after(line, " would have left ")
+  times = line.cut(',').0.words().filter_map(word => read_time(word))
+  remedy = Remedy {
+    cause: Cause.all.first_where(cause => line.contains(advice(cause))) else panic("no advice"),
+    from: times[0],
+    to: times[times.size - 1],
+    may_prepare: line.contains("That allows for filling the boiler beforehand."),
+    worst_gradient: shortage.worst.gradient,
+  }
+
+  feeding = Feeding {
+    leaves_on_when_low: line.contains(
+      "leaving the injector on whenever the level was 100 mm or less."
+    ),
+    makes_up_from: if line.contains("That allows for more feed") {
+      0
+    } else {
+      time_after(line, "More feed would have been needed from ")
+    },
+  }
+
+  Lesson {
+    remedy,
+    feeding,
+    gain: gain.replace(",", "").to_int() else panic("no gain"),
+    plug_melts_at: time_after(line, "the fusible plug would have melted at "),
+  }
+}
+
+pub fn lessons_of(finding: Finding) -> List<Lesson> {
+  text = describe_finding(finding)
+  lessons = text.lines().filter_map(line => read_lesson(line, finding.shortage))
+  expect lessons.size == finding.links.size
+  lessons
+}
