@@ -4,26 +4,26 @@
 
 import /firing { Run }
 import /model/engine { Readings, Shovelful }
-import /model/units { Gradient }
 import ../causes { Cause }
 import ../findings { Link }
 import ../shortages { Shortage }
 import ./trips { Trip, Turn }
 
-// A cause, and the first and last seconds in which the crew may put it right. They may prepare for
-// it at any time up to the last.
-pub data Remedy {
+// What a second crew sets out to do.
+pub data Plan {
+  // They put this mistake right from one second to another, unless `corrects` is false.
   cause: Cause,
-  from: Size,
-  to: Size,
-  may_prepare: Bool,
-  may_correct: Bool = true,
+  from: Int,
+  to: Int,
+  corrects: Bool = true,
 
-  // The gradient at the shortage's worst moment.
-  worst_gradient: Gradient,
+  // Whether they fill the boiler beforehand, which only the injector's remedy may call for.
+  fills_beforehand: Bool = false,
+  feeding: Feeding = Feeding {},
 }
 
-// What a crew knows to do about the water, besides the remedy itself.
+// What a crew knows to do about the water, besides the remedy itself. These defaults are all that
+// NOTES.md tells them.
 pub data Feeding {
   leaves_on_when_low: Bool = true,
 
@@ -31,15 +31,15 @@ pub data Feeding {
   makes_up_from: Int? = 0,
 }
 
-// A crew that knows how to avoid one mistake.
 pub data Crew {
   run: Run,
   set_pressure: Int,
-  cause: Cause,
+
+  // The mistake that they watch for, if any, and the gradient at its shortage's worst moment.
+  cause: Cause? = none,
+  fall: Int = 0,
   feeding: Feeding = Feeding {},
 
-  // The gradient at the worst moment of the shortage that they're to avoid.
-  fall: Int,
   door: Int = 0,
   door_used_at: Int = 0,
   free_to_fire_at: Int = 0,
@@ -62,18 +62,8 @@ pub data Crew {
   primed_seconds: Set<Int> = Set(),
 }
 
-fn Crew.new(trip: Trip, cause: Cause, fall: Int = 0) -> Crew {
-  Crew { run: Run.new(trip.setup), set_pressure: trip.setup.set_pressure_kpa, cause, fall }
-}
-
-pub fn Crew.after(
-  first: Crew,
-  trip: Trip,
-  cause: Cause,
-  fall: Int,
-  feeding: Feeding = Feeding {},
-) -> Crew {
-  Crew { ..Crew.new(trip, cause, fall), feeding, real_pressures: first.pressures_found }
+fn Crew.new(trip: Trip) -> Crew {
+  Crew { run: Run.new(trip.setup), set_pressure: trip.setup.set_pressure_kpa }
 }
 
 fn Crew.has_pressure(self, percent: Int) -> Bool {
@@ -91,7 +81,7 @@ fn Crew.wait(edit self) {
   if now.is_plug_melted and @plug_melted_at is none { @plug_melted_at = now.second }
 }
 
-pub fn Crew.take_turn(edit self, turn: Turn, is_careful: Bool) {
+fn Crew.take_turn(edit self, turn: Turn, is_careful: Bool) {
   turn.set(edit @run)
   if @door <= 25 { @door_used_at = @run.readings().second }
   @door = turn.controls.door
@@ -123,7 +113,8 @@ fn Crew.fire(edit self, shovelful: Shovelful, is_careful: Bool) {
 fn Crew.sees_mistake(self) -> Bool {
   now = @run.readings()
   (set, is_steaming) = (now.controls, now.controls.regulator > 0)
-  match @cause {
+  cause = @cause else return false
+  match cause {
     :late_coal => now.coal_g.grate < 240_000 and now.second >= @free_to_fire_at
     :uneven_coal | :too_much_coal => false
     :door_left_open => set.door > 25 and now.second >= @door_used_at + 10
@@ -149,7 +140,8 @@ fn Crew.sees_mistake(self) -> Bool {
 
 fn Crew.put_right(edit self) {
   now = @run.readings()
-  match @cause {
+  cause = @cause else return
+  match cause {
     :late_coal => @fire(Shovelful { patch: thinnest(now), grams: 5000 }, is_careful: false)
     :uneven_coal | :too_much_coal => {}
     :door_left_open => @run.move(:door, 25)
@@ -178,8 +170,10 @@ fn thinnest(now: Readings) -> Int {
 }
 
 // The first crew, who put nothing right.
-pub fn first_crew(trip: Trip, cause: Cause, fall: Int = 0) -> Crew {
-  var crew = Crew.new(trip, cause, fall)
+pub fn first_crew(trip: Trip) -> Crew { make_trip(Crew.new(trip), trip) }
+
+fn make_trip(take handed_over: Crew, trip: Trip) -> Crew {
+  var crew = handed_over
   for turn in trip.turns {
     crew.take_turn(turn, is_careful: false)
     crew.wait()
@@ -188,37 +182,38 @@ pub fn first_crew(trip: Trip, cause: Cause, fall: Int = 0) -> Crew {
   crew
 }
 
-// A second crew, who are careful from one second to another, and stop at a third.
-pub fn second_crew(
-  trip: Trip,
-  first: Crew,
-  shortage: Shortage,
-  remedy: Remedy,
-  until: Int,
-  feeding: Feeding = Feeding {},
-) -> Crew {
-  Remedy { cause, from, to, may_prepare, may_correct, worst_gradient } = remedy
-  var crew = Crew.after(first, trip, cause, worst_gradient, feeding)
-  for second, turn in trip.turns.first_items(until) {
-    crew.take_turn(turn, is_careful: may_correct and from <= second <= to)
+// A shortage that the first crew had, and the links that the debrief gave it.
+pub data Episode { trip: Trip, first: Crew, shortage: Shortage, links: List<Link> }
 
-    now = crew.run.readings()
-    if cause == :water_under_load {
-      // The injector's remedy may include filling the boiler beforehand, with steam to spare.
-      is_beforehand = may_prepare and shortage.first.second - 900 <= second <= to
-      if is_beforehand and crew.has_pressure(95) and now.true_level_mm < 200 {
-        crew.run.move(:injector, 100)
-        if now.controls.injector < 100 and now.water_g.tank > 0 { crew.has_fed_earlier = true }
-      }
-    } else if cause.supply == :steam and feeding.makes_up_from is some(at) and at <= second {
-      // They make up the extra water that a better fire boils away, at once if they're warned.
-      shortfall = first.levels_found[second] - now.true_level_mm
-      if shortfall > 20 or (now.is_water_low and shortfall > 0) {
-        crew.run.move(:injector, 100)
-        if now.controls.injector < 100 and now.water_g.tank > 0 {
-          crew.fed_more_at = crew.fed_more_at else second
-        }
-      }
+pub fn episodes(trip: Trip) -> List<Episode> {
+  first = first_crew(trip)
+  first.run.debrief()
+    .map(found => Episode { trip, first, shortage: found.shortage, links: found.links })
+}
+
+// A remedy is checked until five minutes after the shortage.
+pub fn Episode.checked_until(self) -> Int { @shortage.last.second + 300 }
+
+fn Episode.crew_watching(self, cause: Cause) -> Crew {
+  Crew { ..Crew.new(@trip), cause, fall: @shortage.worst.gradient }
+}
+
+// The seconds of the whole trip in which the first crew made a mistake.
+pub fn Episode.lapses(self, cause: Cause) -> List<Int> {
+  make_trip(@crew_watching(cause), @trip).lapses
+}
+
+// A second crew, who follow a plan until a second, or the end of the trip.
+pub fn Episode.second_crew(self, plan: Plan, until: Int) -> Crew {
+  var crew = @crew_watching(plan.cause)
+  (crew.feeding, crew.real_pressures) = (plan.feeding, @first.pressures_found)
+  for second, turn in @trip.turns.first_items(until) {
+    crew.take_turn(turn, is_careful: plan.corrects and plan.from <= second <= plan.to)
+    if plan.cause == :water_under_load {
+      is_beforehand = @shortage.first.second - 900 <= second <= plan.to
+      if plan.fills_beforehand and is_beforehand { crew.fill_boiler() }
+    } else if plan.cause.supply == :steam {
+      crew.make_up_water(real_level_mm: @first.levels_found[second])
     }
 
     crew.wait()
@@ -227,46 +222,42 @@ pub fn second_crew(
   crew
 }
 
-// How much more such a crew has at the worst moment.
-pub fn gain_from(trip: Trip, first: Crew, shortage: Shortage, remedy: Remedy) -> Int {
-  crew = second_crew(trip, first, shortage, remedy, shortage.worst.second)
-  shortage.supply.amount(crew.run.readings()) - shortage.supply.amount(shortage.worst)
+fn Crew.fill_boiler(edit self) {
+  now = @run.readings()
+  if not @has_pressure(95) or now.true_level_mm >= 200 { return }
+  @run.move(:injector, 100)
+  if now.controls.injector < 100 and now.water_g.tank > 0 { @has_fed_earlier = true }
 }
 
-pub fn named_by(link: Link, shortage: Shortage) -> Remedy {
-  Remedy {
-    cause: link.cause,
-    from: link.from_second,
-    to: link.to_second,
-    may_prepare: link.needs_earlier_feed,
-    worst_gradient: shortage.worst.gradient,
+// They make up the extra water that a better fire boils away, at once if they're warned.
+fn Crew.make_up_water(edit self, real_level_mm: Int) {
+  now = @run.readings()
+  has_begun = @feeding.makes_up_from is some(at) and at <= now.second
+  shortfall = real_level_mm - now.true_level_mm
+  if has_begun and (shortfall > 20 or (now.is_water_low and shortfall > 0)) {
+    @run.move(:injector, 100)
+    if now.controls.injector < 100 and now.water_g.tank > 0 {
+      @fed_more_at = @fed_more_at else now.second
+    }
   }
 }
 
-// What a link for these times would have to name. It feeds earlier, unless that makes it prime.
-pub fn remedy_for(
-  trip: Trip,
-  first: Crew,
-  shortage: Shortage,
-  cause: Cause,
-  from: Int,
-  to: Int,
-) -> Remedy {
-  worst_gradient = shortage.worst.gradient
-  remedy = Remedy { cause, from, to, may_prepare: cause == :water_under_load, worst_gradient }
-  if not remedy.may_prepare { return remedy }
-
-  crew = second_crew(trip, first, shortage, remedy, shortage.worst.second)
-  Remedy { ..remedy, may_prepare: first.primed_seconds.has_all(crew.primed_seconds) }
+// How much more a second crew has at the worst moment.
+pub fn Episode.gain_from(self, plan: Plan) -> Int {
+  (supply, worst) = (@shortage.supply, @shortage.worst)
+  supply.amount(@second_crew(plan, until: worst.second).run.readings()) - supply.amount(worst)
 }
 
-pub fn gain_of(
-  trip: Trip,
-  first: Crew,
-  shortage: Shortage,
-  cause: Cause,
-  from: Int,
-  to: Int,
-) -> Int {
-  gain_from(trip, first, shortage, remedy_for(trip, first, shortage, cause, from, to))
+// Whether a second crew's boiler primes by the worst moment, in a second when the first's didn't.
+pub fn Episode.primes_with(self, plan: Plan) -> Bool {
+  crew = @second_crew(plan, until: @shortage.worst.second)
+  not @first.primed_seconds.has_all(crew.primed_seconds)
+}
+
+// What a link for these times would have to call for. The injector's remedy fills the boiler
+// beforehand, unless that makes it prime.
+pub fn Episode.plan_for(self, cause: Cause, from: Int, to: Int) -> Plan {
+  plan = Plan { cause, from, to }
+  filling = Plan { ..plan, fills_beforehand: true }
+  if cause == :water_under_load and not @primes_with(filling) { filling } else { plan }
 }

@@ -3,11 +3,10 @@
 import /firing { describe_finding }
 import ../causes { Cause }
 import ../findings { Finding }
-import ../shortages { Shortage }
-import ./crew { Feeding, Remedy }
+import ./crew { Episode, Feeding, Plan }
 
-// All that a volunteer learns from a link's line. He never sees its fields.
-pub data Lesson { remedy: Remedy, feeding: Feeding, gain: Int, plug_melts_at: Int? }
+// What a link says to do, and what it promises.
+pub data Lesson { plan: Plan, gain: Int, plug_melts_at: Int? }
 
 table advice(cause: Cause) -> Str {
   :late_coal        => "Building the fire sooner"
@@ -33,18 +32,8 @@ fn word_after(line: Str, phrase: Str) -> Str? { (try line.cut_text(phrase).1).wo
 
 fn time_after(line: Str, phrase: Str) -> Int? { read_time(try word_after(line, phrase)) }
 
-fn read_lesson(line: Str, shortage: Shortage) -> Lesson? {
-  gain = try word_after(line, " would have left ")
-  times = line.cut(',').0.words().filter_map(word => read_time(word))
-  remedy = Remedy {
-    cause: Cause.all.first_where(cause => line.contains(advice(cause))) else panic("no advice"),
-    from: times[0],
-    to: times[times.size - 1],
-    may_prepare: line.contains("That allows for filling the boiler beforehand."),
-    worst_gradient: shortage.worst.gradient,
-  }
-
-  feeding = Feeding {
+fn read_feeding(line: Str) -> Feeding {
+  Feeding {
     leaves_on_when_low: line.contains(
       "leaving the injector on whenever the level was 100 mm or less."
     ),
@@ -54,18 +43,30 @@ fn read_lesson(line: Str, shortage: Shortage) -> Lesson? {
       time_after(line, "More feed would have been needed from ")
     },
   }
+}
+
+fn read_lesson(line: Str) -> Lesson? {
+  gain = try word_after(line, " would have left ")
+  times = line.cut(',').0.words().filter_map(word => read_time(word))
+  plan = Plan {
+    cause: Cause.all.first_where(cause => line.contains(advice(cause))) else panic("no advice"),
+    from: times[0],
+    to: times[times.size - 1],
+    fills_beforehand: line.contains("That allows for filling the boiler beforehand."),
+    feeding: read_feeding(line),
+  }
 
   Lesson {
-    remedy,
-    feeding,
+    plan,
     gain: gain.replace(",", "").to_int() else panic("no gain"),
     plug_melts_at: time_after(line, "the fusible plug would have melted at "),
   }
 }
 
-pub fn lessons_of(finding: Finding) -> List<Lesson> {
-  text = describe_finding(finding)
-  lessons = text.lines().filter_map(line => read_lesson(line, finding.shortage))
-  expect lessons.size == finding.links.size
+// All that a volunteer learns from the words of each link, in order.
+pub fn lessons_in_words(episode: Episode) -> List<Lesson> {
+  text = describe_finding(Finding { shortage: episode.shortage, links: episode.links })
+  lessons = text.lines().filter_map(line => read_lesson(line))
+  expect lessons.size == episode.links.size
   lessons
 }
