@@ -1,43 +1,8 @@
 import ../firing { Run, Setup, describe_finding }
-import ../model/engine { Control, Movement, Shovelful }
+import ../model/engine { Control, Shovelful }
+import ./cases/debriefs { causes_of, line_about, only_finding, only_link }
+import ./cases/runs { climbing, feed_for, fire_for, moved, onto_the_hill, play }
 import ./history { Deed }
-import ./shortages { Supply }
-
-// An engine with a good fire, climbing about as hard as that fire can keep up with.
-fn climbing(setup: Setup = Setup { each_patch_g: 22_000, level_mm: 70 }) -> Run {
-  var run = Run.new(setup)
-  run.set_gradient(18)
-  run.move(:cutoff, 32)
-  run.move(:regulator, 100)
-  run.move(:door, 15)
-  run.move(:injector, 60)
-  run
-}
-
-// Lets time pass, with just enough feed to keep the warning off.
-fn feed_for(edit run: Run, seconds: Int) {
-  for _ in 0..seconds {
-    run.move(:injector, if run.readings().true_level_mm < 80 { 100 } else { 0 })
-    run.advance(1)
-  }
-}
-
-// Fires a shovelful every so many seconds, going round the first few patches.
-fn fire_for(edit run: Run, seconds: Int, every_seconds: Int = 15, patches: Int = 12) {
-  for _ in 0..seconds / every_seconds {
-    run.shovel(run.readings().second / every_seconds % patches, 5000)
-    feed_for(edit run, every_seconds)
-  }
-}
-
-fn main_link(run: Run, supply: Supply) -> Link {
-  finding = run.debrief().first_where(f => f.shortage.supply == supply) else panic("none short")
-  finding.links.first() else panic("no link")
-}
-
-fn moved(second: Size, control: Control, percent: Int) -> Deed {
-  Deed { second, action: :move(Movement { control, percent }) }
-}
 
 test "steady firing leaves nothing to explain" {
   var run = climbing()
@@ -50,7 +15,7 @@ test "a shortage is traced to the last shovelful before a long gap" {
   fire_for(edit run, 60)
   feed_for(edit run, 720)
 
-  link = main_link(run, :steam)
+  link = only_finding(run, :steam).links[0]
   expect link.cause == :late_coal and link.to_second > 700
   expect link.deed == Deed { second: 45, action: :shovel(Shovelful { patch: 3, grams: 5000 }) }
 }
@@ -58,14 +23,14 @@ test "a shortage is traced to the last shovelful before a long gap" {
 test "enough coal in the wrong place is uneven firing" {
   var run = climbing()
   fire_for(edit run, 840, patches: 6)
-  link = main_link(run, :steam)
+  link = only_finding(run, :steam).links[0]
   expect link.cause == :uneven_coal and link.deed?.second == link.from_second
 }
 
 test "heaping coal on chokes the fire" {
   var run = climbing()
   fire_for(edit run, 600, every_seconds: 1)
-  expect main_link(run, :steam).cause == :too_much_coal
+  expect only_finding(run, :steam).links[0].cause == :too_much_coal
 }
 
 test "a shut damper is traced to its movement" {
@@ -73,7 +38,7 @@ test "a shut damper is traced to its movement" {
   fire_for(edit run, 120)
   run.move(:damper, 5)
   fire_for(edit run, 480)
-  link = main_link(run, :steam)
+  link = only_finding(run, :steam).links[0]
   expect link.cause == :damper_shut and link.deed == moved(120, :damper, 5)
 }
 
@@ -115,17 +80,12 @@ test "a thin fire isn't blamed on the crew when the bunker is empty" {
   expect run.debrief().map(finding => finding.links.size) == [0]
 }
 
-fn causes_of(run: Run, supply: Supply) -> List<Cause> {
-  findings = run.debrief().filter(finding => finding.shortage.supply == supply)
-  findings.flat_map(finding => finding.links.map(link => link.cause))
-}
-
 test "an injector that's left on under load is blamed for the steam" {
   var run = climbing(Setup { each_patch_g: 22_000, pressure_kpa: 1400 })
   run.advance(30)
   run.move(:injector, 100)
   run.advance(240)
-  link = main_link(run, :steam)
+  link = only_finding(run, :steam).links[0]
   expect link.cause == :water_under_load and link.deed == moved(30, :injector, 100)
 }
 
@@ -213,9 +173,8 @@ test "a link says so if its gain allows for filling the boiler beforehand" {
   run.advance(120)
   run.move(:injector, 100)
   run.advance(240)
-  text = describe_finding(run.debrief()[0])
-  line = text.lines().first_where(line => line.contains("injector")) else panic("no link")
-  expect line.ends_with(" kPa more. That allows for filling the boiler beforehand.")
+  expect line_about(run, :water_under_load)
+    .ends_with(" kPa more. That allows for filling the boiler beforehand.")
 }
 
 // Two minutes up a hill with the damper shut, after a wait in which the boiler wasn't filled.
@@ -266,7 +225,7 @@ test "a long cutoff at speed is put down to the driver" {
   fire_for(edit run, 240)
   run.move(:cutoff, 75)
   fire_for(edit run, 120)
-  link = main_link(run, :steam)
+  link = only_finding(run, :steam).links[0]
   expect link.cause == :long_cutoff and link.deed == moved(240, :cutoff, 75)
 }
 
@@ -275,7 +234,7 @@ test "low water is traced to turning the injector off" {
   run.advance(60)
   run.move(:injector, 0)
   run.advance(600)
-  link = main_link(run, :water)
+  link = only_finding(run, :water).links[0]
   expect link.cause == :late_water and link.deed == moved(60, :injector, 0)
 }
 
@@ -284,7 +243,7 @@ test "water that went through the safety valve is traced to the blower" {
   run.advance(30)
   run.move(:blower, 100)
   run.advance(600)
-  link = main_link(run, :water)
+  link = only_finding(run, :water).links[0]
   expect link.cause == :blowing_off and link.deed == moved(30, :blower, 100)
 }
 
@@ -349,7 +308,7 @@ test "a summit is blamed for just what the gradient took" {
   run.advance(30)
   run.set_gradient(-20)
   run.advance(5)
-  link = main_link(run, :water)
+  link = only_finding(run, :water).links[0]
   expect link.cause == :downhill and link.gain == 60
   expect link.deed == Deed { second: 30, action: :gradient(-20) }
 }
@@ -357,22 +316,21 @@ test "a summit is blamed for just what the gradient took" {
 test "a thin fire is blamed even if a better one would have needed more water" {
   var run = climbing(Setup { each_patch_g: 9000, level_mm: 60, train_kg: 170_000 })
   feed_for(edit run, 840)
-  link = main_link(run, :steam)
+  link = only_finding(run, :steam).links[0]
   expect link.cause == :late_coal and link.gain > 200
 }
 
 test "and then the link says that its gain allows for more feed" {
   var run = climbing(Setup { each_patch_g: 9000, level_mm: 60, train_kg: 170_000 })
   feed_for(edit run, 840)
-  text = run.debrief().map(finding => describe_finding(finding)).join("")
-  line = text.lines().first_where(line => line.contains("Building the fire")) else panic("no link")
-  expect line.ends_with(" kPa more. That allows for more feed, to keep the level up.")
+  expect line_about(run, :late_coal)
+    .ends_with(" kPa more. That allows for more feed, to keep the level up.")
 }
 
 test "a link doesn't ask for more feed from an empty tank" {
   var run = climbing(Setup { each_patch_g: 9000, level_mm: 240, tank_g: 0 })
   run.advance(600)
-  link = main_link(run, :steam)
+  link = only_finding(run, :steam).links[0]
   expect link.cause == :late_coal and not link.needs_more_feed
 }
 
@@ -412,7 +370,7 @@ test "a neglected fire is named, though the water is low too" {
   link = only_link(run, :late_coal)
   expect (link.from_second, link.to_second, link.gain) == (0, 778, 518)
   expect link.needs_more_feed and link.plug_melts_at is none
-  expect main_link(run, :water).gain == 99
+  expect only_finding(run, :water).links[0].gain == 99
 }
 
 test "building that fire doesn't melt the plug while the tank is full" {
@@ -433,49 +391,14 @@ test "a link asks for more feed unless the injector was already full on" {
   }
 }
 
-// Does each deed at its second, on a well prepared engine that nobody fires or feeds.
-fn unattended(take deeds: List<Deed>, until: Int) -> Run {
-  var run = Run.new(Setup { pressure_kpa: 1550, level_mm: 240, each_patch_g: 22_000 })
-  deeds.sort_by(deed => deed.second)
-  for deed in deeds {
-    run.advance(deed.second - run.readings().second)
-    match deed.action {
-      :move(movement) => run.move(movement.control, movement.percent)
-      :gradient(gradient) => run.set_gradient(gradient)
-      else => panic("nobody fires or couples")
-    }
-  }
-
-  run.advance(until - run.readings().second)
-  run
-}
-
-fn onto_the_hill(gradient: Int) -> List<Deed> {
-  [
-    moved(0, :door, 15),
-    moved(0, :blower, 40),
-    moved(420, :blower, 0),
-    moved(420, :regulator, 100),
-    moved(420, :cutoff, 40),
-    Deed { second: 420, action: :gradient(gradient) },
-  ]
-}
-
-// Seven minutes in the station and then a climb, with the door wide open between each pair of
-// times.
+// Onto the hill, with the door wide open between each pair of times.
 fn with_door_open(openings: [(Size, Size)], until: Int) -> Run {
   var deeds = onto_the_hill(18)
   for (from, to) in openings {
     deeds.extend([moved(from, :door, 100), moved(to, :door, 15)])
   }
 
-  unattended(deeds, until)
-}
-
-fn only_link(run: Run, cause: Cause) -> Link {
-  links = run.debrief().flat_map(finding => finding.links.filter(link => link.cause == cause))
-  [link] = links else panic("{links.size} links")
-  link
+  play(deeds, until)
 }
 
 test "a door that was open in the station isn't blamed for the one on the hill" {
@@ -529,7 +452,7 @@ test "small lapses are reported together, without the earlier ones that add noth
 test "a damper that was rightly shut isn't blamed for the one on the hill" {
   gently = [moved(0, :regulator, 15), moved(0, :cutoff, 25), moved(0, :damper, 30)]
   dampers = [moved(240, :damper, 100), moved(540, :damper, 30)]
-  run = unattended(onto_the_hill(10) + gently + dampers, until: 720)
+  run = play(onto_the_hill(10) + gently + dampers, until: 720)
   expect run.shortages().map(s => s.worst.pressure_kpa) == [965]
 
   link = only_link(run, :damper_shut)
@@ -550,11 +473,11 @@ test "a door that's shut for 40 seconds before the hill isn't blamed for the sta
 test "nor is it if the door moves more often than there's time to try" {
   doors =
     List.filled_by(780, at => moved(at, :door, if 390 <= at < 430 { 15 } else { 100 - at % 2 }))
-  careless = unattended(onto_the_hill(18) + doors, until: 780)
+  careless = play(onto_the_hill(18) + doors, until: 780)
   link = only_link(careless, :door_left_open)
   expect (link.from_second, link.to_second) == (516, 779) and link.deed == moved(516, :door, 100)
 
-  careful = unattended(onto_the_hill(18) + doors[..516] + [moved(516, :door, 25)], until: 780)
+  careful = play(onto_the_hill(18) + doors[..516] + [moved(516, :door, 25)], until: 780)
   expect link.gain == careful.readings().pressure_kpa - careless.readings().pressure_kpa
 }
 
@@ -566,7 +489,7 @@ test "but an opening before such a break is blamed if it did harm too" {
 
 test "a damper that was a little shut isn't blamed for shutting it further" {
   gently = [moved(0, :regulator, 15), moved(0, :cutoff, 25), moved(0, :damper, 65)]
-  run = unattended(onto_the_hill(10) + gently + [moved(450, :damper, 20)], until: 660)
+  run = play(onto_the_hill(10) + gently + [moved(450, :damper, 20)], until: 660)
   expect run.shortages().map(s => s.worst.pressure_kpa) == [903]
 
   link = only_link(run, :damper_shut)
@@ -624,9 +547,7 @@ test "a link says so if the water that a shorter cutoff saves would have made th
   careful.advance(300)
 
   expect careful.readings().is_priming and not careless.readings().is_priming
-  text = describe_finding(careless.debrief()[0])
-  line = text.lines().first_where(line => line.contains("long cutoff")) else panic("no link")
-  expect line.ends_with(
+  expect line_about(careless, :long_cutoff).ends_with(
     " But the boiler would have been so full that it primed, and the engine would have lost pull."
   )
 }
@@ -649,30 +570,22 @@ fn over_the_summit(level_mm: Int, injector: Int, tank_g: Int = 9_000_000) -> Run
   run
 }
 
-fn low_water(run: Run) -> Finding {
-  [finding] = run.debrief().filter(f => f.shortage.supply == :water) else panic("not just one")
-  finding
-}
-
-fn line_about_the_fall(finding: Finding) -> Text {
-  text = describe_finding(finding)
-  text.lines().first_where(line => line.contains("the fall ahead")) else panic("no link")
-}
-
 test "low water over a summit is traced to the feed on the way up" {
-  finding = low_water(over_the_summit(level_mm: 150, injector: 10))
+  run = over_the_summit(level_mm: 150, injector: 10)
+  finding = only_finding(run, :water)
   expect (finding.shortage.worst.true_level_mm, finding.shortage.worst.second) == (37, 302)
   expect finding.links.map(link => link.gain) == [75, 63, 14]
-  expect line_about_the_fall(finding)
-    == "  From 0:00 to 4:59, the boiler held too little for the fall ahead (injector left at 10% from 0:00). Feeding for it would have left 63 mm more. The glass would have been 100% full at 5:00."
+  expect line_about(run, :unready_for_fall)
+    == "From 0:00 to 4:59, the boiler held too little for the fall ahead (injector left at 10% from 0:00). Feeding for it would have left 63 mm more. The glass would have been 100% full at 5:00."
 }
 
 test "that names no action if the injector was never moved" {
-  finding = low_water(over_the_summit(level_mm: 130, injector: 0))
+  run = over_the_summit(level_mm: 130, injector: 0)
+  finding = only_finding(run, :water)
   expect (finding.shortage.worst.true_level_mm, finding.shortage.worst.second) == (0, 309)
   expect finding.links.map(link => link.gain) == [88, 75, 19, 13]
-  expect line_about_the_fall(finding)
-    == "  From 0:00 to 4:59, the boiler held too little for the fall ahead. Feeding for it would have left 88 mm more. The glass would have been 96% full at 5:00."
+  expect line_about(run, :unready_for_fall)
+    == "From 0:00 to 4:59, the boiler held too little for the fall ahead. Feeding for it would have left 88 mm more. The glass would have been 96% full at 5:00."
 }
 
 test "nobody is told to feed for a fall from an empty tank" {
@@ -686,7 +599,7 @@ test "the feed for a fall stops before the boiler primes" {
   run.set_gradient(-70)
   run.move(:brake, 100)
   run.advance(20)
-  worst = low_water(run).shortage.worst
+  worst = only_finding(run, :water).shortage.worst
   expect (worst.true_level_mm, worst.second) == (3, 301)
 
   link = only_link(run, :unready_for_fall)

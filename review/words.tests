@@ -1,9 +1,9 @@
 import ../firing { Run, Setup }
-import ../model/engine { Control, Movement }
+import ../model/engine { Movement }
 import ../model/units { Percent }
+import ./cases/debriefs { line_about, lines_of, only_finding }
+import ./cases/runs { begin_the_climb, moved, play }
 import ./history { Deed }
-
-fn in_words(run: Run) -> Text { run.debrief().map(finding => describe(finding)).join("") }
 
 test "a shortage is told with the action that led to it" {
   var run = Run.new(Setup { level_mm: 105, each_patch_g: 0, tank_g: 0 })
@@ -11,7 +11,8 @@ test "a shortage is told with the action that led to it" {
   run.advance(65)
   run.set_gradient(-20)
   run.advance(5)
-  expect in_words(run).lines() == [
+  [finding] = run.debrief() else panic("not just one")
+  expect describe(finding).lines() == [
     "Water was low from 1:06 to 1:10, and fell to 45 mm at 1:06. The glass was 40% full as the warning came.",
     "  The gauge's cocks were shut, so it couldn't move.",
     "  The tank was empty.",
@@ -33,9 +34,8 @@ test "a link says how many stretches it covers, if there are several" {
     run.advance(seconds)
   }
 
-  expect in_words(run).lines().filter(line => line.contains("door")) == [
-    "  In 2 stretches from 8:10 to 12:59, the door stood open (door to 100% at 8:00). Closing it to a crack would have left 138 kPa more.",
-  ]
+  expect line_about(run, :door_left_open)
+    == "In 2 stretches from 8:10 to 12:59, the door stood open (door to 100% at 8:00). Closing it to a crack would have left 138 kPa more."
 }
 
 test "turning the feed up doesn't read as the mistake" {
@@ -47,9 +47,8 @@ test "turning the feed up doesn't read as the mistake" {
   run.advance(60)
   run.move(:injector, 20)
   run.advance(420)
-  expect in_words(run).lines().filter(line => line.contains("too little feed")) == [
-    "  From 3:55 to 7:58, the water was getting low and had too little feed (injector left at 20% from 1:00). Feeding sooner would have left 64 mm more.",
-  ]
+  expect line_about(run, :late_water)
+    == "From 3:55 to 7:58, the water was getting low and had too little feed (injector left at 20% from 1:00). Feeding sooner would have left 64 mm more."
 }
 
 test "too little feed or a hard draught is told as a setting that was left, and no other cause is" (
@@ -82,7 +81,8 @@ test "a shortage with no link says so" {
   var run = Run.new(Setup { pressure_kpa: 0, each_patch_g: 0, bunker_g: 0 })
   run.move(:regulator, 50)
   run.advance(10)
-  expect in_words(run).lines() == [
+  [finding] = run.debrief() else panic("not just one")
+  expect describe(finding).lines() == [
     "Steam was short from 0:01 to 0:10, and fell to 0 kPa at 0:01.",
     "  The bunker was empty.",
     "  No one change beforehand was found to help much.",
@@ -93,7 +93,7 @@ test "a melted plug is told, though the level was no lower by then" {
   var run = Run.new(Setup { level_mm: 10, pressure_kpa: 200 })
   run.set_gradient(-20)
   run.advance(60)
-  expect in_words(run).lines()[1..4] == [
+  expect describe(run.debrief()[0]).lines()[1..4] == [
     "  There was too little steam to work the injector.",
     "  Part of the firebox was bare.",
     "  The fusible plug melted, and stopped the fire.",
@@ -104,13 +104,6 @@ test clock {
   0    => "0:00"
   605  => "10:05"
   7200 => "120:00"
-}
-
-// The lines that follow the summary, for a run's one shortage of a supply.
-fn lessons(run: Run, supply: Supply) -> List<Text> {
-  [finding] = run.debrief().filter(f => f.shortage.supply == supply) else panic("not just one")
-  text = describe(finding)
-  text.lines()[1..].map(line => "{line.trim()}")
 }
 
 test "a link says so if its gain allows for leaving the injector on at a low level" {
@@ -126,7 +119,7 @@ test "a link says so if its gain allows for leaving the injector on at a low lev
   }
 
   expect run.shortages().map(shortage => shortage.worst.pressure_kpa) == [829]
-  expect lessons(run, :steam) == [
+  expect lines_of(only_finding(run, :steam)) == [
     "From 0:21 to 14:58, the injector cooled a boiler that needed its heat (injector to 100% at 0:00). Feeding only while there was steam to spare would have left 108 kPa more. That allows for leaving the injector on whenever the level was 100 mm or less.",
   ]
 }
@@ -144,10 +137,10 @@ test "a link says from when more feed is needed, if that's after the worst momen
   run.move(:brake, 12)
 
   told = "From 0:00 to 2:59, the damper starved the fire of air (damper to 10% at 0:00). Opening it would have left 384 kPa more."
-  expect lessons(run, :steam) == [told]
+  expect lines_of(only_finding(run, :steam)) == [told]
 
   run.advance(300)
-  expect lessons(run, :steam)
+  expect lines_of(only_finding(run, :steam))
     == ["{told} More feed would have been needed from 3:00, to keep the level up."]
 }
 
@@ -160,7 +153,7 @@ test "an injector that's left on in the station is blamed" {
   run.move(:regulator, 30)
   run.advance(240)
   expect run.shortages().map(s => (s.worst.pressure_kpa, s.worst.second)) == [(1016, 270)]
-  expect lessons(run, :steam) == [
+  expect lines_of(only_finding(run, :steam)) == [
     "From 0:25 to 3:59, the injector cooled a boiler that needed its heat (injector to 100% at 0:00). Feeding only while there was steam to spare would have left 369 kPa more.",
   ]
 }
@@ -176,39 +169,37 @@ test "so is a damper that's left shut there without steam to spare" {
   run.move(:regulator, 40)
   run.advance(240)
   expect run.shortages().map(s => (s.worst.pressure_kpa, s.worst.second)) == [(1193, 496)]
-  expect lessons(run, :steam) == [
+  expect lines_of(only_finding(run, :steam)) == [
     "From 0:00 to 7:59, the damper starved the fire of air (damper to 0% at 0:00). Opening it would have left 332 kPa more. More feed would have been needed from 9:20, to keep the level up.",
   ]
 }
 
-// An engine that stands with a good fire, and has these movements made at their seconds.
-fn standing(movements: [(Int, Control, Int)], until: Int) -> Run {
-  var run = Run.new(Setup { each_patch_g: 25_000 })
-  run.move(:door, 15)
-  for (second, control, percent) in movements {
-    run.advance(second - run.readings().second)
-    run.move(control, percent)
-  }
-
-  run.advance(until - run.readings().second)
-  run
+// An engine that stands with a good fire, and the door on a crack.
+fn standing(movements: List<Deed>, until: Int) -> Run {
+  play([moved(0, :door, 15)] + movements, until, Setup { each_patch_g: 25_000 })
 }
 
 test "the blower is named for drawing the fire hard, and not the damper that was closed after it" {
-  run = standing([(0, :blower, 100), (30, :damper, 50)], until: 900)
-  expect lessons(run, :water)[0]
+  run = standing([moved(0, :blower, 100), moved(30, :damper, 50)], until: 900)
+  expect lines_of(only_finding(run, :water))[0]
     == "From 1:04 to 14:58, the fire was drawn hard at full pressure (blower left at 100% from 0:00). Shutting the damper would have left 92 mm more."
 }
 
 test "it's still named if it was eased too" {
-  run = standing([(0, :blower, 100), (20, :blower, 90), (30, :damper, 50)], until: 1000)
-  expect lessons(run, :water)[0]
+  run = standing(
+    [moved(0, :blower, 100), moved(20, :blower, 90), moved(30, :damper, 50)],
+    until: 1000,
+  )
+  expect lines_of(only_finding(run, :water))[0]
     == "From 1:06 to 16:33, the fire was drawn hard at full pressure (blower left at 90% from 0:20). Shutting the damper would have left 97 mm more."
 }
 
 test "but the damper is named if it was opened after the blower" {
-  run = standing([(0, :damper, 20), (10, :blower, 100), (30, :damper, 100)], until: 900)
-  expect lessons(run, :water)[0]
+  run = standing(
+    [moved(0, :damper, 20), moved(10, :blower, 100), moved(30, :damper, 100)],
+    until: 900,
+  )
+  expect lines_of(only_finding(run, :water))[0]
     == "From 1:23 to 14:59, the fire was drawn hard at full pressure (damper left at 100% from 0:30). Shutting the damper would have left 106 mm more."
 }
 
@@ -233,7 +224,7 @@ fn after_a_dip() -> Run {
 test "low water on a climb isn't put down to a fall that ended minutes before" {
   var run = after_a_dip()
   run.advance(120)
-  expect lessons(run, :water) == [
+  expect lines_of(only_finding(run, :water)) == [
     "From 7:32 to 10:57, the water was getting low and had too little feed. Feeding sooner would have left 85 mm more.",
   ]
 }
@@ -244,18 +235,11 @@ test "low water on a second fall is put down to just that one" {
   run.move(:regulator, 0)
   run.move(:brake, 8)
   run.advance(30)
-  [late, unready, fall] = lessons(run, :water) else panic("not three links")
+  [late, unready, fall] = lines_of(only_finding(run, :water)) else panic("not three links")
   expect late.contains("Feeding sooner would have left 51 mm more.")
   expect unready.contains("Feeding for it would have left 35 mm more.")
   expect fall
     == "From 9:00 to 9:25, the falling gradient sent the water off the firebox (gradient to -10 in 1,000 at 9:00). Level track would have left 30 mm more."
-}
-
-fn begin_the_climb(edit run: Run, regulator: Int = 100) {
-  run.move(:door, 15)
-  run.move(:cutoff, 35)
-  run.move(:regulator, regulator)
-  run.set_gradient(15)
 }
 
 test "coal that only goes on the row by the door is told as uneven firing" {
@@ -268,7 +252,7 @@ test "coal that only goes on the row by the door is told as uneven firing" {
   }
 
   expect run.shortages().map(s => s.worst.pressure_kpa) == [926]
-  expect lessons(run, :steam) == [
+  expect lines_of(only_finding(run, :steam)) == [
     "From 1:00 to 14:50, coal went on thick patches while a thin one drew cold air (5,000 g on patch 0 at 1:00). Firing the thinnest patch would have left 369 kPa more.",
   ]
 }
@@ -282,7 +266,7 @@ test "a shovelful every two seconds is told as choking the fire" {
   }
 
   expect run.shortages().map(s => s.worst.pressure_kpa) == [1297]
-  expect lessons(run, :steam) == [
+  expect lines_of(only_finding(run, :steam)) == [
     "From 1:38 to 7:58, coal went on a fire that was already choked (5,000 g on patch 1 at 1:38). Letting it burn through would have left 226 kPa more. That allows for more feed, to keep the level up.",
   ]
 }
@@ -293,7 +277,7 @@ test "a link about a cutoff that was never moved names no action" {
   run.move(:regulator, 100)
   run.advance(180)
   expect run.shortages().map(s => s.worst.pressure_kpa) == [1020]
-  expect lessons(run, :steam) == [
+  expect lines_of(only_finding(run, :steam)) == [
     "From 0:21 to 2:59, the driver used a long cutoff at speed. Shortening it would have left 210 kPa more.",
   ]
 }
@@ -308,7 +292,7 @@ test "a link may name a movement that closed the door, but not far enough" {
   run.advance(1)
   run.move(:regulator, 100)
   run.advance(359)
-  expect lessons(run, :steam)[0]
+  expect lines_of(only_finding(run, :steam))[0]
     == "From 2:00 to 7:58, the door stood open (door to 60% at 2:00). Closing it to a crack would have left 169 kPa more."
 }
 
@@ -329,7 +313,7 @@ test "the injector's link may allow both for feed at a low level and for filling
     run.advance(10)
   }
 
-  expect lessons(run, :steam) == [
+  expect lines_of(only_finding(run, :steam)) == [
     "From 3:13 to 14:58, the injector cooled a boiler that needed its heat (injector to 100% at 2:00). Feeding only while there was steam to spare would have left 37 kPa more. That allows for leaving the injector on whenever the level was 100 mm or less. That allows for filling the boiler beforehand.",
   ]
 }
@@ -349,7 +333,7 @@ test "the damper's remedy is checked for five minutes after the shortage, and no
   run.advance(falls_at - 180)
   run.set_gradient(-20)
   run.advance(540 - falls_at)
-  [told] = lessons(run, :steam) else panic("not just one link")
+  [told] = lines_of(only_finding(run, :steam)) else panic("not just one link")
   expect told.ends_with("Opening it would have left {ending}") and not told.contains("plug")
 }
 
@@ -365,6 +349,7 @@ test "a fall only ends once a whole second is spent off it" {
   run.advance(level_seconds)
   run.set_gradient(-10)
   run.advance(180 - level_seconds)
-  expect lessons(run, :water).filter(line => line.starts_with("From "))[1]
+  expect only_finding(run, :water).links[1].cause == :downhill
+  expect line_about(run, :downhill)
     == "From {from} to 4:58, the falling gradient sent the water off the firebox (gradient to -10 in 1,000 at {from}). Level track would have left {gain} mm more."
 }
