@@ -24,6 +24,48 @@ static firing_Run begin(firing_Setup setup) {
   return made.ok;
 }
 
+static firing_Setup setup_with(int64_t pressure_kpa, int64_t level_mm, int64_t each_patch_g) {
+  firing_Setup setup = firing_usual_setup();
+  setup.pressure_kpa = pressure_kpa;
+  setup.level_mm = level_mm;
+  setup.each_patch_g = each_patch_g;
+  return setup;
+}
+
+// Takes the train onto a hill, with the door on a crack.
+static void climb(firing_Run *run, int64_t gradient, int64_t regulator, int64_t cutoff) {
+  ACCEPTED(firing_Run_move(run, firing_Control_door, 15));
+  ACCEPTED(firing_Run_move(run, firing_Control_regulator, regulator));
+  ACCEPTED(firing_Run_move(run, firing_Control_cutoff, cutoff));
+  ACCEPTED(firing_Run_set_gradient(run, gradient));
+}
+
+// A copy of a debrief's first finding, which needn't be freed. It has a link at most for each cause.
+typedef struct {
+  firing_Shortage shortage;
+  firing_Link links[firing_Cause_unready_for_fall + 1];
+
+  // The processor's time for the whole debrief, so other work on the machine matters little.
+  clock_t took;
+} Debrief;
+
+// Debriefs a run and frees it. It has to have so many findings, and the first so many links.
+#define FINISH(run, finding_count, link_count) finish(run, finding_count, link_count, __LINE__)
+
+static Debrief finish(firing_Run *run, size_t finding_count, size_t link_count, int line) {
+  clock_t start = clock();
+  firing_FindingList findings = firing_Run_debrief(run);
+  Debrief debrief = {.took = clock() - start};
+  expect(findings.size == finding_count, "the number of findings", line);
+  expect(findings.data[0].links.size == link_count, "the number of links", line);
+
+  debrief.shortage = findings.data[0].shortage;
+  for (size_t i = 0; i < link_count; i++) debrief.links[i] = findings.data[0].links.data[i];
+  firing_drop_FindingList(&findings);
+  firing_drop_Run(run);
+  return debrief;
+}
+
 static int64_t all_coal(const firing_Readings *now) {
   return now->coal_g.bunker + now->coal_g.grate + now->coal_g.burnt + now->coal_g.smoke;
 }
@@ -66,139 +108,92 @@ static void a_standing_engine_blows_off(void) {
 }
 
 static void low_water_is_linked_to_the_summit(void) {
-  firing_Setup setup = firing_usual_setup();
-  setup.level_mm = 105;
-  firing_Run run = begin(setup);
+  firing_Run run = begin(setup_with(1450, 105, 12000));
   ACCEPTED(firing_Run_advance(&run, 30));
   ACCEPTED(firing_Run_set_gradient(&run, -20));
   ACCEPTED(firing_Run_advance(&run, 5));
 
-  firing_FindingList findings = firing_Run_debrief(&run);
-  EXPECT(findings.size == 1 && findings.data[0].shortage.supply == firing_Supply_water);
-  EXPECT(findings.data[0].links.size == 1);
-  const firing_Link *link = &findings.data[0].links.data[0];
-  EXPECT(link->cause == firing_Cause_downhill && link->gain == 60);
-  EXPECT(link->deed.is_some && link->deed.value.second == 30);
-  EXPECT(link->deed.value.action.kind == firing_Action_gradient && link->deed.value.action.gradient == -20);
-  firing_drop_FindingList(&findings);
-  firing_drop_Run(&run);
+  Debrief debrief = FINISH(&run, 1, 1);
+  firing_Link link = debrief.links[0];
+  EXPECT(debrief.shortage.supply == firing_Supply_water);
+  EXPECT(link.cause == firing_Cause_downhill && link.gain == 60);
+  EXPECT(link.deed.is_some && link.deed.value.second == 30);
+  EXPECT(link.deed.value.action.kind == firing_Action_gradient && link.deed.value.action.gradient == -20);
 }
 
 static void a_link_about_a_fall_gives_the_glass(void) {
-  firing_Setup setup = firing_usual_setup();
-  setup.pressure_kpa = 1550;
-  setup.level_mm = 220;
-  setup.each_patch_g = 25000;
-  firing_Run run = begin(setup);
+  firing_Run run = begin(setup_with(1550, 220, 25000));
   ACCEPTED(firing_Run_advance(&run, 300));
   ACCEPTED(firing_Run_set_gradient(&run, -70));
   ACCEPTED(firing_Run_move(&run, firing_Control_brake, 100));
   ACCEPTED(firing_Run_advance(&run, 20));
 
-  firing_FindingList findings = firing_Run_debrief(&run);
-  EXPECT(findings.size == 1 && findings.data[0].links.size == 2);
-  const firing_Link *links = findings.data[0].links.data;
+  Debrief debrief = FINISH(&run, 1, 2);
+  const firing_Link *links = debrief.links;
   EXPECT(links[0].cause == firing_Cause_downhill && !links[0].gauge_percent.is_some);
   EXPECT(links[1].cause == firing_Cause_unready_for_fall && links[1].gain == 37);
   EXPECT(links[1].gauge_percent.is_some && links[1].gauge_percent.value == 100);
-  firing_drop_FindingList(&findings);
-  firing_drop_Run(&run);
 }
 
 static void small_lapses_share_a_link(void) {
-  firing_Setup setup = firing_usual_setup();
-  setup.pressure_kpa = 1550;
-  setup.level_mm = 240;
-  setup.each_patch_g = 22000;
-  firing_Run run = begin(setup);
+  firing_Run run = begin(setup_with(1550, 240, 22000));
   ACCEPTED(firing_Run_move(&run, firing_Control_door, 15));
   ACCEPTED(firing_Run_move(&run, firing_Control_blower, 40));
   ACCEPTED(firing_Run_advance(&run, 420));
   ACCEPTED(firing_Run_move(&run, firing_Control_blower, 0));
-  ACCEPTED(firing_Run_move(&run, firing_Control_regulator, 100));
-  ACCEPTED(firing_Run_move(&run, firing_Control_cutoff, 40));
-  ACCEPTED(firing_Run_set_gradient(&run, 18));
+  climb(&run, 18, 100, 40);
   for (int second = 420; second < 900; second++) {
     bool is_open = second >= 480 && (second - 480) % 90 < 30;
     ACCEPTED(firing_Run_move(&run, firing_Control_door, is_open ? 100 : 15));
     ACCEPTED(firing_Run_advance(&run, 1));
   }
 
-  firing_FindingList findings = firing_Run_debrief(&run);
-  EXPECT(findings.size == 1 && findings.data[0].links.size == 2);
-  const firing_Link *link = &findings.data[0].links.data[1];
-  EXPECT(link->cause == firing_Cause_door_left_open && link->stretch_count == 3);
-  EXPECT(link->from_second == 670 && link->to_second == 869 && link->gain == 50);
-  firing_drop_FindingList(&findings);
-  firing_drop_Run(&run);
+  firing_Link link = FINISH(&run, 1, 2).links[1];
+  EXPECT(link.cause == firing_Cause_door_left_open && link.stretch_count == 3);
+  EXPECT(link.from_second == 670 && link.to_second == 869 && link.gain == 50);
 }
 
 static void a_remedy_that_would_melt_the_plug_says_when(void) {
-  firing_Setup setup = firing_usual_setup();
-  setup.level_mm = 120;
+  firing_Setup setup = setup_with(1450, 120, 9000);
   setup.tank_g = 0;
-  setup.each_patch_g = 9000;
   setup.train_kg = 170000;
   firing_Run run = begin(setup);
-  ACCEPTED(firing_Run_set_gradient(&run, 18));
-  ACCEPTED(firing_Run_move(&run, firing_Control_cutoff, 32));
-  ACCEPTED(firing_Run_move(&run, firing_Control_regulator, 100));
-  ACCEPTED(firing_Run_move(&run, firing_Control_door, 15));
+  climb(&run, 18, 100, 32);
   ACCEPTED(firing_Run_advance(&run, 600));
 
-  firing_FindingList findings = firing_Run_debrief(&run);
-  EXPECT(findings.size == 1 && findings.data[0].links.size == 1);
-  const firing_Link *link = &findings.data[0].links.data[0];
-  EXPECT(link->plug_melts_at.is_some && link->plug_melts_at.value == 526);
-  firing_drop_FindingList(&findings);
-  firing_drop_Run(&run);
+  firing_Link link = FINISH(&run, 1, 1).links[0];
+  EXPECT(link.plug_melts_at.is_some && link.plug_melts_at.value == 526);
 }
 
 // The injector stays on all the way up a hill, with too little water to shut it off for long.
 static void a_link_holds_the_feed_that_it_keeps_at_a_low_level(void) {
   firing_Run run = begin(firing_usual_setup());
-  ACCEPTED(firing_Run_move(&run, firing_Control_door, 15));
-  ACCEPTED(firing_Run_move(&run, firing_Control_cutoff, 35));
-  ACCEPTED(firing_Run_move(&run, firing_Control_regulator, 100));
+  climb(&run, 10, 100, 35);
   ACCEPTED(firing_Run_move(&run, firing_Control_injector, 100));
-  ACCEPTED(firing_Run_set_gradient(&run, 10));
   for (int shovelful = 0; shovelful < 90; shovelful++) {
     ACCEPTED(firing_Run_shovel(&run, shovelful % firing_patch_count, 5000));
     ACCEPTED(firing_Run_advance(&run, 10));
   }
 
-  firing_FindingList findings = firing_Run_debrief(&run);
-  EXPECT(findings.size == 1 && findings.data[0].links.size == 1);
-  const firing_Link *link = &findings.data[0].links.data[0];
-  EXPECT(link->needs_feed_when_low && !link->more_feed_from.is_some);
-  firing_drop_FindingList(&findings);
-  firing_drop_Run(&run);
+  firing_Link link = FINISH(&run, 1, 1).links[0];
+  EXPECT(link.needs_feed_when_low && !link.more_feed_from.is_some);
 }
 
 static void a_link_holds_the_second_from_which_it_needs_more_feed(void) {
-  firing_Setup setup = firing_usual_setup();
-  setup.level_mm = 100;
-  setup.each_patch_g = 22000;
+  firing_Setup setup = setup_with(1450, 100, 22000);
   setup.train_kg = 120000;
   firing_Run run = begin(setup);
-  ACCEPTED(firing_Run_move(&run, firing_Control_door, 15));
-  ACCEPTED(firing_Run_move(&run, firing_Control_cutoff, 35));
-  ACCEPTED(firing_Run_move(&run, firing_Control_regulator, 60));
+  climb(&run, 15, 60, 35);
   ACCEPTED(firing_Run_move(&run, firing_Control_damper, 10));
-  ACCEPTED(firing_Run_set_gradient(&run, 15));
   ACCEPTED(firing_Run_advance(&run, 180));
   ACCEPTED(firing_Run_set_gradient(&run, -20));
   ACCEPTED(firing_Run_move(&run, firing_Control_regulator, 0));
   ACCEPTED(firing_Run_move(&run, firing_Control_brake, 12));
   ACCEPTED(firing_Run_advance(&run, 300));
 
-  firing_FindingList findings = firing_Run_debrief(&run);
-  EXPECT(findings.size == 2 && findings.data[0].links.size == 1);
-  const firing_Link *link = &findings.data[0].links.data[0];
-  EXPECT(link->more_feed_from.is_some && link->more_feed_from.value == 180);
-  EXPECT(!link->needs_more_feed && !link->needs_feed_when_low);
-  firing_drop_FindingList(&findings);
-  firing_drop_Run(&run);
+  firing_Link link = FINISH(&run, 2, 1).links[0];
+  EXPECT(link.more_feed_from.is_some && link.more_feed_from.value == 180);
+  EXPECT(!link.needs_more_feed && !link.needs_feed_when_low);
 }
 
 // Shortages come as often as they can be told apart, each with fifteen stretches without feed before
@@ -231,20 +226,8 @@ static void six_hours_of_lapses_are_sifted(void) {
     ACCEPTED(firing_Run_advance(&run, 1));
   }
 
-  firing_FindingList findings = firing_Run_debrief(&run);
-  EXPECT(findings.size == 1 && findings.data[0].links.size == 1);
-  const firing_Link *link = &findings.data[0].links.data[0];
-  EXPECT(link->from_second == last && link->stretch_count == 1 && link->gain == 30);
-  firing_drop_FindingList(&findings);
-  firing_drop_Run(&run);
-}
-
-// This counts the processor's time, so other work on the machine matters little.
-static firing_FindingList debrief_within_a_second(const firing_Run *run) {
-  clock_t start = clock();
-  firing_FindingList findings = firing_Run_debrief(run);
-  EXPECT(clock() - start < CLOCKS_PER_SEC);
-  return findings;
+  firing_Link link = FINISH(&run, 1, 1).links[0];
+  EXPECT(link.from_second == last && link.stretch_count == 1 && link.gain == 30);
 }
 
 // The fall wavers in every second for an hour and a quarter, and is steep in the last second.
@@ -257,23 +240,16 @@ static void an_hour_of_gradients_is_sifted(void) {
     ACCEPTED(firing_Run_advance(&run, 1));
   }
 
-  firing_FindingList findings = debrief_within_a_second(&run);
-  EXPECT(findings.size == 1 && findings.data[0].links.size == 1);
-  EXPECT(findings.data[0].shortage.first.second == 901);
-  const firing_Link *link = &findings.data[0].links.data[0];
-  EXPECT(link->from_second == 4499 && link->stretch_count == 1 && link->gain == 45);
-  firing_drop_FindingList(&findings);
-  firing_drop_Run(&run);
+  Debrief debrief = FINISH(&run, 1, 1);
+  firing_Link link = debrief.links[0];
+  EXPECT(debrief.took < CLOCKS_PER_SEC && debrief.shortage.first.second == 901);
+  EXPECT(link.from_second == 4499 && link.stretch_count == 1 && link.gain == 45);
 }
 
 // Water is low for an hour with steam to spare, while the injector and the blower move in every
 // second. It's worst on a fall at the end.
 static void an_hour_before_a_fall_is_sifted(void) {
-  firing_Setup setup = firing_usual_setup();
-  setup.pressure_kpa = 1550;
-  setup.level_mm = 60;
-  setup.each_patch_g = 25000;
-  firing_Run run = begin(setup);
+  firing_Run run = begin(setup_with(1550, 60, 25000));
   for (int second = 0; second < 4500; second++) {
     bool wants_water = firing_Run_readings(&run).true_level_mm < (second < 850 ? 60 : 40);
     ACCEPTED(firing_Run_move(&run, firing_Control_injector, (wants_water ? 60 : 0) + second % 2));
@@ -282,13 +258,10 @@ static void an_hour_before_a_fall_is_sifted(void) {
     ACCEPTED(firing_Run_advance(&run, 1));
   }
 
-  firing_FindingList findings = debrief_within_a_second(&run);
-  EXPECT(findings.size == 1 && findings.data[0].links.size == 4);
-  const firing_Finding *finding = &findings.data[0];
-  EXPECT(finding->shortage.worst.second - finding->shortage.first.second >= 3500);
-  EXPECT(finding->links.data[1].cause == firing_Cause_unready_for_fall && finding->links.data[1].gain == 96);
-  firing_drop_FindingList(&findings);
-  firing_drop_Run(&run);
+  Debrief debrief = FINISH(&run, 1, 4);
+  EXPECT(debrief.took < CLOCKS_PER_SEC);
+  EXPECT(debrief.shortage.worst.second - debrief.shortage.first.second >= 3500);
+  EXPECT(debrief.links[1].cause == firing_Cause_unready_for_fall && debrief.links[1].gain == 96);
 }
 
 // Steam is short for an hour, in which one control moves in every second. It's worst at the end.
@@ -315,17 +288,14 @@ static void an_hour_of_fidgeting_is_sifted(firing_Control control, firing_Cause 
     ACCEPTED(firing_Run_advance(&run, 1));
   }
 
-  firing_FindingList findings = debrief_within_a_second(&run);
-  EXPECT(findings.size == 1 && findings.data[0].links.size == 4);
-  const firing_Finding *finding = &findings.data[0];
-  EXPECT(finding->shortage.worst.second - finding->shortage.first.second >= 3600);
+  Debrief debrief = FINISH(&run, 1, 4);
+  EXPECT(debrief.took < CLOCKS_PER_SEC);
+  EXPECT(debrief.shortage.worst.second - debrief.shortage.first.second >= 3600);
   int64_t found = -1;
-  for (size_t i = 0; i < finding->links.size; i++) {
-    if (finding->links.data[i].cause == cause) found = finding->links.data[i].from_second;
+  for (size_t i = 0; i < 4; i++) {
+    if (debrief.links[i].cause == cause) found = debrief.links[i].from_second;
   }
   EXPECT(found == from_second);
-  firing_drop_FindingList(&findings);
-  firing_drop_Run(&run);
 }
 
 static void the_hill_is_seen_ahead(void) {
