@@ -159,7 +159,7 @@ fn low_in(seconds: Int) -> Question {
   Question { run, set_pressure: 1550, line: [], followed_from: 0 }
 }
 
-test "it sees the 900th second, and not the next" {
+test "a look ahead sees the 900th second, and not the next" {
   expect low_in(901).run.look_ahead([], 0) == :clear
 
   question = low_in(900)

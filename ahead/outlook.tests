@@ -37,7 +37,7 @@ test "only the second of asking changes, up to the last moment to start" {
   expect under_way(274).look_ahead(hill, 120) is :too_late(_)
 }
 
-test "after that, it says what runs short even so" {
+test "after the last moment to start, a look ahead says what runs short even so" {
   starting_now = Onset { supply: :water, second: 711, metre: 6013 }
   expect under_way(300).look_ahead(hill, 120)
     == :too_late(TooLate { left_alone: on_the_hill, starting_now, asked_at: 300 })

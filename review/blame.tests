@@ -89,7 +89,10 @@ test "a search with little time finds where harm that follows harmless parts beg
   expect blame?.first == min(harmless + 9 / cost, count - 1)
 }
 
-test "and it still tries the first part of every stretch" (count: Count, most_tried: Cost) {
+test "a search with little time still tries the first part of every stretch" (
+  count: Count,
+  most_tried: Cost,
+) {
   ends: [Size] = [count - 1, count + 50]
   blame = search(
     :steam,

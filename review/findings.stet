@@ -42,7 +42,9 @@ pub data Link {
   would_prime: Bool,
 
   // When the remedy would have melted the fusible plug for want of water, if it was really whole
-  // then. The mistake is still a mistake, but putting it right alone isn't safe.
+  // then. The mistake is still a mistake, but putting it right alone isn't safe. The plug is only
+  // checked until five minutes after the shortage's last second, or until the debrief if that's
+  // sooner. So even if this is absent, a later fall can melt it.
   plug_melts_at: Size?,
 
   // How full the glass would have looked as `to_second` ended, had the crew fed for a fall. Only

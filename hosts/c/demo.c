@@ -1,6 +1,6 @@
-// Takes the same train over the same hill twice: once with a fireman who looks ahead, and once
-// with one who waits for the gauges to fall. Then it asks, on the way to another hill, how long the
-// fire can be left. This file stands in for the railway's trainer.
+// Takes the same train over the same hill twice: once with a fireman who prepares early, and
+// once with one who waits for the gauges to fall. Then it asks, on the way to another hill, how long
+// the fire can be left. This file stands in for the railway's trainer.
 #include <stdio.h>
 #include <stdlib.h>
 #include "firing.h"
@@ -37,7 +37,7 @@ static firing_Run begin(void) {
 static int64_t metres(const firing_Readings *now) { return now->distance_mm / 1000; }
 
 // Builds the fire and fills the boiler before the hill, and lets the fire down before the top.
-static Wants look_ahead(const firing_Readings *now) {
+static Wants prepare_early(const firing_Readings *now) {
   bool is_building = metres(now) < SUMMIT - 1500;
   int glass = metres(now) < FOOT ? 80 : metres(now) < SUMMIT ? 90 : 40;
   return (Wants){
@@ -146,7 +146,7 @@ static void ask_along_the_line(void) {
 }
 
 int main(void) {
-  make_trip("Looking ahead", look_ahead);
+  make_trip("Looking ahead", prepare_early);
   puts("");
   make_trip("Waiting for the gauges", wait_and_see);
   puts("");
