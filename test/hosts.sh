@@ -4,14 +4,21 @@ set -eu
 
 stet build --lib c firing.stet -o dist/c
 compile() {
-  cc -O2 -Wall -Wextra -Werror -iquote dist/c "hosts/c/$1.c" dist/c/firing_rt.c dist/c/libfiring.a \
-    -pthread -o "dist/$1"
+  cc -O2 -Wall -Wextra -Werror -iquote dist/c "$1" dist/c/firing_rt.c dist/c/libfiring.a \
+    -pthread -o "dist/$(basename "$1" .c)"
 }
 
-compile tests
+compile hosts/c/tests.c
 dist/tests
 
-compile demo
+# The README's example prints just what the README shows.
+readme_block() { sed -n '/^```'"$1"'$/,/^```$/p' README.md | sed '1d;$d'; }
+readme_block c > dist/example.c
+compile dist/example.c
+dist/example > dist/example.txt
+readme_block text | diff - dist/example.txt
+
+compile hosts/c/demo.c
 dist/demo > dist/demo.txt
 
 # Only the fireman who waits runs short, and each of his shortages has a link.
